@@ -1,0 +1,122 @@
+// Works out what a machine sews. A lockstitch is a tug of war: the upper thread pulls the lock up
+// through the cloth, while the bobbin thread and the cloth's own drag hold it back.
+//
+// Forces are in notches of the dial. The numbers were chosen to teach, and weren't measured.
+// Nothing is random, so any difference between two seams comes from what was done between them.
+import ./fabric { Fabric }
+import ./fault { Fault }
+import ./machine { Machine }
+import ./stitch { Stitch }
+
+pub const stitch_count = 14
+
+// A stitch's place along the seam.
+pub type Position = Int where 0 <= it < stitch_count
+
+const pull_at_dial_zero = 3
+const bobbin_spring_pull = 5
+const middle = 50
+
+// This is how far down a loop hangs when nothing draws it back up.
+const slack_depth = 210
+
+// A taut bobbin thread can be dragged to the top, but has no slack with which to make a loop there.
+const highest_taut_lock = -8
+
+data Feel {
+  // How hard the cloth holds on to a lock that's being drawn through it.
+  drag: Int,
+  // How far each notch of imbalance moves the lock. Thick cloth has more room to hide one.
+  depth_per_notch: Int,
+  // The hardest pull that the cloth takes without buckling.
+  firmness: Int,
+}
+
+table feel(fabric: Fabric) -> Feel {
+  :voile  => Feel { drag: 0, depth_per_notch: 28, firmness: 6 }
+  :jersey => Feel { drag: 1, depth_per_notch: 24, firmness: 7 }
+  :cotton => Feel { drag: 2, depth_per_notch: 25, firmness: 9 }
+  :tweed  => Feel { drag: 3, depth_per_notch: 14, firmness: 11 }
+  :denim  => Feel { drag: 4, depth_per_notch: 21, firmness: 12 }
+}
+
+pub fn stitch_at(machine: Machine, position: Position) -> Stitch {
+  is_skipped = skip_cause(machine, position) is not none
+  Stitch {
+    depth: if is_skipped { none } else { lock_depth(machine, position) },
+    pucker: max(gathering(machine, position), crowding(machine, position)),
+  }
+}
+
+// The dial only presses the discs together. It can't pull on a thread that isn't between them, or
+// while the raised foot holds them apart, or without the take-up lever to do the pulling.
+pub fn upper_pull(machine: Machine) -> Int {
+  thread = machine.threading
+  is_gripped = thread.is_in_discs and machine.foot == :lowered and thread.slipped != :take_up
+  if is_gripped { pull_at_dial_zero + machine.dial } else { 0 }
+}
+
+pub fn lower_pull(machine: Machine) -> Int {
+  if machine.bobbin == :loose { 0 } else { bobbin_spring_pull + feel(machine.fabric).drag }
+}
+
+fn lock_depth(machine: Machine, position: Position) -> Int {
+  (upper, lower) = (upper_pull(machine), lower_pull(machine))
+  if upper == 0 { return slack_depth + 11 * unevenness(position) }
+
+  depth = middle + (lower - upper) * feel(machine.fabric).depth_per_notch
+  if lower == 0 { return depth.clamp(-80, -50) + 6 * unevenness(position) }
+  max(depth + unevenness(position), highest_taut_lock)
+}
+
+// No two stitches meet the weave in quite the same way. This runs from -5 to 5.
+fn unevenness(position: Position) -> Int { (position * 7 + 3) % 11 - 5 }
+
+// Two taut threads gather the cloth into a fold at every other stitch, once it can't resist them.
+pub fn gathering(machine: Machine, position: Position) -> Int {
+  if position % 2 == 0 or lower_pull(machine) == 0 { return 0 }
+  (upper_pull(machine) - feel(machine.fabric).firmness).clamp(0, 3)
+}
+
+// A thick needle shoves the yarns aside, until every few stitches they have nowhere to go but up.
+fn crowding(machine: Machine, position: Position) -> Int {
+  if position % 4 == 2 and Fault.needle_too_thick.affects(machine) { 1 } else { 0 }
+}
+
+// What makes the hook miss the needle's thread at this stitch, if anything does. Each fault has its
+// own stitches, so that none hides another, and a few stitches always lock.
+pub fn skip_cause(machine: Machine, position: Position) -> Fault? {
+  suspect: Fault = match position {
+    1 | 9 => :off_bar_guide
+    3 | 10 => :needle_blunt
+    2 | 6 | 7 | 12 => if machine.fabric.is_knit() { :needs_ballpoint } else { :needle_too_fine }
+    5 | 11 => :needle_backward
+    else => return none
+  }
+
+  if suspect.affects(machine) { return suspect }
+  if Fault.needle_backward.affects(machine) { :needle_backward } else { none }
+}
+
+pub proof fn dial_does_nothing_outside_the_discs(one: Machine, other: Machine, position: Position) {
+  require not one.threading.is_in_discs
+  require (one.threading, one.foot, one.needle, one.bobbin, one.fabric)
+    == (other.threading, other.foot, other.needle, other.bobbin, other.fabric)
+  claim stitch_at(one, position) == stitch_at(other, position)
+}
+
+pub proof fn tightening_never_lowers_a_lock(looser: Machine, tighter: Machine, position: Position) {
+  require looser.dial <= tighter.dial
+  require (looser.threading, looser.foot, looser.needle, looser.bobbin, looser.fabric)
+    == (tighter.threading, tighter.foot, tighter.needle, tighter.bobbin, tighter.fabric)
+  claim if stitch_at(looser, position).depth is some(before) {
+    stitch_at(tighter, position).depth is some(after) and after <= before
+  }
+}
+
+// The forces here agree with the manual's chart: a seam is sound just when nothing is wrong.
+pub proof fn only_a_faultless_machine_sews_well(machine: Machine) {
+  require machine.can_sew()
+  claim (every position in 0..stitch_count { stitch_at(machine, position).is_sound() })
+    == (every fault: Fault { not fault.affects(machine) })
+}
