@@ -1,0 +1,77 @@
+// A test seam, and the debrief that connects each of its flaws to a cause.
+import ./fault { Fault, Part }
+import ./machine { Machine }
+import ./sewing { Position, stitch_at, stitch_count }
+import ./stitch { Flaw, Stitch }
+
+// A seam keeps the machine as it was when it sewed, since all the rest follows from that.
+pub data Seam { machine: Machine }
+
+// The stitches that show one flaw for one reason.
+pub data Finding { flaw: Flaw, cause: Fault, positions: List<Position> }
+
+const positions: List<Position> = List.filled_by(stitch_count, position => position)
+
+pub fn Seam.stitches(self) -> List<Stitch> {
+  positions.map(position => stitch_at(@machine, position))
+}
+
+pub fn Seam.is_sound(self) -> Bool { @stitches().all(stitch => stitch.is_sound()) }
+
+pub fn Seam.count(self, flaw: Flaw) -> Int { @stitches().count(stitch => stitch.shows(flaw)) }
+
+// Why this stitch shows this flaw, or none if it doesn't.
+pub fn Seam.cause_of(self, flaw: Flaw, position: Position) -> Fault? {
+  // Every flaw is given a cause, and the cause is something that really was wrong.
+  claim (result is not none) == stitch_at(@machine, position).shows(flaw)
+  claim if @machine.can_sew() and result is some(cause) { cause.affects(@machine) }
+
+  // Nobody is sent to the bobbin for loops underneath, or to a dial that's doing nothing.
+  claim if flaw == :loop_below and result is some(cause) { cause.part != :bobbin }
+  claim if not @machine.threading.is_in_discs and result is some(cause) { cause.part != :dial }
+
+  if not stitch_at(@machine, position).shows(flaw) { return none }
+  match flaw {
+    :loop_below | :knot_below => cause_of_slack(@machine)
+    :loop_above | :knot_above => if @machine.bobbin == :loose {
+      :loose_bobbin
+    } else {
+      :tension_high
+    }
+    :skipped => sewing.skip_cause(@machine, position)
+    :pucker => if sewing.gathering(@machine, position) > 0 {
+      :tension_high
+    } else {
+      :needle_too_thick
+    }
+  }
+}
+
+fn cause_of_slack(machine: Machine) -> Fault {
+  if not machine.threading.is_in_discs { return :missed_discs }
+  if machine.threading.slipped == :take_up { return :off_take_up }
+  if machine.foot == :raised { :foot_raised } else { :tension_low }
+}
+
+// The findings come in the order in which their causes should be put right.
+pub fn Seam.findings(self) -> List<Finding> {
+  Fault.all
+    .flat_map(cause => Flaw.all.map(flaw => @finding(flaw, cause)))
+    .filter(finding => not finding.positions.is_empty())
+}
+
+fn Seam.finding(self, flaw: Flaw, cause: Fault) -> Finding {
+  Finding {
+    flaw,
+    cause,
+    positions: positions.filter(position => @cause_of(flaw, position) == cause),
+  }
+}
+
+// A guess is `hidden` if the part is at fault, but another fault keeps that from showing.
+pub type Verdict = right | hidden | wrong
+
+pub fn Seam.judge(self, guess: Part) -> Verdict {
+  if @findings().any(finding => finding.cause.part == guess) { return :right }
+  if fault.faults_of(@machine).any(found => found.part == guess) { :hidden } else { :wrong }
+}
