@@ -39,6 +39,12 @@ fn lock_flaw(depth: Int) -> Flaw? {
   none
 }
 
+// How far the lock is outside the cloth, on either side.
+pub fn Stitch.overhang(self) -> Int {
+  depth = @depth else return 0
+  (depth - depth.clamp(0, underside)).abs()
+}
+
 pub fn Stitch.flaws(self) -> List<Flaw> { Flaw.all.filter(flaw => @shows(flaw)) }
 
 pub fn Stitch.is_sound(self) -> Bool {

@@ -1,0 +1,17 @@
+.mat {
+  display: block;
+  width: 100%;
+  user-select: none;
+  background:
+    linear-gradient(#ffffff0f 1px, transparent 1px) 0 0 / 22px 22px,
+    linear-gradient(90deg, #ffffff0f 1px, transparent 1px) 0 0 / 22px 22px,
+    #1d3d38;
+}
+
+text { fill: #cfe3da; font-size: 12px; }
+.caption { font-weight: 700; letter-spacing: 0.12em; text-transform: uppercase; }
+.stitch-number { text-anchor: middle; }
+
+@media (max-width: 600px) {
+  text { font-size: 18px; }
+}

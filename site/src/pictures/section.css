@@ -1,0 +1,1 @@
+.section { --gauge: 2.4px; }
