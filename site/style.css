@@ -5,8 +5,24 @@
 :root {
   --font-heading: "Iowan Old Style", "Palatino Linotype", Georgia, "Liberation Serif", serif;
   --upper-thread: #ff5238;
+  --upper-thread-dark: #c42d17;
   --lower-thread: #2fb0ff;
+  --chalk: #ffd257;
+  --flawed: light-dark(#a82a14, #ff9a88);
 }
+
+body { background: light-dark(#f5efe3, #171513); }
+
+.panel {
+  container-type: inline-size;
+  overflow: clip;
+  border: 1px solid var(--border);
+  border-radius: 14px;
+  background: var(--card);
+  box-shadow: 0 2px 10px #3b2a0d12;
+}
+
+.eyebrow { color: var(--muted-foreground); font-size: 0.72rem; font-weight: 700; letter-spacing: 0.06em; text-transform: uppercase; }
 
 /* Thread and cloth */
 

@@ -1,14 +1,17 @@
+import ./bench
 import ./pictures/mat { Mat }
 import ./pictures/materials { Weaves }
-import ./rules/machine { Machine }
-import ./rules/seam { Seam }
-
-const sample = Seam { machine: Machine.ready(:cotton, :universal, 4).rethreaded(:lowered) }
+import ./views/machine_panel { MachinePanel }
 
 view Page() {
-  <main class="flow narrow">
+  <main>
     <Weaves/>
-    <h1>"Test Seams"</h1>
-    <Mat fabric={sample.machine.fabric} stitches={sample.stitches()}/>
+    <header class="masthead"><h1>"Test Seams"</h1></header>
+    <div class="workbench">
+      <MachinePanel/>
+      <section class="panel" aria-label="The test seam">
+        <Mat fabric={bench.seam.machine.fabric} stitches={bench.stitches}/>
+      </section>
+    </div>
   </main>
 }

@@ -1,9 +1,77 @@
-import test_tabs { css, open_tab }
+import test_tabs { css, open_tab, wait }
+import ./helpers { click_each, loops_underneath, notice, rethread, rethread_properly, sew }
 
 with test_tabs
 
 test "the page opens on a seam with loops of upper thread underneath" {
   tab = open_tab("/")
-  expect tab.count(css(".face-underside .loop .thread-upper")) == 14
+  expect loops_underneath(tab) == 14
   expect tab.count(css(".face-top .loop")) == 0
+}
+
+test "the loops outlast the bobbin, the dial and rethreading, until that's done with the foot up" {
+  tab = open_tab("/")
+  tab.click("Rethread bobbin")
+  tab.type("Upper tension", "5")
+  rethread(tab)
+  sew(tab)
+  expect loops_underneath(tab) == 14
+  rethread_properly(tab)
+  sew(tab)
+  expect tab.count(css(".loop, .knot, .fold")) == 0 and tab.count(css(".lock")) == 14
+}
+
+test "a guide that's out of turn is refused, and the page says which is next" {
+  tab = open_tab("/")
+  click_each(tab, ["Tension discs", "Take-up lever"])
+  expect notice(tab) == "The guides go in order. Next, thread the tension discs."
+  expect tab.count(css(".guides [aria-pressed=true]")) == 1
+}
+
+test "a double click on the next guide threads it" {
+  tab = open_tab("/")
+  tab.click("Tension discs")
+  tab.double_click("Tension discs")
+  expect tab.count(css(".guides [aria-pressed=true]")) == 2
+}
+
+test "a new needle has to be threaded before it sews" {
+  tab = open_tab("/")
+  rethread_properly(tab)
+  tab.click("Fine 70")
+  sew(tab)
+  expect notice(tab) == "It can’t sew yet. Next, thread the needle’s eye."
+  expect loops_underneath(tab) == 14
+}
+
+test "too much tension on voile draws bobbin thread on top, and folds on both faces" {
+  tab = open_tab("/")
+  rethread_properly(tab)
+  click_each(tab, ["Voile", "Fine 70", "Needle’s eye"])
+  sew(tab)
+  expect tab.count(css(".face-top .knot .thread-lower")) == 14
+  expect tab.count(css(".face-underside .knot")) == 0
+  expect tab.count(css(".face-top .fold")) == 7 and tab.count(css(".face-underside .fold")) == 7
+  expect tab.count(css(".mat .cloth-voile")) == 4
+}
+
+test "a skipped stitch leaves a hole on each face, and no lock in the cross section" {
+  tab = open_tab("/")
+  rethread_properly(tab)
+  tab.click("Jersey")
+  sew(tab)
+  expect tab.count(css(".face-top .skipped")) == 4
+    and tab.count(css(".face-underside .skipped")) == 4
+  expect tab.count(css(".lock")) == 10 and tab.count(css(".face-top .spans .thread")) == 10
+}
+
+test "the seam appears a stitch at a time, and a change partway through doesn't alter it" {
+  tab = open_tab("/")
+  rethread_properly(tab)
+  tab.click("Sew a test seam")
+  wait(650ms)
+  expect tab.count(css(".lock")) == 5
+  tab.click("Foot up")
+  wait(2s)
+  expect tab.count(css(".lock")) == 14 and loops_underneath(tab) == 0
 }

@@ -1,0 +1,124 @@
+// The controls for all that can be done to the machine.
+import ../bench
+import ../rules/fabric { Fabric }
+import ../rules/machine { max_dial }
+import ../rules/needle { NeedleKind }
+import ../rules/threading { Guide }
+
+pub view Controls() {
+  <div class="controls">
+    <GuideList/>
+    <FootSwitch/>
+    <TensionDial/>
+    <Group title="Bobbin">
+      <button class="small" on.click={bench.adjust(:thread_bobbin(:under_spring))}>
+        "Rethread bobbin"
+      </button>
+    </Group>
+    <NeedleChoice/>
+    <ScrapChoice/>
+  </div>
+}
+
+view Group(title: Str, children: view(), ...div) {
+  <div class="group" role="group" aria-label={title} ...>
+    <span class="eyebrow" aria-hidden="true">{title}</span>
+    children()
+  </div>
+}
+
+view GuideList() {
+  live threading = bench.machine.threading
+
+  <Group title="Upper thread, in this order" class="whole-row">
+    <ol class="guides">
+      for guide in Guide.all {
+        <li>
+          <button
+            class="plain"
+            class.next={@threading.next_guide() == guide}
+            aria-label={guide.label}
+            aria-pressed={@threading.has_visited(guide)}
+            // The second click of a double click would undo the first.
+            on.click={if event.click_count < 2 { bench.toggle_guide(guide) }}
+          >
+            <b>"{Int(guide) + 1}"</b>
+            {guide.label}
+          </button>
+        </li>
+      }
+    </ol>
+  </Group>
+}
+
+view FootSwitch() {
+  <Group title="Presser foot">
+    <div class="segmented">
+      <button
+        class="small"
+        aria-pressed={bench.machine.foot == :raised}
+        on.click={bench.adjust(:move_foot(:raised))}
+      >
+        "Foot up"
+      </button>
+      <button
+        class="small"
+        aria-pressed={bench.machine.foot == :lowered}
+        on.click={bench.adjust(:move_foot(:lowered))}
+      >
+        "Foot down"
+      </button>
+    </div>
+  </Group>
+}
+
+view TensionDial() {
+  <Group title="Upper tension: {bench.machine.dial}" class="grow">
+    <div class="slider">
+      <small>"Loose"</small>
+      <input
+        type="range"
+        aria-label="Upper tension"
+        min="0"
+        max={max_dial}
+        value={bench.machine.dial}
+        on.input={bench.adjust(:turn_dial(value))}
+      />
+      <small>"Tight"</small>
+    </div>
+  </Group>
+}
+
+view NeedleChoice() {
+  <Group title="Fit a new needle">
+    <div class="choices">
+      for kind in NeedleKind.all {
+        <button
+          class="small"
+          aria-pressed={bench.machine.needle?.kind == kind}
+          on.click={bench.adjust(:fit_needle(kind))}
+        >
+          {kind.label}
+        </button>
+      }
+      <button class="small link" on.click={bench.adjust(:turn_needle)}>"Turn needle round"</button>
+    </div>
+  </Group>
+}
+
+view ScrapChoice() {
+  <Group title="Next scrap">
+    <div class="choices">
+      for fabric in Fabric.all {
+        <button
+          class="small"
+          aria-pressed={bench.machine.fabric == fabric}
+          on.click={bench.adjust(:take_scrap(fabric))}
+        >
+          <span class="swatch cloth-{fabric.name}"></span>
+          {fabric.label}
+        </button>
+      }
+    </div>
+  </Group>
+}

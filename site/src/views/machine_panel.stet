@@ -1,0 +1,18 @@
+// The half of the page where the machine is threaded, adjusted and run.
+import icons { Icon }
+import ../bench
+import ./controls { Controls }
+
+pub view MachinePanel() {
+  <section class="panel" aria-label="The machine">
+    <div class="run-bar">
+      <p class="notice" class.refused={bench.notice.is_refusal} role="status">
+        {bench.notice.text}
+      </p>
+      <button class="primary" on.click={bench.sew()}>
+        <Icon name={icons.play}/>"Sew a test seam"
+      </button>
+    </div>
+    <Controls/>
+  </section>
+}
