@@ -11,7 +11,7 @@
   --flawed: light-dark(#a82a14, #ff9a88);
 }
 
-body { background: light-dark(#f5efe3, #171513); }
+html, body { background: light-dark(#f5efe3, #171513); }
 
 .panel {
   container-type: inline-size;

@@ -1,3 +1,4 @@
+import widgets/tooltips
 import ./bench
 import ./pictures/mat { Mat }
 import ./pictures/materials { Weaves }
@@ -6,6 +7,7 @@ import ./views/machine_panel { MachinePanel }
 view Page() {
   <main>
     <Weaves/>
+    <tooltips.Tooltips/>
     <header class="masthead"><h1>"Test Seams"</h1></header>
     <div class="workbench">
       <MachinePanel/>

@@ -16,7 +16,7 @@
 
 .guides button {
   display: grid;
-  grid-template-columns: 1.3rem min-content;
+  grid-template-columns: 1.3rem 1fr;
   gap: 0.35rem;
   align-items: center;
   width: 100%;

@@ -2,9 +2,11 @@
 import icons { Icon }
 import ../bench
 import ./controls { Controls }
+import ./machine_picture { MachinePicture }
 
 pub view MachinePanel() {
   <section class="panel" aria-label="The machine">
+    <MachinePicture/>
     <div class="run-bar">
       <p class="notice" class.refused={bench.notice.is_refusal} role="status">
         {bench.notice.text}

@@ -1,0 +1,18 @@
+.stage {
+  position: relative;
+  background: linear-gradient(light-dark(#fdf8ec, #34302a), light-dark(#f0e3c8, #26221d) 97.5%, #b98a54 0);
+  user-select: none;
+}
+
+svg { display: block; width: 100%; --gauge: 2.2px; }
+text { fill: var(--foreground); font-size: 13px; text-anchor: middle; }
+
+.target { cursor: pointer; }
+.halo { fill: transparent; }
+.target:hover .halo { fill: #fff5; }
+.numeral { fill: #fffdf7; stroke: #4d565d; }
+.numeral + text { fill: #222; font-weight: 700; }
+.visited .numeral { fill: var(--upper-thread-dark); stroke: #fff; }
+.visited .numeral + text { fill: #fff; }
+.next .numeral { fill: var(--chalk); }
+.next .halo { fill: #ffd25740; stroke: #e9a800; stroke-width: 3; }
