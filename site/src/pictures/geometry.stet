@@ -7,6 +7,8 @@ pub fn Point.new(x: F64, y: F64) -> Point { Point { x, y } }
 
 pub fn Point.toward(self, other: Point, share: F64) -> Point { self + (other - self) * share }
 
+pub fn Point.distance_to(self, other: Point) -> F64 { (@x - other.x).hypot(@y - other.y) }
+
 pub fn Point.svg(self) -> Text { "{@x.round_to(1)} {@y.round_to(1)}" }
 
 pub fn polygon(corners: [Point]) -> Text { "M {corners.map(point => point.svg()).join(" L ")} Z" }

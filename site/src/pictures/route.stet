@@ -5,6 +5,7 @@ import ./geometry { Point }
 pub const width = 680.0
 pub const height = 366.0
 
+const catch_radius = 26.0
 const spool = Point(503.0, 36.0)
 
 pub table place_of(guide: Guide) -> Point {
@@ -44,4 +45,23 @@ pub table badge_offset(guide: Guide) -> Point {
   :take_up      => Point(26.0, 0.0)
   :bar_guide    => Point(48.0, 0.0)
   :eye          => Point(46.0, -4.0)
+}
+
+// The guide that's nearest to a point, if it's near enough to catch the thread.
+pub fn guide_at(point: Point) -> Guide? {
+  Guide.all
+    .filter(guide => place_of(guide).distance_to(point) <= catch_radius)
+    .min_by(guide => place_of(guide).distance_to(point).to_int_clamped())
+}
+
+// Where the thread's loose end hangs while nobody holds it.
+pub fn resting_end(threading: Threading) -> Point {
+  last = Guide.all.last_where(guide => threading.has_visited(guide)) else return Point(430.0, 36.0)
+  place_of(last) + match last {
+    :top_guide => Point(-62.0, -4.0)
+    :discs => Point(10.0, 48.0)
+    :check_spring => Point(-28.0, -40.0)
+    :take_up => Point(-4.0, 66.0)
+    :bar_guide | :eye => Point(-66.0, 16.0)
+  }
 }

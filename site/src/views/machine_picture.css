@@ -16,3 +16,21 @@ text { fill: var(--foreground); font-size: 13px; text-anchor: middle; }
 .visited .numeral + text { fill: #fff; }
 .next .numeral { fill: var(--chalk); }
 .next .halo { fill: #ffd25740; stroke: #e9a800; stroke-width: 3; }
+
+.handle {
+  position: absolute;
+  display: grid;
+  place-items: center;
+  width: 1.9rem;
+  height: 1.9rem;
+  border: 2px solid var(--upper-thread);
+  border-radius: 50%;
+  background: #fff;
+  box-shadow: 0 2px 6px #0005;
+  color: var(--upper-thread-dark);
+  cursor: grab;
+  translate: -50% -50%;
+  touch-action: none;
+}
+
+.handle:active { cursor: grabbing; }

@@ -1,14 +1,55 @@
 // The picture of the machine, on which it can be threaded.
+import icons { Icon }
 import ../bench
 import ../pictures/body { Body }
 import ../pictures/close_ups { CloseUps }
+import ../pictures/geometry { Point }
 import ../pictures/materials { Thread }
 import ../pictures/route
 import ../rules/threading { Guide }
 import ../words/looking
 
+// Where the thread's end is, for as long as it's being dragged.
+var held_end: Point? = none
+
+// There's no loose end once the needle is threaded.
+live loose_end: Point? = if bench.machine.can_sew() {
+  none
+} else {
+  @held_end else route.resting_end(bench.machine.threading)
+}
+
+live thread_path =
+  route.thread_path(bench.machine.threading) + (@loose_end.map(end => " L {end.svg()}") else "")
+
+// Only the next guide catches the thread, so that it can be carried past the others.
+fn drag_end(event: PointerEvent) {
+  if @held_end is none { return }
+  pointer = Point(event.x, event.y) * (route.width / event.width)
+  @held_end = Point(pointer.x.clamp(0.0, route.width), pointer.y.clamp(0.0, route.height))
+  if route.guide_at(pointer) is some(guide) and guide == bench.machine.threading.next_guide() {
+    bench.adjust(:lead(guide))
+  }
+}
+
+// Letting go on a later guide is an attempt to thread it, so the bench says why that can't be done.
+fn drop_end() {
+  end = @held_end else return
+  @held_end = none
+  if route.guide_at(end) is some(guide) and not bench.machine.threading.has_visited(guide) {
+    bench.adjust(:lead(guide))
+  }
+}
+
+// The handle goes when the needle is threaded, and so never hears the pointer let go.
+task let_go_when_threaded {
+  run while bench.machine.can_sew()
+
+  @held_end = none
+}
+
 pub view MachinePicture() {
-  <div class="stage">
+  <div class="stage" on.pointermove={drag_end(event)}>
     <svg
       viewBox="0 0 {route.width} {route.height}"
       role="group"
@@ -18,13 +59,30 @@ pub view MachinePicture() {
       <g aria-hidden="true">
         <Body machine={bench.machine} is_running={bench.is_sewing}/>
         <g class="route">
-          <Thread strand={:upper} path={route.thread_path(bench.machine.threading)}/>
+          <Thread strand={:upper} path={@thread_path}/>
         </g>
         <FootLever/>
         for guide in Guide.all { <GuideMarker guide={guide}/> }
       </g>
       <CloseUps machine={bench.machine}/>
     </svg>
+    if @loose_end is some(end) { <Handle end={end}/> }
+  </div>
+}
+
+// This lies over the picture, so that a finger can drag it and still scroll by all the rest.
+view Handle(end: Point) {
+  <div
+    class="handle"
+    aria-hidden="true"
+    style.left="{100.0 * end.x / route.width}%"
+    style.top="{100.0 * end.y / route.height}%"
+    on.pointerdown={if event.button == 0 { @held_end = end }}
+    on.pointermove={}
+    on.pointerup={drop_end()}
+    on.pointercancel={@held_end = none}
+  >
+    <Icon name={icons.hand_grab}/>
   </div>
 }
 

@@ -1,5 +1,5 @@
-import test_tabs { css, open_tab, role }
-import ../helpers { click_each, rethread_properly }
+import test_tabs { BrowserTab, css, open_tab, role }
+import ../helpers { click_each, notice, rethread_properly }
 
 with test_tabs
 
@@ -23,4 +23,40 @@ test "the picture follows the dial and the needle" {
   click_each(tab, ["Jeans 100", "Turn needle round"])
   expect tab.is_visible(role(:img, "A new Jeans 100, with its flat side to the front."))
   expect tab.count(css(".flat")) == 1
+}
+
+fn pick_up_thread(tab: BrowserTab) {
+  tab.hover(css(".handle"))
+  tab.pointer_down()
+}
+
+fn carry_to(tab: BrowserTab, guide: Guide) {
+  place = route.place_of(guide) * (tab.bounding_box(css(".stage")).width / route.width)
+  tab.point_at(css(".stage"), place.x, place.y)
+}
+
+test "the thread can be dragged through every guide in one go" {
+  tab = open_tab("/")
+  click_each(tab, ["Foot up", "Top guide"])
+  pick_up_thread(tab)
+  for guide in Guide.all { carry_to(tab, guide) }
+  tab.pointer_up()
+  expect tab.count(css(".visited")) == 6 and tab.count(css(".handle")) == 0
+
+  // That drag is over, so the pointer doesn't take the thread with it next time.
+  tab.click("Needle’s eye")
+  carry_to(tab, :bar_guide)
+  carry_to(tab, :eye)
+  expect tab.count(css(".visited")) == 5
+}
+
+test "a dragged thread passes over a later guide, and is refused if it's dropped there" {
+  tab = open_tab("/")
+  tab.click("Top guide")
+  pick_up_thread(tab)
+  for guide in [Guide.discs, :top_guide, :take_up] { carry_to(tab, guide) }
+  tab.pointer_up()
+  expect notice(tab) == "The guides go in order. Next, thread the tension discs."
+  carry_to(tab, :discs)
+  expect tab.count(css(".visited")) == 1
 }
