@@ -1,8 +1,7 @@
 import widgets/tooltips
-import ./bench
-import ./pictures/mat { Mat }
 import ./pictures/materials { Weaves }
 import ./views/machine_panel { MachinePanel }
+import ./views/seam_panel { SeamPanel }
 
 view Page() {
   <main>
@@ -11,9 +10,7 @@ view Page() {
     <header class="masthead"><h1>"Test Seams"</h1></header>
     <div class="workbench">
       <MachinePanel/>
-      <section class="panel" aria-label="The test seam">
-        <Mat fabric={bench.seam.machine.fabric} stitches={bench.stitches}/>
-      </section>
+      <SeamPanel/>
     </div>
   </main>
 }

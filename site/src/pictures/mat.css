@@ -10,7 +10,11 @@
 
 text { fill: #cfe3da; font-size: 12px; }
 .caption { font-weight: 700; letter-spacing: 0.12em; text-transform: uppercase; }
-.stitch-number { text-anchor: middle; }
+
+.column { cursor: pointer; text-anchor: middle; }
+.column rect { fill: transparent; }
+.column:hover rect { fill: #ffffff1c; }
+.inspected rect { stroke: var(--chalk); stroke-width: 1.5; stroke-dasharray: 6 4; }
 
 @media (max-width: 600px) {
   text { font-size: 18px; }

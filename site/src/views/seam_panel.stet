@@ -1,0 +1,42 @@
+// The half of the page where a test seam is read.
+import icons { Icon }
+import extra/zoomable { Zoomable }
+import ../bench
+import ../pictures/mat { Mat }
+import ../rules/sewing { Position, stitch_count }
+import ../words/seams
+
+var inspected: Position = 5
+
+pub view SeamPanel() {
+  <section class="panel" id="seam" aria-label="The test seam">
+    <Zoomable label="The test seam, to zoom in on" class="magnifier">
+      <Mat
+        fabric={bench.seam.machine.fabric}
+        stitches={bench.stitches}
+        inspected={edit @inspected}
+      />
+    </Zoomable>
+    <Inspector/>
+  </section>
+}
+
+fn inspect_along(stitches: Int) { @inspected = (@inspected + stitches).floor_mod(stitch_count) }
+
+view Inspector() {
+  <div class="inspector">
+    <button class="ghost icon small" aria-label="Previous stitch" on.click={inspect_along(-1)}>
+      <Icon name={icons.chevron_left}/>
+    </button>
+    <button class="ghost icon small" aria-label="Next stitch" on.click={inspect_along(1)}>
+      <Icon name={icons.chevron_right}/>
+    </button>
+    <p class="reading" aria-live="polite">
+      <b>"Stitch {@inspected + 1}. "</b>
+      {
+        bench.stitches.get(@inspected).map(stitch => seams.reading(stitch))
+          else "It hasn’t been sewn yet."
+      }
+    </p>
+  </div>
+}

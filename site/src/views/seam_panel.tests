@@ -1,0 +1,37 @@
+import test_tabs { BrowserTab, css, open_tab }
+import ../helpers { rethread_properly, sew }
+
+with test_tabs
+
+test "a stitch is picked on the drawing or by the arrows, which wrap round" {
+  tab = open_tab("/")
+  expect tab.texts(css(".reading"))
+    == ["Stitch 6. The upper thread hangs in a loop below the cloth."]
+  rethread_properly(tab)
+  sew(tab)
+  tab.click(css(".column-1 rect"))
+  expect tab.texts(css(".reading"))
+    == ["Stitch 1. The threads lock 48% of the way down, out of sight."]
+  tab.click("Previous stitch")
+  expect tab.texts(css(".reading"))
+    == ["Stitch 14. The threads lock 51% of the way down, out of sight."]
+}
+
+// How far down the cloth the upper thread is drawn to reach at the sixth stitch, as a percentage.
+fn drawn_depth(tab: BrowserTab) -> F64 {
+  top = tab.bounding_box(css(".section > :nth-child(1)"))
+  thread = tab.bounding_box(css(":nth-child(6 of .lock)"))
+  100.0 * (thread.y + thread.height - top.y) / (2.0 * top.height)
+}
+
+test "the cross section draws the lock at the depth that's worked out" {
+  tab = open_tab("/")
+  rethread_properly(tab)
+  for (dial, depth) in [(3, 75.0), (4, 50.0), (5, 25.0)] {
+    tab.type("Upper tension", "{dial}")
+    sew(tab)
+
+    // The thread goes 5 units past the lock, in cotton that's drawn 41 thick.
+    expect drawn_depth(tab).is_near(depth + 12.0, 5.0)
+  }
+}
