@@ -1,6 +1,7 @@
 // The machine on the bench, and the seams that it has sewn.
+import ./rules/fault { Part }
 import ./rules/machine { Machine, Step }
-import ./rules/seam { Seam }
+import ./rules/seam { Finding, Seam }
 import ./rules/sewing { stitch_count }
 import ./rules/threading { Guide }
 import ./words/steps
@@ -10,8 +11,12 @@ const first_machine = Machine.ready(:cotton, :universal, 4).rethreaded(:lowered)
 
 pub data Notice { text: Text, is_refusal: Bool = false }
 
+// A seam's causes are kept back until the learner has had the chance to work them out.
+pub type Answer = pending | blamed(Part) | passed
+
 pub var machine = first_machine
 pub var seam = Seam { machine: first_machine }
+pub var answer = Answer.pending
 pub var notice = Notice { text: "Change one thing at a time, and sew a test seam after each." }
 
 // This is less than the whole seam while the machine is running.
@@ -19,6 +24,9 @@ var stitches_sewn = stitch_count
 
 pub live is_sewing = @stitches_sewn < stitch_count
 pub live stitches = @seam.stitches()[..@stitches_sewn].list()
+pub live findings: List<Finding> = if @answer == :pending { [] } else { @seam.findings() }
+
+pub fn give_answer(given: Answer) { @answer = given }
 
 pub fn adjust(step: Step) {
   // A seam comes from one state of the machine, so any that's under way is finished first.
@@ -43,6 +51,7 @@ pub action sew() {
   }
 
   @seam = Seam { machine: @machine }
+  @answer = :pending
   @notice = Notice { text: "Read both sides of the new seam before you change anything." }
   @stitches_sewn = 0
   while @is_sewing {

@@ -15,6 +15,8 @@ text { fill: #cfe3da; font-size: 12px; }
 .column rect { fill: transparent; }
 .column:hover rect { fill: #ffffff1c; }
 .inspected rect { stroke: var(--chalk); stroke-width: 1.5; stroke-dasharray: 6 4; }
+.pin circle { fill: var(--chalk); }
+.pin text { fill: #222; font-size: 13px; font-weight: 700; }
 
 @media (max-width: 600px) {
   text { font-size: 18px; }

@@ -1,5 +1,6 @@
 // A seam's top, cross section and underside, laid out one above another on a cutting mat.
 import ../rules/fabric { Fabric }
+import ../rules/seam { Finding }
 import ../rules/sewing { Position, stitch_count }
 import ../rules/stitch { Stitch }
 import ./face { Face }
@@ -9,7 +10,7 @@ import ./section { Section }
 
 const height = 456
 
-pub view Mat(fabric: Fabric, stitches: [Stitch], edit inspected: Position) {
+pub view Mat(fabric: Fabric, stitches: [Stitch], findings: [Finding], edit inspected: Position) {
   <svg
     class="mat"
     viewBox="0 0 {scrap.width} {height}"
@@ -28,6 +29,7 @@ pub view Mat(fabric: Fabric, stitches: [Stitch], edit inspected: Position) {
     for position in 0..stitch_count {
       <Column
         position={position}
+        findings={findings}
         is_inspected={position == @inspected}
         on.pick={@inspected = position}
       />
@@ -42,8 +44,8 @@ view Legend() {
   <text x="364" y="28">"bobbin thread"</text>
 }
 
-// A band that picks out one stitch in all three drawings.
-view Column(position: Position, is_inspected: Bool, on.pick) {
+// A band that picks out one stitch in all three drawings, with a pin for each of its findings.
+view Column(position: Position, findings: [Finding], is_inspected: Bool, on.pick) {
   <g
     class="column column-{position + 1}"
     class.inspected={is_inspected}
@@ -52,5 +54,27 @@ view Column(position: Position, is_inspected: Bool, on.pick) {
   >
     <rect x={-scrap.pitch / 2.0} y="36" width={scrap.pitch} height={height - 39} rx="8"/>
     <text y="425">"{position + 1}"</text>
+    <Pins letters={letters_at(position, findings)}/>
   </g>
+}
+
+view Pins(letters: [Text]) {
+  for i, letter in letters key i {
+    <g class="pin" transform="translate({20 * i - 10 * (letters.size - 1)} 440)">
+      <circle r="9.5"/>
+      <text y="4.5">{letter}</text>
+    </g>
+  }
+}
+
+// A finding has the same letter on the mat as in the debrief.
+pub fn pin_letter(index: Int) -> Text { "{Char(u8(index) + 'A')}" }
+
+fn letters_at(position: Position, findings: [Finding]) -> List<Text> {
+  var letters = List<Text>()
+  for index, finding in findings {
+    if finding.positions.has(position) { letters.push(pin_letter(index)) }
+  }
+
+  letters
 }

@@ -5,6 +5,7 @@ import ../bench
 import ../pictures/mat { Mat }
 import ../rules/sewing { Position, stitch_count }
 import ../words/seams
+import ./debrief { Debrief }
 
 var inspected: Position = 5
 
@@ -14,10 +15,12 @@ pub view SeamPanel() {
       <Mat
         fabric={bench.seam.machine.fabric}
         stitches={bench.stitches}
+        findings={bench.findings}
         inspected={edit @inspected}
       />
     </Zoomable>
     <Inspector/>
+    <Debrief/>
   </section>
 }
 

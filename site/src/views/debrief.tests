@@ -1,0 +1,51 @@
+import test_tabs { css, open_tab, role }
+import ../helpers { click_each, rethread_properly, sew }
+
+with test_tabs
+
+test "blaming the bobbin for loops underneath is answered with their real cause" {
+  tab = open_tab("/")
+  expect tab.texts(css(".symptoms")) == ["14 loops underneath"]
+  expect tab.count(css(".findings li, .pin")) == 0
+  tab.click(role(:button, "Bobbin"))
+  expect tab.has_text(css(".reply"), "that’s the upper thread")
+  expect tab.texts(css(".findings h3")) == ["Thread not in the tension discs"]
+  expect tab.texts(css(".evidence")) == ["14 loops underneath, at stitches 1–14"]
+  expect tab.count(css(".mat .pin")) == 14
+}
+
+test "the debrief is about the machine as it sewed, and a new seam asks again" {
+  tab = open_tab("/")
+  rethread_properly(tab)
+  tab.click("Upper threading")
+  expect tab.texts(css(".reply")) == ["Yes, the upper threading left its mark on this seam."]
+  tab.click("Foot up")
+  sew(tab)
+  tab.click("Upper threading")
+  expect tab.texts(css(".reply")) == ["No, it wasn’t the upper threading."]
+  expect tab.texts(css(".findings h3")) == ["Presser foot left up"]
+}
+
+test "with several faults, each stitch is pinned to the causes of its own flaws" {
+  tab = open_tab("/")
+  click_each(tab, ["Jersey", "Jeans 100"])
+  rethread_properly(tab)
+  tab.type("Upper tension", "6")
+  sew(tab)
+  expect tab.texts(css(".symptoms")) == ["10 knots on top, 4 skipped stitches, 10 puckers"]
+  tab.click("Just tell me")
+  expect tab.texts(css(".findings h3")) == [
+    "Needle too thick",
+    "Wrong point for a knit",
+    "Upper tension too high",
+    "Upper tension too high",
+  ]
+  expect tab.texts(css(".evidence")) == [
+    "3 puckers, at stitches 3, 7, 11",
+    "4 skipped stitches, at stitches 3, 7–8, 13",
+    "10 knots on top, at stitches 1–2, 4–6, 9–12, 14",
+    "7 puckers, at stitches 2, 4, 6, 8, 10, 12, 14",
+  ]
+  pins = [1, 2, 3, 8].map(number => tab.texts(css(".column-{number} .pin")).join(""))
+  expect pins == ["C", "CD", "AB", "BD"]
+}

@@ -1,0 +1,57 @@
+// How the debrief explains what went wrong.
+import ../rules/fault { Part }
+import ../rules/seam { Finding, Seam }
+import ../rules/sewing { Position }
+
+// Says how the cause led to the flaw.
+pub fn explanation(finding: Finding) -> Str {
+  match finding.cause {
+    :missed_discs => "It was threaded with the foot down, so the closed discs never took the thread in. Nothing holds it tight enough to draw each loop back up, and the dial does nothing."
+    :off_take_up => "This lever draws each loop back up once it has gone round the bobbin. Without it, the loop stays where the hook dropped it."
+    :off_bar_guide => "The guide keeps the thread in the needle’s groove. Out of it, the loop sometimes twists away from the hook."
+    :loose_bobbin =>
+      "Nothing holds the bobbin thread back, so the upper thread hauls it right through the cloth."
+    :foot_raised => "A raised foot holds the tension discs apart. That’s right for threading, but leaves no tension for sewing."
+    :needle_backward => "The hook reaches the thread through a notch in the back of the needle. With the notch facing away, it mostly misses."
+    :needle_too_fine =>
+      "A thin needle bends in heavy cloth, and carries the thread out of the hook’s reach."
+    :needle_too_thick =>
+      "A thick needle shoves fine yarns aside, until the cloth has nowhere to go but up."
+    :needs_ballpoint => "A sharp point snags a knit, which rides up with the needle, so no loop forms for the hook to catch."
+    :needle_blunt => "A blunt point punches the cloth down before it goes through, which spoils the loop that the hook has to catch."
+    :tension_low => "The upper thread loses its tug of war with the bobbin thread, so the lock is never drawn up into the cloth."
+    :tension_high if finding.flaw == :pucker => "The thread is pulled harder than this cloth can resist, so it gathers the seam like a drawstring."
+    :tension_high =>
+      "The upper thread wins its tug of war by too much, and drags the bobbin thread to the top."
+    :no_needle | :unthreaded => "A machine can’t sew without a threaded needle."
+  }
+}
+
+pub fn reply(seam: Seam, guess: Part) -> Text {
+  match seam.judge(guess) {
+    :right => "Yes, {guess.noun} left its mark on this seam."
+    :hidden => "Something is wrong with {guess.noun} too, but it isn’t what you’re seeing here."
+    :wrong if guess == :bobbin and seam.count(:loop_below) > 0 => "Nearly everyone blames the bobbin. But look at the color of those loops: that’s the upper thread."
+    :wrong => "No, it wasn’t {guess.noun}."
+  }
+}
+
+// Names stitches as a person counts them, from 1, with each run of neighbors as a range.
+pub fn stitch_numbers(positions: [Position]) -> Text {
+  var runs = List<(Int, Int)>()
+  for position in positions {
+    number = position + 1
+    if edit runs.last() is some(run) and run.1 == number - 1 {
+      run.1 = number
+    } else {
+      runs.push((number, number))
+    }
+  }
+
+  noun = if positions.size == 1 { "stitch" } else { "stitches" }
+  ranges = runs.map(((first, last)) => if first == last { "{first}" } else { "{first}–{last}" })
+  "{noun} {ranges.join(", ")}"
+}
+
+expect stitch_numbers([2, 6, 7, 8, 12]) == "stitches 3, 7–9, 13"
+expect stitch_numbers([0]) == "stitch 1"
