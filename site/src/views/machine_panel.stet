@@ -2,6 +2,7 @@
 import icons { Icon }
 import ../bench
 import ./controls { Controls }
+import ./hint_card { HintCard }
 import ./machine_picture { MachinePicture }
 
 pub view MachinePanel() {
@@ -11,10 +12,14 @@ pub view MachinePanel() {
       <p class="notice" class.refused={bench.notice.is_refusal} role="status">
         {bench.notice.text}
       </p>
+      <button on.click={bench.ask_for(if bench.help == :nothing { :nudge } else { :instruction })}>
+        <Icon name={icons.lightbulb}/>"Hint"
+      </button>
       <button class="primary" on.click={bench.sew()}>
         <Icon name={icons.play}/>"Sew a test seam"
       </button>
     </div>
+    if bench.help != :nothing { <HintCard/> }
     <Controls/>
   </section>
 }

@@ -1,0 +1,23 @@
+import icons { Icon }
+import ../bench
+import ../words/hints
+
+pub view HintCard() {
+  <div class="hint" tabindex="-1">
+    <p role="status">
+      match bench.hint {
+        none => "Nothing is wrong for {bench.machine.fabric.name}. Sew a test seam, and see."
+        some(hint) if bench.help == :instruction => "{hints.instruction(hint.step)}"
+        some(hint) => "{hints.nudge(hint.fault)}"
+      }
+    </p>
+    if bench.hint is not none and bench.help == :nudge {
+      <button class="small link" on.click={bench.ask_for(:instruction)}>
+        "Tell me what to do"
+      </button>
+    }
+    <button class="ghost icon small" aria-label="Close the hint" on.click={bench.ask_for(:nothing)}>
+      <Icon name={icons.x}/>
+    </button>
+  </div>
+}

@@ -1,0 +1,36 @@
+// A hint comes in two strengths: a nudge toward the fault, and then the very next thing to do.
+import ../rules/fault { Fault }
+import ../rules/machine { Step }
+
+pub table nudge(fault: Fault) -> Str {
+  :missed_discs     => "Look closely at the tension discs. The thread can only get between them if it’s threaded while the foot is up."
+  :off_take_up      => "Follow the thread upward from the check spring. Does it reach the take-up lever?"
+  :off_bar_guide    => "Follow the thread down to the needle. Is it still in the guide just above it?"
+  :no_needle        => "The machine needs a needle. The heavier the cloth, the higher its number should be."
+  :unthreaded       => "Lead the thread through the rest of the guides. The foot has to be up when it goes into the tension discs."
+  :loose_bobbin     => "Look closely at the bobbin. Its thread needs tension too, which comes from a little spring."
+  :foot_raised      => "The tension discs stay apart for as long as the presser foot is up."
+  :needle_backward  => "Look closely at the needle. You shouldn’t be able to see its flat side from the front."
+  :needle_too_fine  => "This is heavy cloth. Is the needle stout enough to go through without bending?"
+  :needle_too_thick => "Think about the size of the hole that this needle makes in such light cloth."
+  :needs_ballpoint  => "Jersey is knitted, and needs a point that slides between its yarns."
+  :needle_blunt     => "Look closely at the needle’s point."
+  :tension_low      => "The threading is right, but the upper thread isn’t pulling hard enough to lift the lock into this cloth."
+  :tension_high     => "The threading is right, but the upper thread is pulling too hard for this cloth."
+}
+
+pub fn instruction(step: Step) -> Text {
+  match step {
+    :lead(guide) => "Lead the thread to {guide.noun}, number {Int(guide) + 1}."
+    :pull_out_of(guide) =>
+      "Press number {Int(guide) + 1}, to pull the thread back as far as {guide.noun}."
+    :move_foot(:raised) => "Raise the presser foot, to part the tension discs."
+    :move_foot(:lowered) => "Lower the presser foot."
+    :turn_dial(dial) => "Set the upper tension to {dial}."
+    :fit_needle(kind) => "Fit a new {kind.label} needle."
+    :turn_needle => "Turn the needle round."
+    :thread_bobbin(:under_spring) => "Rethread the bobbin."
+    :slip(_) | :blunt_needle | :thread_bobbin(:loose) | :take_scrap(_) =>
+      panic("this step mends nothing")
+  }
+}
