@@ -1,6 +1,7 @@
 import widgets/tooltips
 import ./pictures/materials { Weaves }
 import ./views/machine_panel { MachinePanel }
+import ./views/notebook { Notebook }
 import ./views/seam_panel { SeamPanel }
 
 view Page() {
@@ -12,5 +13,6 @@ view Page() {
       <MachinePanel/>
       <SeamPanel/>
     </div>
+    <Notebook/>
   </main>
 }

@@ -1,45 +1,61 @@
 // The machine on the bench, and the seams that it has sewn.
-import ./rules/fault { Part }
 import ./rules/hint { hint_for }
 import ./rules/machine { Machine, Step }
-import ./rules/seam { Finding, Seam }
+import ./rules/seam { Finding }
+import ./rules/session { Answer, Session, Trial }
 import ./rules/sewing { stitch_count }
+import ./rules/stitch { Stitch }
 import ./rules/threading { Guide }
 import ./words/steps
 
 const stitch_time = 120ms
-const first_machine = Machine.ready(:cotton, :universal, 4).rethreaded(:lowered)
 
 pub data Notice { text: Text, is_refusal: Bool = false }
-
-// A seam's causes are kept back until the learner has had the chance to work them out.
-pub type Answer = pending | blamed(Part) | passed
-
 pub type Help = nothing | nudge | instruction
 
-pub var machine = first_machine
-pub var seam = Seam { machine: first_machine }
-pub var answer = Answer.pending
+pub var session = Session(Machine.ready(:cotton, :universal, 4).rethreaded(:lowered))
 pub var help = Help.nothing
 pub var notice = Notice { text: "Change one thing at a time, and sew a test seam after each." }
+
+// Which of the session's seams is on the mat.
+pub var shown = 0
 
 // This is less than the whole seam while the machine is running.
 var stitches_sewn = stitch_count
 
-pub live is_sewing = @stitches_sewn < stitch_count
-pub live stitches = @seam.stitches()[..@stitches_sewn].list()
-pub live findings: List<Finding> = if @answer == :pending { [] } else { @seam.findings() }
+pub live machine = @session.machine
 pub live hint = hint_for(@machine)
+pub live is_sewing = @stitches_sewn < stitch_count
+pub live trial: Trial? = @session.trials.get(@shown)
+
+pub live stitches: List<Stitch> =
+  @trial.map(it => it.seam.stitches()[..@stitches_sewn].list()) else []
+
+pub live findings: List<Finding> = if @trial is some(it) and is_explained(it) {
+  it.seam.findings()
+} else {
+  []
+}
+
+// The seam that's under the needle doesn't count until it's finished.
+pub live finished_count = @session.trials.size - if @is_sewing { 1 } else { 0 }
+
+pub fn is_explained(sewn: Trial) -> Bool { sewn.answer != :pending }
 
 pub fn ask_for(wanted: Help) { @help = wanted }
 
-pub fn give_answer(given: Answer) { @answer = given }
+pub fn give_answer(answer: Answer) { @session.give_answer(@shown, answer) }
+
+pub fn show_seam(index: Int) {
+  finish_sewing()
+  @shown = index
+}
 
 pub fn adjust(step: Step) {
   // A seam comes from one state of the machine, so any that's under way is finished first.
   finish_sewing()
   fault_before = @hint?.fault
-  @notice = match @machine.apply(step) {
+  @notice = match @session.adjust(step) {
     some(reason) => Notice { text: steps.refusal(reason, @machine), is_refusal: true }
     none => Notice { text: steps.report(step, @machine) }
   }
@@ -59,13 +75,12 @@ pub fn toggle_guide(guide: Guide) {
 pub action sew() {
   skip if running
 
-  if not @machine.can_sew() {
+  if not @session.sew() {
     @notice = Notice { text: "It can’t sew yet. {steps.what_is_next(@machine)}", is_refusal: true }
     return
   }
 
-  @seam = Seam { machine: @machine }
-  @answer = :pending
+  @shown = @session.trials.size - 1
   @help = :nothing
   @notice = Notice { text: "Read both sides of the new seam before you change anything." }
   @stitches_sewn = 0

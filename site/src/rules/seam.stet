@@ -60,6 +60,11 @@ pub fn Seam.findings(self) -> List<Finding> {
     .filter(finding => not finding.positions.is_empty())
 }
 
+pub fn Seam.causes(self) -> List<Fault> {
+  findings = @findings()
+  Fault.all.filter(cause => findings.any(finding => finding.cause == cause))
+}
+
 fn Seam.finding(self, flaw: Flaw, cause: Fault) -> Finding {
   Finding {
     flaw,
@@ -72,6 +77,6 @@ fn Seam.finding(self, flaw: Flaw, cause: Fault) -> Finding {
 pub type Verdict = right | hidden | wrong
 
 pub fn Seam.judge(self, guess: Part) -> Verdict {
-  if @findings().any(finding => finding.cause.part == guess) { return :right }
+  if @causes().any(cause => cause.part == guess) { return :right }
   if fault.faults_of(@machine).any(found => found.part == guess) { :hidden } else { :wrong }
 }

@@ -3,6 +3,7 @@ import ../bench
 import ../pictures/mat { pin_letter }
 import ../rules/fault { Part }
 import ../rules/seam { Finding }
+import ../rules/session { Trial }
 import ../words/causes
 import ../words/seams
 
@@ -10,20 +11,29 @@ pub view Debrief() {
   <div class="debrief" tabindex="-1" aria-live="polite">
     if bench.is_sewing {
       <h2>"Sewing…"</h2>
+    } else if bench.trial is some(trial) {
+      <Report trial={trial}/>
     } else {
-      <span class="eyebrow">
-        "Debrief · {bench.seam.machine.fabric.label} · dial at {bench.seam.machine.dial}"
-      </span>
-      <h2 class="symptoms">{seams.symptoms(bench.seam)}</h2>
-      if bench.seam.is_sound() {
-        <p>"Every lock is hidden inside the cloth, and the seam lies flat."</p>
-      } else if bench.answer == :pending {
-        <Question/>
-      } else {
-        <Causes/>
-      }
+      <h2>"No seam yet"</h2>
+      <p>"Fit a needle, thread the machine and set the tension. Then sew a test seam."</p>
     }
   </div>
+}
+
+view Report(trial: Trial) {
+  machine = trial.seam.machine
+
+  <span class="eyebrow">
+    "Debrief · seam {bench.shown + 1} · {machine.fabric.label} · dial at {machine.dial}"
+  </span>
+  <h2 class="symptoms">{seams.symptoms(trial.seam)}</h2>
+  if trial.seam.is_sound() {
+    <p>"Every lock is hidden inside the cloth, and the seam lies flat."</p>
+  } else if bench.is_explained(trial) {
+    <Causes trial={trial}/>
+  } else {
+    <Question/>
+  }
 }
 
 view Question() {
@@ -36,10 +46,10 @@ view Question() {
   </div>
 }
 
-view Causes() {
-  if bench.answer is :blamed(part) {
-    <p class="reply" class.right={bench.seam.judge(part) == :right}>
-      {causes.reply(bench.seam, part)}
+view Causes(trial: Trial) {
+  if trial.answer is :blamed(part) {
+    <p class="reply" class.right={trial.seam.judge(part) == :right}>
+      {causes.reply(trial.seam, part)}
     </p>
   }
   <ol class="findings">

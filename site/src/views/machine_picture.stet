@@ -91,6 +91,7 @@ view FootLever() {
 
   <g
     class="target foot-lever"
+    role="presentation"
     transform="translate(72 176)"
     on.click={bench.adjust(:move_foot(if @is_raised { :lowered } else { :raised }))}
   >
@@ -106,6 +107,7 @@ view GuideMarker(guide: Guide) {
 
   <g
     class="target marker-{guide.name}"
+    role="presentation"
     class.next={@threading.next_guide() == guide}
     class.visited={@threading.has_visited(guide)}
     transform="translate({route.place_of(guide).svg()})"

@@ -13,7 +13,7 @@ pub view SeamPanel() {
   <section class="panel" id="seam" aria-label="The test seam">
     <Zoomable label="The test seam, to zoom in on" class="magnifier">
       <Mat
-        fabric={bench.seam.machine.fabric}
+        fabric={bench.trial?.seam.machine.fabric else bench.machine.fabric}
         stitches={bench.stitches}
         findings={bench.findings}
         inspected={edit @inspected}

@@ -1,0 +1,46 @@
+// A spell of work at one machine, with a record of each seam that it has sewn.
+import ./fault { Part }
+import ./machine { Machine, Refusal, Step }
+import ./seam { Seam }
+
+// A seam's causes are kept back until the learner has had the chance to work them out.
+pub type Answer = pending | blamed(Part) | passed
+
+// `steps` are those that were taken since the seam before.
+pub data Trial { steps: List<Step>, seam: Seam, answer: Answer = :pending }
+
+pub type Session {
+  pub readonly as_found: Machine,
+  pub readonly machine: Machine,
+  pub readonly trials: List<Trial> = [],
+  untested_steps: List<Step> = [],
+}
+  // The debrief's claims rely on this.
+  claim every trial in @trials { trial.seam.machine.can_sew() }
+
+// If the machine can sew, it comes with the last seam that its owner made.
+pub fn Session.new(machine: Machine) -> Session {
+  var session = Session { as_found: machine, machine }
+  _ = session.sew()
+  session
+}
+
+pub fn Session.adjust(edit self, step: Step) -> Refusal? {
+  claim identical(@trials, old @trials)
+
+  refusal = @machine.apply(step)
+  if refusal is none { @untested_steps.push(step) }
+  refusal
+}
+
+// Returns false if the needle isn't threaded.
+pub fn Session.sew(edit self) -> Bool {
+  claim result == @machine.can_sew()
+  claim if result { @trials.last()?.seam == Seam { machine: @machine } }
+
+  if not @machine.can_sew() { return false }
+  @trials.push(Trial { steps: replace(edit @untested_steps, []), seam: Seam { machine: @machine } })
+  true
+}
+
+pub fn Session.give_answer(edit self, index: Int, answer: Answer) { @trials[index].answer = answer }

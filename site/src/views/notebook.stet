@@ -1,0 +1,78 @@
+// Every seam that has been sewn, with what was changed for it and what came of that.
+import fields
+import extra/data_table
+import ../bench
+import ../rules/seam { Seam }
+import ../words/changes
+import ../words/seams
+
+data Entry { number: Int, fabric: Text, change: Text, outcome: Text, causes: Text }
+pub Entry is fields.Fields
+
+const columns: List<data_table.Column> = [
+  data_table.column("number", "Seam"),
+  data_table.column("fabric", "Scrap"),
+  data_table.column("change", "What was changed", sortable: false, cell_class: "wrap"),
+  data_table.column("outcome", "What it showed", sortable: false, cell_class: "wrap"),
+  data_table.column("causes", "Why", sortable: false, cell_class: "wrap"),
+]
+
+fn entry_at(index: Int) -> Entry {
+  trial = bench.session.trials[index]
+  previous = bench.session.trials.get(index - 1)?.seam
+  is_unchanged = previous is some(seam) and seam.stitches() == trial.seam.stitches()
+  Entry {
+    number: index + 1,
+    fabric: trial.seam.machine.fabric.label,
+    change: changes.summary(previous?.machine else bench.session.as_found, trial),
+    outcome: seams.symptoms(trial.seam) + if is_unchanged { ", just as before" } else { "" },
+    causes: if trial.seam.is_sound() or bench.is_explained(trial) {
+      causes_of(trial.seam)
+    } else {
+      "Not worked out yet"
+    },
+  }
+}
+
+fn causes_of(seam: Seam) -> Text {
+  if seam.is_sound() {
+    "Nothing was wrong"
+  } else {
+    seam.causes().map(cause => cause.label).join(" · ")
+  }
+}
+
+pub view Notebook() {
+  live entries = List.filled_by(bench.finished_count, index => entry_at(index))
+  live table = data_table.table(@entries, entry => "{entry.number}", columns, is_paged: false)
+
+  <section class="panel notebook">
+    <h2>"Notebook"</h2>
+    <data_table.Table
+      table={@table}
+      label="Test seams"
+      empty="Each seam that you sew is noted here."
+    >
+      view cell(entry, field) {
+        if field == "number" {
+          <SeamLink number={entry.number}/>
+        } else {
+          "{@table.cell_text(entry, field)}"
+        }
+      }
+    </data_table.Table>
+  </section>
+}
+
+view SeamLink(number: Int) {
+  <button
+    class="small"
+    aria-pressed={bench.shown == number - 1}
+    on.click={
+      bench.show_seam(number - 1)
+      Window.scroll_into_view("seam")
+    }
+  >
+    "Seam {number}"
+  </button>
+}

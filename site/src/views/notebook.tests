@@ -1,0 +1,41 @@
+import test_tabs { BrowserTab, css, open_tab, wait }
+import ../helpers { click_each, loops_underneath, rethread_properly, sew }
+
+with test_tabs
+
+fn column(tab: BrowserTab, number: Int) -> List<Text> {
+  tab.texts(css(".notebook td:nth-child({number})"))
+}
+
+test "the notebook shows which changes made a difference" {
+  tab = open_tab("/")
+  click_each(tab, ["Just tell me", "Rethread bobbin"])
+  tab.type("Upper tension", "9")
+  sew(tab)
+  rethread_properly(tab)
+  sew(tab)
+  expect column(tab, 3)
+    == ["Nothing", "Rethreaded the bobbin · Dial 4 → 9", "Threaded with the foot up"]
+  expect column(tab, 4)
+    == ["14 loops underneath", "14 loops underneath, just as before", "14 knots on top, 7 puckers"]
+  expect column(tab, 5)
+    == ["Thread not in the tension discs", "Not worked out yet", "Not worked out yet"]
+}
+
+test "an earlier seam can be read again, even while the next is being sewn" {
+  tab = open_tab("/")
+  rethread_properly(tab)
+  click_each(tab, ["Jersey", "Sew a test seam"])
+  wait(500ms)
+  expect column(tab, 2) == ["Cotton"]
+  click_each(tab, ["Seam 1", "Just tell me"])
+  expect loops_underneath(tab) == 14 and tab.count(css(".mat .cloth-cotton")) == 4
+  expect column(tab, 5) == ["Thread not in the tension discs", "Not worked out yet"]
+}
+
+test "pressing Sew twice sews one seam" {
+  tab = open_tab("/")
+  tab.click("Sew a test seam")
+  sew(tab)
+  expect column(tab, 2) == ["Cotton", "Cotton"]
+}

@@ -1,0 +1,37 @@
+// Sums up what was done between two seams. Work that made no difference is listed too, since it's
+// worth seeing that it didn't.
+import ../rules/machine { Machine, Step }
+import ../rules/session { Trial }
+
+pub fn summary(before: Machine, trial: Trial) -> Text {
+  var notes = List<Text>()
+  for step in trial.steps {
+    if note(step, before, trial) is some(text) and not notes.has(text) { notes.push(text) }
+  }
+
+  if notes.is_empty() { "Nothing" } else { notes.join(" · ") }
+}
+
+// A setting that was changed and then put back isn't worth a note.
+fn note(step: Step, before: Machine, trial: Trial) -> Text? {
+  after = trial.seam.machine
+  match step {
+    :lead(:discs) =>
+      "Threaded with the foot {if after.threading.is_in_discs { "up" } else { "down" }}"
+    :lead(:bar_guide) if not trial.steps.has(:lead(:discs)) => "Rethreaded below the discs"
+    :lead(:eye) if not trial.steps.has(:lead(:bar_guide)) => "Threaded the eye"
+    :slip(open) if after.threading.slipped == open => "Thread out of {open.guide.noun}"
+    :move_foot(_) if after.foot != before.foot => "Foot {after.foot.name}"
+    :turn_dial(_) if after.dial != before.dial => "Dial {before.dial} → {after.dial}"
+    :take_scrap(_) if after.fabric != before.fabric => "Changed to {after.fabric.name}"
+    :fit_needle(kind) if after.needle?.kind == kind => "New {kind.label}"
+    :turn_needle => "Turned the needle"
+    :blunt_needle => "Blunted the needle"
+    :thread_bobbin(_) => if after.bobbin == :loose {
+      "Bobbin thread loose"
+    } else {
+      "Rethreaded the bobbin"
+    }
+    else => none
+  }
+}
