@@ -11,6 +11,7 @@
   --flawed: light-dark(#a82a14, #ff9a88);
 }
 
+h2, h3 { font-family: var(--font-heading); }
 html, body { background: light-dark(#f5efe3, #171513); }
 
 .panel {

@@ -1,18 +1,27 @@
+import widgets/tabs
 import widgets/tooltips
 import ./pictures/materials { Weaves }
+import ./views/jobs { Brief, JobTabs }
 import ./views/machine_panel { MachinePanel }
 import ./views/notebook { Notebook }
 import ./views/seam_panel { SeamPanel }
 
 view Page() {
-  <main>
+  <main id="top">
     <Weaves/>
     <tooltips.Tooltips/>
-    <header class="masthead"><h1>"Test Seams"</h1></header>
-    <div class="workbench">
-      <MachinePanel/>
-      <SeamPanel/>
-    </div>
-    <Notebook/>
+    <header class="masthead">
+      <h1>"Test Seams"</h1>
+      <p>"Thread the machine, sew a scrap, and read both sides to find out what’s wrong."</p>
+    </header>
+    <JobTabs/>
+    <tabs.Panel id="jobs" class="job">
+      <Brief/>
+      <div class="workbench">
+        <MachinePanel/>
+        <SeamPanel/>
+      </div>
+      <Notebook/>
+    </tabs.Panel>
   </main>
 }

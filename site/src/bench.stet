@@ -1,6 +1,8 @@
 // The machine on the bench, and the seams that it has sewn.
+import ./progress
 import ./rules/hint { hint_for }
-import ./rules/machine { Machine, Step }
+import ./rules/job { Job, machine_for }
+import ./rules/machine { Step }
 import ./rules/seam { Finding }
 import ./rules/session { Answer, Session, Trial }
 import ./rules/sewing { stitch_count }
@@ -10,12 +12,20 @@ import ./words/steps
 
 const stitch_time = 120ms
 
+const greeting = Notice {
+  text: "Press a numbered guide to thread it, or to pull the thread back out of it.",
+}
+
 pub data Notice { text: Text, is_refusal: Bool = false }
 pub type Help = nothing | nudge | instruction
 
-pub var session = Session(Machine.ready(:cotton, :universal, 4).rethreaded(:lowered))
+pub var job = Job.nest
+pub var session = Session(machine_for(:nest))
 pub var help = Help.nothing
-pub var notice = Notice { text: "Change one thing at a time, and sew a test seam after each." }
+pub var notice = greeting
+
+// The other jobs wait here, just as they were left.
+var set_aside = Map<Job, Session>()
 
 // Which of the session's seams is on the mat.
 pub var shown = 0
@@ -40,7 +50,28 @@ pub live findings: List<Finding> = if @trial is some(it) and is_explained(it) {
 // The seam that's under the needle doesn't count until it's finished.
 pub live finished_count = @session.trials.size - if @is_sewing { 1 } else { 0 }
 
-pub fn is_explained(sewn: Trial) -> Bool { sewn.answer != :pending }
+live is_done = @session.trials[..@finished_count].any(it => @session.is_done_by(it))
+
+pub fn is_explained(sewn: Trial) -> Bool { @is_done or sewn.answer != :pending }
+
+pub fn open_job(chosen: Job) {
+  finish_sewing()
+  @set_aside[@job] = @session
+  @job = chosen
+  begin(@set_aside.get(chosen) else Session(machine_for(chosen)))
+}
+
+pub fn start_over() {
+  finish_sewing()
+  begin(Session(machine_for(@job)))
+}
+
+fn begin(take work: Session) {
+  @shown = max(0, work.trials.size - 1)
+  @session = work
+  @help = :nothing
+  @notice = greeting
+}
 
 pub fn ask_for(wanted: Help) { @help = wanted }
 
@@ -86,11 +117,16 @@ pub action sew() {
   @stitches_sewn = 0
   while @is_sewing {
     await sleep(stitch_time)
-    @stitches_sewn += 1
+    sew_one_stitch()
   }
+}
+
+fn sew_one_stitch() {
+  @stitches_sewn += 1
+  if not @is_sewing and @is_done { progress.mark_done(@job) }
 }
 
 fn finish_sewing() {
   sew.stop()
-  @stitches_sewn = stitch_count
+  while @is_sewing { sew_one_stitch() }
 }

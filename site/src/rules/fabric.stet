@@ -1,3 +1,5 @@
+import ./needle { NeedleKind }
+
 // This is the chart that a machine's manual would print: the needle sizes and the dial settings
 // that suit each fabric. The thickness is that of two layers, in tenths of a millimeter.
 pub table Fabric | label: Str | thickness: Int | min_needle: Int | max_needle: Int | min_dial: Int
@@ -10,3 +12,14 @@ pub table Fabric | label: Str | thickness: Int | min_needle: Int | max_needle: I
 }
 
 pub fn Fabric.is_knit(self) -> Bool { self == :jersey }
+
+pub fn Fabric.best_dial(self) -> Int { (@min_dial + @max_dial) / 2 }
+
+pub fn Fabric.best_needle(self) -> NeedleKind {
+  match self {
+    :voile => :fine
+    :jersey => :ballpoint
+    :cotton | :tweed => :universal
+    :denim => :jeans
+  }
+}

@@ -1,8 +1,6 @@
 // Chooses what to suggest next.
-import ./fabric { Fabric }
 import ./fault { Fault }
 import ./machine { Machine, Step }
-import ./needle { NeedleKind }
 import ./threading { Guide }
 
 // The fault to deal with first, and the next step toward mending it.
@@ -47,9 +45,8 @@ fn next_step(fault: Fault, machine: Machine) -> Step {
     :foot_raised => :move_foot(:lowered)
     :needle_backward => :turn_needle
     :no_needle | :needle_too_fine | :needle_too_thick | :needs_ballpoint | :needle_blunt =>
-      :fit_needle(best_needle(machine.fabric))
-    :tension_low | :tension_high =>
-      :turn_dial((machine.fabric.min_dial + machine.fabric.max_dial) / 2)
+      :fit_needle(machine.fabric.best_needle())
+    :tension_low | :tension_high => :turn_dial(machine.fabric.best_dial())
   }
 }
 
@@ -59,11 +56,4 @@ fn next_threading_step(machine: Machine) -> Step {
   }
 
   :lead(machine.threading.next_guide() else panic("the machine is already threaded"))
-}
-
-table best_needle(fabric: Fabric) -> NeedleKind {
-  :voile            => :fine
-  :jersey           => :ballpoint
-  :cotton or :tweed => :universal
-  :denim            => :jeans
 }

@@ -1,5 +1,6 @@
 import ./helpers { Setup }
 import ./seam { Seam }
+import ./fabric { Fabric }
 
 // Takes each step that's suggested, and returns them.
 fn follow_hints(edit machine: Machine) -> List<Step> {

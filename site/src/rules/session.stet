@@ -44,3 +44,8 @@ pub fn Session.sew(edit self) -> Bool {
 }
 
 pub fn Session.give_answer(edit self, index: Int, answer: Answer) { @trials[index].answer = answer }
+
+// The work is done by a sound seam on the fabric that the machine came with.
+pub fn Session.is_done_by(self, trial: Trial) -> Bool {
+  trial.seam.machine.fabric == @as_found.fabric and trial.seam.is_sound()
+}

@@ -6,6 +6,7 @@ import ../rules/seam { Finding }
 import ../rules/session { Trial }
 import ../words/causes
 import ../words/seams
+import ./jobs { Outcome }
 
 pub view Debrief() {
   <div class="debrief" tabindex="-1" aria-live="polite">
@@ -29,6 +30,7 @@ view Report(trial: Trial) {
   <h2 class="symptoms">{seams.symptoms(trial.seam)}</h2>
   if trial.seam.is_sound() {
     <p>"Every lock is hidden inside the cloth, and the seam lies flat."</p>
+    <Outcome fabric={machine.fabric}/>
   } else if bench.is_explained(trial) {
     <Causes trial={trial}/>
   } else {

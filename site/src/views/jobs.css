@@ -1,0 +1,24 @@
+.done { display: inline-flex; color: var(--primary-text); }
+
+.brief { display: flex; flex-wrap: wrap; gap: 0 1rem; align-items: center; padding-block: 0.7rem; }
+.brief div { flex: 1 1 20rem; }
+p, h3 { margin: 0; }
+.story { font: italic 1.2rem/1.3 var(--font-heading); }
+.goal { margin-top: 0.1rem; color: var(--muted-foreground); font-size: 0.875rem; }
+
+.reminder { font-weight: 600; }
+
+.outcome {
+  display: flex;
+  flex-wrap: wrap;
+  gap: 0.6rem 1rem;
+  align-items: center;
+  padding: 0.9rem 1.1rem;
+  border-radius: 10px;
+  outline: 2px dashed var(--primary-text);
+  outline-offset: -6px;
+  background: #3fb98a30;
+}
+
+.outcome div { flex: 1 1 16rem; }
+.outcome h3 { font-size: 1.3rem; }

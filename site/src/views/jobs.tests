@@ -1,0 +1,66 @@
+import test_tabs { BrowserTab, css, open_tab, role, wait }
+import ../helpers { click_each, guides, loops_underneath, notice, rethread_properly, sew }
+
+with test_tabs
+
+fn done_jobs(tab: BrowserTab) -> List<Text> { tab.texts(css("[role=tab]:has(.done)")) }
+
+test "a job is done once its seam is finished, which explains the earlier ones and is remembered" {
+  tab = open_tab("/")
+  rethread_properly(tab)
+  tab.click("Sew a test seam")
+  expect done_jobs(tab).is_empty()
+  wait(2s)
+  expect tab.is_visible("Job done")
+  expect tab.texts(css(".notebook td:nth-child(5)"))
+    == ["Thread not in the tension discs", "Nothing was wrong"]
+  tab.reload()
+  expect done_jobs(tab) == ["Bird’s nest"]
+}
+
+test "a flawless seam on another fabric doesn't finish the job" {
+  tab = open_tab("/")
+  rethread_properly(tab)
+  tab.click("Tweed")
+  sew(tab)
+  expect tab.is_visible("That suits tweed, but this job is on cotton.")
+  expect not tab.is_visible("Job done") and done_jobs(tab).is_empty()
+}
+
+test "a bare machine is set up from the spool" {
+  tab = open_tab("/")
+  click_each(tab, ["From the spool", "Foot up"])
+  expect tab.is_visible("No seam yet") and tab.is_visible("Each seam that you sew is noted here.")
+  expect tab.count(css(".lock")) == 0
+  click_each(tab, guides)
+  expect notice(tab) == "There’s no needle yet. Fit one first."
+  click_each(tab, ["Jeans 100", "Needle’s eye", "Foot down"])
+  tab.type("Upper tension", "5")
+  sew(tab)
+  tab.click("Next job")
+  expect tab.is_visible("Your job: sew a flawless test seam on voile.")
+}
+
+test "loops on top really are the bobbin's fault" {
+  tab = open_tab("/")
+  tab.click("Coat")
+  expect tab.count(css(".face-top .loop .thread-lower")) == 14 and loops_underneath(tab) == 0
+  tab.click(role(:button, "Bobbin"))
+  expect tab.texts(css(".reply")) == ["Yes, the bobbin left its mark on this seam."]
+  tab.click("Rethread bobbin")
+  sew(tab)
+  expect done_jobs(tab) == ["Coat"]
+}
+
+test "a job that's left in the middle of a seam gets the credit, and waits until it's started over" {
+  tab = open_tab("/")
+  rethread_properly(tab)
+  click_each(tab, ["Sew a test seam", "Curtain"])
+  expect tab.texts(css(".symptoms")) == ["14 knots on top, 7 puckers"]
+  wait(2s)
+  expect done_jobs(tab) == ["Bird’s nest"]
+  tab.click(css("[role=tab]:has(.done)"))
+  expect tab.is_visible("Job done")
+  tab.click("Start over")
+  expect loops_underneath(tab) == 14 and tab.count(css(".notebook td:nth-child(2)")) == 1
+}
