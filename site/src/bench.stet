@@ -50,20 +50,28 @@ pub live findings: List<Finding> = if @trial is some(it) and is_explained(it) {
 // The seam that's under the needle doesn't count until it's finished.
 pub live finished_count = @session.trials.size - if @is_sewing { 1 } else { 0 }
 
-live is_done = @session.trials[..@finished_count].any(it => @session.is_done_by(it))
+live is_done =
+  @job.has_goal() and @session.trials[..@finished_count].any(it => @session.is_done_by(it))
 
-pub fn is_explained(sewn: Trial) -> Bool { @is_done or sewn.answer != :pending }
+// In free play she makes the trouble herself, so there's nothing to guess.
+pub fn is_explained(sewn: Trial) -> Bool {
+  not @job.has_goal() or @is_done or sewn.answer != :pending
+}
 
 pub fn open_job(chosen: Job) {
   finish_sewing()
   @set_aside[@job] = @session
   @job = chosen
-  begin(@set_aside.get(chosen) else Session(machine_for(chosen)))
+  begin(@set_aside.get(chosen) else new_session(chosen))
 }
 
 pub fn start_over() {
   finish_sewing()
-  begin(Session(machine_for(@job)))
+  begin(new_session(@job))
+}
+
+fn new_session(chosen: Job) -> Session {
+  Session(machine_for(chosen, seed: u64(Random.below(1_000_000))))
 }
 
 fn begin(take work: Session) {

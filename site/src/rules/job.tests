@@ -1,4 +1,5 @@
 import ./fault { faults_of }
+import ./seam { Seam }
 
 test "each job has the faults that its story is about" {
   expect faults_of(machine_for(:nest)) == [:missed_discs]
@@ -9,4 +10,9 @@ test "each job has the faults that its story is about" {
   expect faults_of(machine_for(:jam)) == [:off_take_up, :needle_blunt]
   expect faults_of(machine_for(:coat)) == [:loose_bobbin]
   expect faults_of(machine_for(:attic)) == [:missed_discs, :needle_backward, :tension_high]
+}
+
+test "a mystery machine always sews, and never sews well" (seed: u64) {
+  machine = machine_for(:mystery, seed: seed)
+  expect machine.can_sew() and not Seam { machine }.is_sound()
 }

@@ -65,8 +65,11 @@ pub fn Threading.pull_out_of(edit self, guide: Guide) {
   if @slipped is some(open) and @visited <= Int(open.guide) { @slipped = none }
 }
 
-// Lets the thread jump out of a guide that it has visited. Once it's out of one, it's too slack to
-// jump out of another.
+// Once a thread is out of one guide, it's too slack to jump out of another.
+pub fn Threading.can_slip(self, open: OpenGuide) -> Bool {
+  @has_visited(open.guide) and @slipped is none
+}
+
 pub fn Threading.slip(edit self, open: OpenGuide) {
-  if @has_visited(open.guide) and @slipped is none { @slipped = open }
+  if @can_slip(open) { @slipped = open }
 }

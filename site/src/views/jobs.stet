@@ -1,10 +1,12 @@
 // Choosing a job, reading its story, and finishing it.
 import icons { Icon }
+import widgets/menus
 import widgets/tabs
 import ../bench
 import ../progress
 import ../rules/fabric { Fabric }
 import ../rules/job { Job }
+import ../rules/threading { OpenGuide }
 import ../words/stories
 
 pub view JobTabs() {
@@ -30,13 +32,37 @@ pub view Brief() {
     <div>
       <p class="story">{stories.story(bench.job)}</p>
       <p class="goal">
-        "Your job: sew a flawless test seam on {bench.session.as_found.fabric.name}."
+        if bench.job.has_goal() {
+          "Your job: sew a flawless test seam on {bench.session.as_found.fabric.name}."
+        } else {
+          "Try any needle on any fabric, at any tension."
+        }
       </p>
     </div>
+    if bench.job == :free_play { <TroubleMenu/> }
     <button class="ghost small" on.click={bench.start_over()}>
-      <Icon name={icons.rotate_ccw}/>"Start over"
+      <Icon name={icons.rotate_ccw}/>
+      if bench.job == :mystery { "Another machine" } else { "Start over" }
     </button>
   </div>
+}
+
+view TroubleMenu() {
+  <menus.Menu class="small">
+    view label() { <Icon name={icons.zap}/>"Make trouble" }
+    for open in OpenGuide.all {
+      <menus.MenuItem
+        disabled={not bench.machine.threading.can_slip(open)}
+        on.click={bench.adjust(:slip(open))}
+      >
+        "Flick the thread out of {open.guide.noun}"
+      </menus.MenuItem>
+    }
+    <menus.MenuItem on.click={bench.adjust(:thread_bobbin(:loose))}>
+      "Unhook the bobbin thread"
+    </menus.MenuItem>
+    <menus.MenuItem on.click={bench.adjust(:blunt_needle)}>"Blunt the needle"</menus.MenuItem>
+  </menus.Menu>
 }
 
 // This follows a seam that has no flaws.
@@ -53,15 +79,14 @@ pub view Outcome(fabric: Fabric) {
       <h3>"Job done"</h3>
       <p>{stories.moral(bench.job)}</p>
     </div>
-    if bench.job.next() is some(next) {
-      <button class="primary" on.click={go_on_to(next)}>
-        "Next job"<Icon name={icons.arrow_right}/>
-      </button>
-    }
+    <button class="primary" on.click={take_next_job()}>
+      "Next job"<Icon name={icons.arrow_right}/>
+    </button>
   </div>
 }
 
-fn go_on_to(job: Job) {
-  bench.open_job(job)
+fn take_next_job() {
+  next = bench.job.next()
+  if next == bench.job { bench.start_over() } else { bench.open_job(next) }
   Window.scroll_to("top")
 }

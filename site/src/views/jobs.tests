@@ -64,3 +64,28 @@ test "a job that's left in the middle of a seam gets the credit, and waits until
   tab.click("Start over")
   expect loops_underneath(tab) == 14 and tab.count(css(".notebook td:nth-child(2)")) == 1
 }
+
+test "each mystery is a new machine with a flawed seam" {
+  tab = open_tab("/")
+  tab.click("Mystery")
+  var seen = Set<Text>()
+  for _ in 0..6 {
+    seen.add(tab.texts(css(".symptoms"))[0])
+    tab.click("Another machine")
+  }
+
+  expect seen.size > 1 and not seen.has("No flaws")
+}
+
+test "in free play, trouble is made on purpose and explained at once" {
+  tab = open_tab("/")
+  tab.click("Free play")
+  sew(tab)
+  expect tab.texts(css(".symptoms")) == ["No flaws"] and done_jobs(tab).is_empty()
+  click_each(tab, ["Make trouble", "Flick the thread out of the needle guide"])
+  click_each(tab, ["Make trouble", "Blunt the needle"])
+  sew(tab)
+  expect tab.texts(css(".findings h3")) == ["Thread out of the needle guide", "Blunt needle"]
+  expect tab.texts(css(".evidence"))
+    == ["2 skipped stitches, at stitches 2, 10", "2 skipped stitches, at stitches 4, 11"]
+}
