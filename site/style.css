@@ -7,6 +7,8 @@
   --upper-thread: #ff5238;
   --upper-thread-dark: #c42d17;
   --lower-thread: #2fb0ff;
+  --mat: #1d3d38;
+  --mat-text: #cfe3da;
   --chalk: #ffd257;
   --flawed: light-dark(#a82a14, #ff9a88);
 }
@@ -25,7 +27,9 @@ html, body { background: light-dark(#f5efe3, #171513); }
 
 .eyebrow { color: var(--muted-foreground); font-size: 0.72rem; font-weight: 700; letter-spacing: 0.06em; text-transform: uppercase; }
 
-/* Thread and cloth */
+/* Steel, thread and cloth */
+
+.steel { fill: url(#steel); stroke: #4d565d; stroke-linejoin: round; }
 
 .weaves { position: absolute; width: 0; height: 0; }
 

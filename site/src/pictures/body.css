@@ -1,5 +1,4 @@
 .enamel { fill: url(#enamel); stroke: #3f7565; stroke-width: 1.5; }
-.steel { fill: url(#steel); stroke: #4d565d; stroke-linejoin: round; }
 .rubber { fill: #27403a; }
 .wood { fill: #d8ad73; stroke: #8b6534; }
 .spool { fill: var(--upper-thread); }

@@ -3,7 +3,6 @@
 .glass { fill: #fffdf7; stroke: #b68d4c; stroke-width: 3; }
 .lens:hover .glass, .lens:focus .glass { stroke: var(--primary); stroke-width: 4; }
 
-.steel { fill: url(#steel); stroke: #4d565d; stroke-linejoin: round; }
 .recess { fill: #566067; }
 .disc { transition: translate 200ms; }
 .cut-thread { fill: var(--upper-thread); stroke: var(--upper-thread-dark); stroke-width: 1.5; }

@@ -5,10 +5,10 @@
   background:
     linear-gradient(#ffffff0f 1px, transparent 1px) 0 0 / 22px 22px,
     linear-gradient(90deg, #ffffff0f 1px, transparent 1px) 0 0 / 22px 22px,
-    #1d3d38;
+    var(--mat);
 }
 
-text { fill: #cfe3da; font-size: 12px; }
+text { fill: var(--mat-text); font-size: 12px; }
 .caption { font-weight: 700; letter-spacing: 0.12em; text-transform: uppercase; }
 
 .column { cursor: pointer; text-anchor: middle; }

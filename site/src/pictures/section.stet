@@ -24,7 +24,7 @@ pub view Section(fabric: Fabric, stitches: [Stitch]) {
     // One leg of the upper thread is drawn again in front, which links the two like a chain.
     for position, stitch in stitches key position {
       depth = stitch.depth else continue
-      leg = bight(:upper, fabric, position, depth)[1..5]
+      leg = bight_at(:upper, fabric, position, depth)[1..5]
       <g class="lock"><Thread strand={:upper} path={curve(buckled(stitches, leg))}/></g>
     }
   </g>
@@ -54,7 +54,7 @@ fn direction(strand: Strand) -> F64 {
   if strand == :upper { 1.0 } else { -1.0 }
 }
 
-fn resting_y(strand: Strand, fabric: Fabric) -> F64 {
+pub fn resting_y(strand: Strand, fabric: Fabric) -> F64 {
   -direction(strand) * (drawn_thickness(fabric) / 2.0 + thread_radius)
 }
 
@@ -64,26 +64,31 @@ fn thread_path(strand: Strand, fabric: Fabric, stitches: [Stitch]) -> Text {
   for position, stitch in stitches {
     x = scrap.hole_x(position)
     match stitch.depth {
-      some(depth) => corners.append(bight(strand, fabric, position, depth))
+      some(depth) => corners.append(bight_at(strand, fabric, position, depth))
       none => corners.push(Point(x, rest - 4.0 * direction(strand)))
     }
   }
 
-  corners.push(Point(scrap.hole_x(stitches.size) + scrap.left, rest))
-  curve(buckled(stitches, corners))
+  end = Point(scrap.hole_x(stitches.size) - scrap.pitch / 2.0, rest)
+  curve(buckled(stitches, corners + [end, end]))
+}
+
+fn bight_at(strand: Strand, fabric: Fabric, position: Int, depth: Int) -> List<Point> {
+  bight(strand, fabric, depth, lean: scatter(position))
+    .map(corner => corner + Point(scrap.hole_x(position), 0.0))
 }
 
 // The corners of a thread's trip from its own face to the lock and back. It makes no trip if the
 // lock is on its own side, and hangs in an open loop if it has come out of the far side.
-fn bight(strand: Strand, fabric: Fabric, position: Int, depth: Int) -> List<Point> {
-  (x, rest, inward) = (scrap.hole_x(position), resting_y(strand, fabric), direction(strand))
+pub fn bight(strand: Strand, fabric: Fabric, depth: Int, lean: F64 = 0.0) -> List<Point> {
+  (rest, inward) = (resting_y(strand, fabric), direction(strand))
   reach = max(0.0, (lock_y(fabric, depth) - rest) * inward + hook)
   neck = (reach - 2.5 * hook).clamp(0.0, drawn_thickness(fabric) + 4.0 * thread_radius)
   spread = 5.0 + 0.4 * (reach - neck)
-  sway = 0.25 * max(0.0, reach - neck - 2.5 * hook) * scatter(position)
+  sway = 0.25 * max(0.0, reach - neck - 2.5 * hook) * lean
   offsets = [
     (-16.0, 0.0), (-2.5, 0.0), (-2.0, neck), (sway - spread, reach),
     (sway + spread, reach), (2.0, neck), (2.5, 0.0), (16.0, 0.0),
   ]
-  offsets.map(((across, down)) => Point(x + across, rest + down * inward))
+  offsets.map(((across, down)) => Point(across, rest + down * inward))
 }

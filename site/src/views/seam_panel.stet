@@ -6,6 +6,7 @@ import ../pictures/mat { Mat }
 import ../rules/sewing { Position, stitch_count }
 import ../words/seams
 import ./debrief { Debrief }
+import ./slow_motion { SlowMotion }
 
 var inspected: Position = 5
 
@@ -27,6 +28,8 @@ pub view SeamPanel() {
 fn inspect_along(stitches: Int) { @inspected = (@inspected + stitches).floor_mod(stitch_count) }
 
 view Inspector() {
+  var is_replaying = false
+
   <div class="inspector">
     <button class="ghost icon small" aria-label="Previous stitch" on.click={inspect_along(-1)}>
       <Icon name={icons.chevron_left}/>
@@ -41,5 +44,15 @@ view Inspector() {
           else "It hasn’t been sewn yet."
       }
     </p>
+    <button class="small" disabled={bench.trial is none} on.click={@is_replaying = true}>
+      <Icon name={icons.turtle}/>"Slow motion"
+    </button>
   </div>
+  if @is_replaying and bench.trial is some(trial) {
+    <SlowMotion
+      machine={trial.seam.machine}
+      position={@inspected}
+      on.close={@is_replaying = false}
+    />
+  }
 }

@@ -25,3 +25,16 @@ fn lock_reading(stitch: Stitch) -> Text {
 
 expect reading(Stitch { depth: 47, pucker: 1 })
   == "The threads lock 47% of the way down, out of sight. The cloth is puckered."
+
+// Narrates the making of a stitch, at one of the beats of pictures/poses.
+pub fn narration(stitch: Stitch, beat: Int) -> Text {
+  match beat {
+    0 => "The needle carries the upper thread down through the cloth."
+    1 | 2 if stitch.shows(:skipped) => "The hook comes round for a loop of thread, and misses."
+    _ if stitch.shows(:skipped) => "The thread comes straight back out. {lock_reading(stitch)}"
+    1 => "As the needle starts to rise, the thread bulges into a small loop."
+    2..=4 => "The hook takes the loop right round the bobbin. That’s a lot of upper thread to have under the cloth."
+    5 | 6 => "The loop slips off the hook. Now it has to be drawn back up from above."
+    else => lock_reading(stitch)
+  }
+}
