@@ -4,6 +4,7 @@ import ../rules/fabric { Fabric }
 import ../rules/machine { max_dial }
 import ../rules/needle { NeedleKind }
 import ../rules/threading { Guide }
+import ../words/looking
 
 pub view Controls() {
   <div class="controls">
@@ -96,6 +97,7 @@ view NeedleChoice() {
         <button
           class="small"
           aria-pressed={bench.machine.needle?.kind == kind}
+          data-tip={looking.about_needle(kind)}
           on.click={bench.adjust(:fit_needle(kind))}
         >
           {kind.label}
@@ -113,6 +115,7 @@ view ScrapChoice() {
         <button
           class="small"
           aria-pressed={bench.machine.fabric == fabric}
+          data-tip={looking.about_fabric(fabric)}
           on.click={bench.adjust(:take_scrap(fabric))}
         >
           <span class="swatch cloth-{fabric.name}"></span>

@@ -6,6 +6,7 @@ import ../pictures/close_ups { CloseUps }
 import ../pictures/geometry { Point }
 import ../pictures/materials { Thread }
 import ../pictures/route
+import ../rules/machine { Dial }
 import ../rules/threading { Guide }
 import ../words/looking
 
@@ -62,6 +63,8 @@ pub view MachinePicture() {
           <Thread strand={:upper} path={@thread_path}/>
         </g>
         <FootLever/>
+        <DialSide notches={-1}/>
+        <DialSide notches={1}/>
         for guide in Guide.all { <GuideMarker guide={guide}/> }
       </g>
       <CloseUps machine={bench.machine}/>
@@ -98,6 +101,25 @@ view FootLever() {
     <circle class="halo" r="32"/>
     <text x="-22" y="52">
       if @is_raised { "foot is up" } else { "foot is down" }
+    </text>
+  </g>
+}
+
+// Pressing either side of the dial turns it that way, as far as its stop.
+view DialSide(notches: Int) {
+  <g
+    class="target"
+    class.tighter={notches > 0}
+    role="presentation"
+    transform="translate(350 118)"
+    on.click={
+      if Dial.of(bench.machine.dial + notches) is some(dial) { bench.adjust(:turn_dial(dial)) }
+    }
+  >
+    <path class="halo" d="M 0 -36 A 36 36 0 0 {max(notches, 0)} 0 36 Z"/>
+    <circle class="numeral" cx={50 * notches} r="10"/>
+    <text x={50 * notches} y="4.5">
+      if notches > 0 { "+" } else { "−" }
     </text>
   </g>
 }

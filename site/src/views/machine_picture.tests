@@ -60,3 +60,10 @@ test "a dragged thread passes over a later guide, and is refused if it's dropped
   carry_to(tab, :discs)
   expect tab.count(css(".visited")) == 1
 }
+
+test "the dial turns when it's pressed, and stops at 9" {
+  tab = open_tab("/")
+  tab.type("Upper tension", "8")
+  for _ in 0..2 { tab.click(css(".tighter .halo")) }
+  expect tab.value("Upper tension") == "9"
+}

@@ -1,5 +1,7 @@
 // What someone would see by looking closely at the machine.
+import ../rules/fabric { Fabric }
 import ../rules/machine { Machine }
+import ../rules/needle { NeedleKind }
 import ../rules/threading { Guide }
 
 pub fn discs(machine: Machine) -> Text {
@@ -30,4 +32,19 @@ pub fn upper_thread(machine: Machine) -> Text {
   held = Guide.all.filter(guide => machine.threading.is_held_by(guide))
   if held.is_empty() { return "The thread is on its spool." }
   "The thread passes {held.map(guide => guide.noun).join(", ")}."
+}
+
+pub table about_needle(kind: NeedleKind) -> Str {
+  :fine      => "A slim, sharp needle for light cloth"
+  :universal => "The everyday needle for woven cloth"
+  :ballpoint => "A rounded point for knits"
+  :jeans     => "A stout needle for heavy cloth"
+}
+
+pub table about_fabric(fabric: Fabric) -> Str {
+  :voile  => "Sheer and limp"
+  :jersey => "A soft knit that stretches"
+  :cotton => "A plain weave of middling weight"
+  :tweed  => "Thick and spongy"
+  :denim  => "Heavy and tightly woven"
 }
