@@ -75,3 +75,20 @@ test "the seam appears a stitch at a time, and a change partway through doesn't 
   wait(2s)
   expect tab.count(css(".lock")) == 14 and loops_underneath(tab) == 0
 }
+
+test "the page fits a phone, and sewing brings the seam into view" {
+  tab = open_tab("/")
+  tab.resize(360, 700)
+  tab.click("Denim")
+  expect tab.bounding_box(css(".mat")).y < 0.0
+  sew(tab)
+  expect not tab.overflows_horizontally(css("html"))
+  expect 0.0 <= tab.bounding_box(css(".mat")).y < 400.0
+}
+
+test "nothing that's pressed at random breaks the page" {
+  set_time_limit(120s)
+  tab = open_tab("/")
+  tab.set_frame_rate(4)
+  tab.run_random_steps(120)
+}

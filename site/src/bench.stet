@@ -121,7 +121,7 @@ pub action sew() {
 
   @shown = @session.trials.size - 1
   @help = :nothing
-  @notice = Notice { text: "Read both sides of the new seam before you change anything." }
+  @notice = Notice { text: "That’s seam {@shown + 1}. Read its top and its underside." }
   @stitches_sewn = 0
   while @is_sewing {
     await sleep(stitch_time)

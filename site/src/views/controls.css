@@ -8,7 +8,7 @@
 
 .choices { display: flex; flex-wrap: wrap; gap: 0.35rem; align-items: center; }
 .choices .link { margin-inline-start: 0.4rem; }
-.choices [aria-pressed="true"] { border-color: var(--primary); box-shadow: inset 0 0 0 1px var(--primary); }
+.choices [aria-pressed="true"] { border-color: var(--primary-text); box-shadow: inset 0 0 0 1.5px var(--primary-text); }
 .swatch { width: 0.9rem; height: 0.9rem; border: 1px solid #0004; border-radius: 3px; background: var(--dye); }
 
 .guides { display: grid; grid-template-columns: repeat(6, 1fr); gap: 0.3rem; margin: 0; padding: 0; list-style: none; }

@@ -9,5 +9,9 @@
 }
 
 /* It has room for two lines, so that the controls don't move under the pointer as it changes. */
-.notice { flex: 1 1 17rem; align-content: center; min-height: 2lh; margin: 0; font-size: 0.875rem; line-height: 1.35; }
+.notice { flex: 1 1 0; align-content: center; min-height: 2lh; margin: 0; font-size: 0.875rem; line-height: 1.35; }
 .notice.refused { color: var(--flawed); font-weight: 600; }
+
+@container (max-width: 560px) {
+  .notice { flex-basis: 100%; }
+}

@@ -15,11 +15,17 @@ pub view MachinePanel() {
       <button on.click={bench.ask_for(if bench.help == :nothing { :nudge } else { :instruction })}>
         <Icon name={icons.lightbulb}/>"Hint"
       </button>
-      <button class="primary" on.click={bench.sew()}>
+      <button class="primary" on.click={sew_and_watch()}>
         <Icon name={icons.play}/>"Sew a test seam"
       </button>
     </div>
     if bench.help != :nothing { <HintCard/> }
     <Controls/>
   </section>
+}
+
+// On a narrow screen, the seam is below the controls and out of sight.
+fn sew_and_watch() {
+  bench.sew()
+  if bench.is_sewing and Window.matches_media("(max-width: 900px)") { Window.scroll_to("seam") }
 }

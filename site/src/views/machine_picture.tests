@@ -1,4 +1,4 @@
-import test_tabs { BrowserTab, css, open_tab, role }
+import test_tabs { BrowserTab, css, open_blank_tab, open_tab, role }
 import ../helpers { click_each, notice, rethread_properly }
 
 with test_tabs
@@ -30,8 +30,12 @@ fn pick_up_thread(tab: BrowserTab) {
   tab.pointer_down()
 }
 
+fn on_screen(tab: BrowserTab, guide: Guide) -> Point {
+  route.place_of(guide) * (tab.bounding_box(css(".stage")).width / route.width)
+}
+
 fn carry_to(tab: BrowserTab, guide: Guide) {
-  place = route.place_of(guide) * (tab.bounding_box(css(".stage")).width / route.width)
+  place = on_screen(tab, guide)
   tab.point_at(css(".stage"), place.x, place.y)
 }
 
@@ -66,4 +70,16 @@ test "the dial turns when it's pressed, and stops at 9" {
   tab.type("Upper tension", "8")
   for _ in 0..2 { tab.click(css(".tighter .halo")) }
   expect tab.value("Upper tension") == "9"
+}
+
+test "a finger can drag the thread" {
+  tab = open_blank_tab()
+  tab.add_touch_screen()
+  tab.visit("/")
+  tab.click(css(".marker-discs .halo"))
+  place = on_screen(tab, :discs)
+  tab.finger_down(css(".handle"), 15.0, 15.0)
+  tab.finger_move(css(".stage"), place.x, place.y)
+  tab.finger_up()
+  expect notice(tab) == "You led the thread to the tension discs. Next, thread the check spring."
 }

@@ -10,8 +10,8 @@ data Entry { number: Int, fabric: Text, change: Text, outcome: Text, causes: Tex
 pub Entry is fields.Fields
 
 const columns: List<data_table.Column> = [
-  data_table.column("number", "Seam", width: 100),
-  data_table.column("fabric", "Scrap", width: 140),
+  data_table.column("number", "Seam", sortable: false, width: 100),
+  data_table.column("fabric", "Scrap", sortable: false, width: 140),
   data_table.column("change", "What was changed", sortable: false, cell_class: "wrap"),
   data_table.column("outcome", "What it showed", sortable: false, cell_class: "wrap"),
   data_table.column("causes", "Why", sortable: false, cell_class: "wrap"),

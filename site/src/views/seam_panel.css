@@ -4,3 +4,12 @@
 /* The zoom buttons move to the top corner, since the stitches' numbers are at the bottom. */
 .magnifier :global(:has(> button)) { inset: 0.3rem 0.5rem auto auto; }
 .magnifier :global(button) { width: 1.6rem; min-width: 0; height: 1.6rem; min-height: 0; padding: 0; }
+
+@container (max-width: 560px) {
+  .magnifier { padding-top: 1rem; background: var(--mat); }
+}
+
+/* In a single column, the evidence comes before the machine. */
+@media (max-width: 900px) {
+  .panel { order: -1; }
+}
