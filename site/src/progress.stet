@@ -1,11 +1,15 @@
 // Which jobs have been done. This is all that's kept in the browser.
+import json { Json }
 import storage
 import ./rules/job { Job }
 
-live done_names = storage.slot("jobs-done", List<Text>())
+data Progress { jobs_done: List<Text> = [] }
+Progress is Json
 
-pub fn is_done(job: Job) -> Bool { @done_names.value.has(job.name) }
+live saved = storage.slot("progress", Progress {})
+
+pub fn is_done(job: Job) -> Bool { @saved.value.jobs_done.has(job.name) }
 
 pub fn mark_done(job: Job) {
-  @done_names.change(names => if not names.has(job.name) { names.push(job.name) })
+  @saved.change(it => if not it.jobs_done.has(job.name) { it.jobs_done.push(job.name) })
 }

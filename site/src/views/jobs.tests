@@ -89,3 +89,12 @@ test "in free play, trouble is made on purpose and explained at once" {
   expect tab.texts(css(".evidence"))
     == ["2 skipped stitches, at stitches 2, 10", "2 skipped stitches, at stitches 4, 11"]
 }
+
+test "two tabs that finish jobs at the same time both keep the credit" {
+  (one, other) = (open_tab("/"), open_tab("/"))
+  click_each(one, ["Coat", "Rethread bobbin"])
+  click_each(other, ["T-shirt", "Ballpoint 80", "Needle’s eye"])
+  one.click("Sew a test seam")
+  sew(other)
+  expect done_jobs(one) == ["T-shirt", "Coat"] and done_jobs(other) == ["T-shirt", "Coat"]
+}
