@@ -36,6 +36,11 @@ view Report(trial: Trial) {
   } else {
     <Question/>
   }
+  if machine != bench.machine {
+    <p class="outdated">
+      "The machine has changed since this seam. Sew another to see what it does now."
+    </p>
+  }
 }
 
 view Question() {

@@ -49,3 +49,17 @@ test "with several faults, each stitch is pinned to the causes of its own flaws"
   pins = [1, 2, 3, 8].map(number => tab.texts(css(".column-{number} .pin")).join(""))
   expect pins == ["C", "CD", "AB", "BD"]
 }
+
+test "blaming the foot for empty discs is told that it's close" {
+  tab = open_tab("/")
+  tab.click(role(:button, "Presser foot"))
+  expect tab.has_text(css(".reply"), "Close.")
+}
+
+test "the debrief says when its seam is out of date" {
+  tab = open_tab("/")
+  tab.click("Foot up")
+  expect tab.count(css(".outdated")) == 1
+  sew(tab)
+  expect tab.count(css(".outdated")) == 0
+}

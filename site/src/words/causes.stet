@@ -32,6 +32,8 @@ pub fn reply(seam: Seam, guess: Part) -> Text {
     :right => "Yes, {guess.noun} left its mark on this seam."
     :hidden => "Something is wrong with {guess.noun} too, but it isn’t what you’re seeing here."
     :wrong if guess == :bobbin and seam.count(:loop_below) > 0 => "Nearly everyone blames the bobbin. But look at the color of those loops: that’s the upper thread."
+    :wrong if guess == :foot and seam.causes().has(:missed_discs) =>
+      "Close. The foot was right for sewing, but not while the machine was being threaded."
     :wrong => "No, it wasn’t {guess.noun}."
   }
 }
