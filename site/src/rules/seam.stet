@@ -55,9 +55,23 @@ fn cause_of_slack(machine: Machine) -> Fault {
 
 // The findings come in the order in which their causes should be put right.
 pub fn Seam.findings(self) -> List<Finding> {
-  Fault.all
-    .flat_map(cause => Flaw.all.map(flaw => @finding(flaw, cause)))
-    .filter(finding => not finding.positions.is_empty())
+  // No finding that has any stitches is left out.
+  claim every cause: Fault {
+    every flaw: Flaw {
+      @finding(flaw, cause).positions.is_empty() or result.has(@finding(flaw, cause))
+    }
+  }
+
+  var found = List<Finding>()
+  for done, cause in Fault.all {
+    invariant every earlier: Fault {
+      every flaw: Flaw { Int(earlier) >= done or found.has(@finding(flaw, earlier)) }
+    }
+
+    found.append(Flaw.all.map(flaw => @finding(flaw, cause)))
+  }
+
+  found.filter(finding => not finding.positions.is_empty())
 }
 
 pub fn Seam.causes(self) -> List<Fault> {
@@ -66,6 +80,11 @@ pub fn Seam.causes(self) -> List<Fault> {
 }
 
 fn Seam.finding(self, flaw: Flaw, cause: Fault) -> Finding {
+  claim result.flaw == flaw and result.cause == cause
+  claim every position in positions {
+    result.positions.has(position) == (@cause_of(flaw, position) == cause)
+  }
+
   Finding {
     flaw,
     cause,
