@@ -83,3 +83,31 @@ test "a finger can drag the thread" {
   tab.finger_up()
   expect notice(tab) == "You led the thread to the tension discs. Next, thread the check spring."
 }
+
+// Whether the thread's path has a corner within a few units of this point.
+fn thread_passes(tab: BrowserTab, point: Point) -> Bool {
+  path = tab.attribute(css(".route .thread-core"), "d") else panic("the thread has no path")
+  numbers = path.words().list().filter_map(word => word.to_float())
+  for i in 1..numbers.size {
+    if Point(numbers[i - 1], numbers[i]).distance_to(point) < 8.0 { return true }
+  }
+
+  false
+}
+
+test "the thread is drawn going round discs that it has missed" {
+  above_the_gap = Point(222.0, 84.0)
+  tab = open_tab("/")
+  expect not thread_passes(tab, above_the_gap)
+  rethread_properly(tab)
+  expect thread_passes(tab, above_the_gap)
+}
+
+test "the damage from hitting a pin can be seen on the machine" {
+  tab = open_tab("/")
+  tab.click("Clunk")
+  expect tab.is_visible(role(:img, "A blunt Universal 80, with its flat side to the back."))
+  expect not thread_passes(tab, route.place_of(:take_up))
+  rethread_properly(tab)
+  expect thread_passes(tab, route.place_of(:take_up))
+}

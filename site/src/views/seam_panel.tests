@@ -35,3 +35,12 @@ test "the cross section draws the lock at the depth that's worked out" {
     expect drawn_depth(tab).is_near(depth + 12.0, 5.0)
   }
 }
+
+test "each face has its own thread, and the cross section hangs the loops below the cloth" {
+  tab = open_tab("/")
+  expect tab.count(css(".face-top .spans .thread-upper")) == 14
+  expect tab.count(css(".face-underside .spans .thread-lower")) == 14
+
+  // This loop is 110% outside the cloth, which is drawn as 33 units, and the thread goes 5 past it.
+  expect drawn_depth(tab).is_near(100.0 + 100.0 * 38.0 / 41.0, 8.0)
+}
