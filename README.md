@@ -24,7 +24,8 @@ The browser remembers which jobs are done. The machines and their seams last unt
 
 ## The rules, and what's proved
 
-These are proved for every state of the machine. The files are in site/src/rules.
+These are proved for every state of the machine. The files are in site/src/rules. What counts as a
+fault is defined in fault.stet, which the claims take on trust.
 
 - **Guides are visited in their listed order.** The thread gets to a guide only when it has visited
   all the earlier ones. The next guide is never refused, unless it's the eye of a missing needle, and
