@@ -1,6 +1,9 @@
 // Chooses what to suggest next.
 import ./fault { Fault }
 import ./machine { Machine, Step }
+import ./seam { Seam }
+import ./sewing { stitch_count }
+import ./stitch { Flaw }
 import ./threading { Guide }
 
 // The fault to deal with first, and the next step toward mending it.
@@ -56,4 +59,13 @@ fn next_threading_step(machine: Machine) -> Step {
   }
 
   :lead(machine.threading.next_guide() else panic("the machine is already threaded"))
+}
+
+// The hint and the debrief tell the same story, but for one case. A raised foot leaves nothing
+// pulling on the bobbin thread, so a loose one makes no mark for the debrief to explain.
+pub proof fn the_debrief_names_the_hinted_fault(seam: Seam, hint: Hint) {
+  require seam.machine.can_sew() and hint_for(seam.machine) == hint
+  claim (any position in 0..stitch_count {
+    any flaw: Flaw { seam.cause_of(flaw, position) == hint.fault }
+  }) == not (hint.fault == :loose_bobbin and seam.machine.foot == :raised)
 }

@@ -20,11 +20,35 @@ pub fn Seam.is_sound(self) -> Bool { @stitches().all(stitch => stitch.is_sound()
 
 pub fn Seam.count(self, flaw: Flaw) -> Int { @stitches().count(stitch => stitch.shows(flaw)) }
 
+// A manual's troubleshooting chart. A slack thread shows on the far side of the cloth, a skip comes
+// from the needle or its guide, and a pucker from too hard a pull or too big a hole.
+spec fn can_make(cause: Fault, flaw: Flaw) -> Bool {
+  match flaw {
+    :loop_below => cause is :missed_discs | :off_take_up | :foot_raised | :tension_low
+    :knot_below => cause == :tension_low
+    :loop_above => cause == :loose_bobbin
+    :knot_above => cause == :tension_high
+    :skipped => cause is :off_bar_guide | :needle_backward | :needle_too_fine | :needs_ballpoint
+      | :needle_blunt
+    :pucker => cause is :tension_high | :needle_too_thick
+  }
+}
+
 // Why this stitch shows this flaw, or none if it doesn't.
 pub fn Seam.cause_of(self, flaw: Flaw, position: Position) -> Fault? {
   // Every flaw is given a cause, and the cause is something that really was wrong.
   claim (result is not none) == stitch_at(@machine, position).shows(flaw)
   claim if @machine.can_sew() and result is some(cause) { cause.affects(@machine) }
+
+  // It's also something that can make that flaw.
+  claim if result is some(cause) { can_make(cause, flaw) }
+
+  // Of several reasons for a loop underneath, it's the one that should be put right first.
+  claim if flaw == :loop_below and result is some(cause) {
+    every other: Fault {
+      if other.affects(@machine) and can_make(other, flaw) { Int(cause) <= Int(other) }
+    }
+  }
 
   // Nobody is sent to the bobbin for loops underneath, or to a dial that's doing nothing.
   claim if flaw == :loop_below and result is some(cause) { cause.part != :bobbin }
@@ -51,6 +75,24 @@ fn cause_of_slack(machine: Machine) -> Fault {
   if not machine.threading.is_in_discs { return :missed_discs }
   if machine.threading.slipped == :take_up { return :off_take_up }
   if machine.foot == :raised { :foot_raised } else { :tension_low }
+}
+
+// The cause is enough by itself. Whatever else is put right, that stitch keeps its flaw.
+pub proof fn a_flaw_lasts_as_long_as_its_cause(
+  seam: Seam,
+  flaw: Flaw,
+  position: Position,
+  cause: Fault,
+  later: Machine,
+) {
+  require seam.machine.can_sew() and seam.cause_of(flaw, position) == cause
+  require later.can_sew() and later.fabric == seam.machine.fabric
+  require every other: Fault {
+    if other.affects(later) { other.affects(seam.machine) }
+  }
+
+  require cause.affects(later) and (cause.part != :dial or later.dial == seam.machine.dial)
+  claim stitch_at(later, position).shows(flaw)
 }
 
 // The findings come in the order in which their causes should be put right.
