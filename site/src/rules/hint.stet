@@ -2,8 +2,6 @@
 import ./fault { Fault }
 import ./machine { Machine, Step }
 import ./seam { Seam }
-import ./sewing { stitch_count }
-import ./stitch { Flaw }
 import ./threading { Guide }
 
 // The fault to deal with first, and the next step toward mending it.
@@ -65,7 +63,6 @@ fn next_threading_step(machine: Machine) -> Step {
 // pulling on the bobbin thread, so a loose one makes no mark for the debrief to explain.
 pub proof fn the_debrief_names_the_hinted_fault(seam: Seam, hint: Hint) {
   require seam.machine.can_sew() and hint_for(seam.machine) == hint
-  claim (any position in 0..stitch_count {
-    any flaw: Flaw { seam.cause_of(flaw, position) == hint.fault }
-  }) == not (hint.fault == :loose_bobbin and seam.machine.foot == :raised)
+  claim seam.is_marked_by(hint.fault)
+    == not (hint.fault == :loose_bobbin and seam.machine.foot == :raised)
 }

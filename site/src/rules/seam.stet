@@ -13,10 +13,19 @@ pub data Finding { flaw: Flaw, cause: Fault, positions: List<Position> }
 const positions: List<Position> = List.filled_by(stitch_count, position => position)
 
 pub fn Seam.stitches(self) -> List<Stitch> {
+  claim result.size == stitch_count
+  claim every position in 0..stitch_count { result[position] == stitch_at(@machine, position) }
+
   positions.map(position => stitch_at(@machine, position))
 }
 
-pub fn Seam.is_sound(self) -> Bool { @stitches().all(stitch => stitch.is_sound()) }
+pub fn Seam.is_sound(self) -> Bool {
+  claim if @machine.can_sew() {
+    result == every found: Fault { not found.affects(@machine) }
+  }
+
+  @stitches().all(stitch => stitch.is_sound())
+}
 
 pub fn Seam.count(self, flaw: Flaw) -> Int { @stitches().count(stitch => stitch.shows(flaw)) }
 
@@ -104,11 +113,18 @@ pub fn Seam.findings(self) -> List<Finding> {
     }
   }
 
+  // And none is made up.
+  claim every listed in result {
+    listed == @finding(listed.flaw, listed.cause) and not listed.positions.is_empty()
+  }
+
   var found = List<Finding>()
   for done, cause in Fault.all {
     invariant every earlier: Fault {
       every flaw: Flaw { Int(earlier) >= done or found.has(@finding(flaw, earlier)) }
     }
+
+    invariant every listed in found { listed == @finding(listed.flaw, listed.cause) }
 
     found.append(Flaw.all.map(flaw => @finding(flaw, cause)))
   }
@@ -116,16 +132,27 @@ pub fn Seam.findings(self) -> List<Finding> {
   found.filter(finding => not finding.positions.is_empty())
 }
 
+pub spec fn Seam.is_marked_by(self, cause: Fault) -> Bool {
+  any position in 0..stitch_count {
+    any flaw: Flaw { @cause_of(flaw, position) == cause }
+  }
+}
+
 pub fn Seam.causes(self) -> List<Fault> {
+  claim every cause: Fault { result.has(cause) == @is_marked_by(cause) }
+
   findings = @findings()
   Fault.all.filter(cause => findings.any(finding => finding.cause == cause))
 }
 
 fn Seam.finding(self, flaw: Flaw, cause: Fault) -> Finding {
   claim result.flaw == flaw and result.cause == cause
-  claim every position in positions {
+  claim every position in 0..stitch_count {
     result.positions.has(position) == (@cause_of(flaw, position) == cause)
   }
+
+  claim result.positions.is_empty()
+    == every position in 0..stitch_count { @cause_of(flaw, position) != cause }
 
   Finding {
     flaw,
@@ -138,6 +165,19 @@ fn Seam.finding(self, flaw: Flaw, cause: Fault) -> Finding {
 pub type Verdict = right | hidden | wrong
 
 pub fn Seam.judge(self, guess: Part) -> Verdict {
+  claim (result == :right) == any cause: Fault { cause.part == guess and @is_marked_by(cause) }
+  claim if @machine.can_sew() {
+    (result == :wrong) == every found: Fault { found.part != guess or not found.affects(@machine) }
+  }
+
+  // Nobody is told that it was the bobbin when there's a loop underneath, or that it was the dial
+  // when the thread missed the discs.
+  claim if guess == :bobbin and result == :right {
+    every position in 0..stitch_count { not stitch_at(@machine, position).shows(:loop_below) }
+  }
+
+  claim if guess == :dial and result == :right { @machine.threading.is_in_discs }
+
   if @causes().any(cause => cause.part == guess) { return :right }
   if fault.faults_of(@machine).any(found => found.part == guess) { :hidden } else { :wrong }
 }
