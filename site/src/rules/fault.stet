@@ -1,5 +1,8 @@
 // What can be wrong with a machine, going by its manual. Nothing here looks at a seam.
+import ./fabric { Fabric }
 import ./machine { Machine }
+import ./needle { NeedleKind }
+import ./threading { Guide }
 
 pub table Part    | label: Str        | noun: Str {
   bobbin          | "Bobbin"          | "the bobbin"
@@ -49,7 +52,64 @@ pub fn Fault.affects(self, machine: Machine) -> Bool {
 }
 
 pub fn faults_of(machine: Machine) -> List<Fault> {
+  claim every fault: Fault { result.has(fault) == fault.affects(machine) }
+
   Fault.all.filter(fault => fault.affects(machine))
+}
+
+// The manual again, this time as what's right. It's kept apart from `affects` and from the chart in
+// fabric.stet on purpose, so that a slip in either is noticed.
+pub spec fn Part.is_right_on(self, machine: Machine) -> Bool {
+  match self {
+    :bobbin => machine.bobbin == :under_spring
+    :upper_threading => machine.threading.is_in_discs
+      and every guide: Guide { machine.threading.is_held_by(guide) }
+    :dial => dial_suits(machine.dial, machine.fabric)
+    :needle => machine.needle is some(fitted)
+      and needle_suits(fitted.kind, machine.fabric)
+      and not fitted.is_blunt
+      and not fitted.is_backward
+    :foot => machine.foot == :lowered
+  }
+}
+
+spec fn dial_suits(dial: Int, cloth: Fabric) -> Bool {
+  match cloth {
+    :voile => dial is 1..=3
+    :jersey => dial is 2..=4
+    :cotton => dial is 3..=5
+    :tweed => dial is 3..=7
+    :denim => dial is 5..=7
+  }
+}
+
+spec fn needle_suits(kind: NeedleKind, cloth: Fabric) -> Bool {
+  match cloth {
+    :voile => kind == :fine
+    :jersey => kind == :ballpoint
+    :cotton => kind != :jeans
+    :tweed => kind != :fine
+    :denim => kind == :jeans
+  }
+}
+
+pub proof fn a_part_is_right_just_when_it_has_no_fault(part: Part, machine: Machine) {
+  claim part.is_right_on(machine)
+    == every fault: Fault { fault.part != part or not fault.affects(machine) }
+}
+
+// "Too low", "too fine" and the others point the right way: toward every setting that would suit.
+pub proof fn a_fault_says_which_way_to_go(machine: Machine, dial: Int, kind: NeedleKind) {
+  require dial_suits(dial, machine.fabric) and needle_suits(kind, machine.fabric)
+  claim if Fault.tension_low.affects(machine) { machine.dial < dial }
+  claim if Fault.tension_high.affects(machine) { machine.dial > dial }
+  claim if Fault.needle_too_fine.affects(machine) {
+    machine.needle is some(fitted) and fitted.kind.size < kind.size
+  }
+
+  claim if Fault.needle_too_thick.affects(machine) {
+    machine.needle is some(fitted) and fitted.kind.size > kind.size
+  }
 }
 
 expect faults_of(Machine.ready(:denim, :jeans, 6)).is_empty()

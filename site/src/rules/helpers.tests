@@ -1,4 +1,5 @@
 import ./fabric { Fabric }
+import ./fault { Fault }
 import ./machine { Bobbin, Dial, Machine }
 import ./needle { Needle }
 import ./threading { Foot, OpenGuide }
@@ -21,4 +22,26 @@ pub fn Setup.machine(self) -> Machine {
   machine = machine.rethreaded(@foot_for_threading)
   if @slipped is some(open) { _ = machine.apply(:slip(open)) }
   machine.after([:thread_bobbin(@bobbin), :move_foot(@foot)])
+}
+
+// A machine that has come by this fault as it would in use. It has no other, except that one with
+// no needle isn't threaded either.
+pub fn machine_with(wanted: Fault) -> Machine {
+  good = Machine.ready(:cotton, :universal, 4)
+  match wanted {
+    :missed_discs => good.rethreaded(:lowered)
+    :off_take_up => good.after([:slip(:take_up)])
+    :off_bar_guide => good.after([:slip(:bar_guide)])
+    :no_needle => Machine.bare(:cotton).after([:turn_dial(4)])
+    :unthreaded => good.after([:pull_out_of(:eye)])
+    :loose_bobbin => good.after([:thread_bobbin(:loose)])
+    :foot_raised => good.after([:move_foot(:raised)])
+    :needle_backward => good.after([:turn_needle, :lead(:eye)])
+    :needle_too_fine => Machine.ready(:denim, :universal, 6)
+    :needle_too_thick => Machine.ready(:voile, :universal, 2)
+    :needs_ballpoint => Machine.ready(:jersey, :universal, 3)
+    :needle_blunt => good.after([:blunt_needle])
+    :tension_low => good.after([:turn_dial(2)])
+    :tension_high => good.after([:turn_dial(6)])
+  }
 }
