@@ -62,6 +62,36 @@ pub fn Machine.apply(edit self, step: Step) -> Refusal? {
   claim (@threading.is_in_discs and not old @threading.is_in_discs)
     == (step == :lead(:discs) and result is none and old @foot == :raised)
 
+  // It stays in them until it's pulled back out, so a thread that lies outside them was always
+  // threaded with the foot down.
+  claim if old @threading.is_in_discs { @threading.is_in_discs == @threading.has_visited(:discs) }
+
+  // A thread that has jumped out of a guide doesn't get back in by any shorter way.
+  claim every guide: Guide {
+    if @threading.is_held_by(guide) and not old @threading.is_held_by(guide) {
+      step == :lead(guide) and old @threading.visited == Int(guide)
+    }
+  }
+
+  // And a guide lets go of the thread only for a reason.
+  claim every guide: Guide {
+    if old @threading.is_held_by(guide) and not @threading.is_held_by(guide) {
+      match step {
+        :pull_out_of(first) => Int(first) <= Int(guide)
+        :slip(open) => open.guide == guide
+        :fit_needle(_) | :turn_needle => guide == :eye
+        else => false
+      }
+    }
+  }
+
+  // Each setting follows its own control, and no other.
+  claim @foot == if step is :move_foot(moved) { moved } else { old @foot }
+  claim @dial == if step is :turn_dial(turned) { turned } else { old @dial }
+  claim @bobbin == if step is :thread_bobbin(threaded) { threaded } else { old @bobbin }
+  claim @fabric == if step is :take_scrap(taken) { taken } else { old @fabric }
+  claim step is :fit_needle(_) | :turn_needle | :blunt_needle or @needle == old @needle
+
   match step {
     :lead(guide) => return @lead(guide)
     :pull_out_of(guide) => @threading.pull_out_of(guide)

@@ -2,6 +2,7 @@ test "the eye can't be threaded until there's a needle" {
   var machine = Machine.bare(:cotton).rethreaded(:raised)
   expect machine.apply(:lead(:eye)) == :no_needle
   expect machine.apply(:turn_needle) == :no_needle
+  expect machine.apply(:blunt_needle) == :no_needle
   expect not machine.can_sew()
   expect machine.after([:fit_needle(:fine), :lead(:eye)]).can_sew()
 }

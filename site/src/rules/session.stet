@@ -26,7 +26,7 @@ pub fn Session.new(machine: Machine) -> Session {
 }
 
 pub fn Session.adjust(edit self, step: Step) -> Refusal? {
-  claim identical(@trials, old @trials)
+  claim identical(@trials, old @trials) and @as_found == old @as_found
 
   refusal = @machine.apply(step)
   if refusal is none { @untested_steps.push(step) }
@@ -38,14 +38,32 @@ pub fn Session.sew(edit self) -> Bool {
   claim result == @machine.can_sew()
   claim if result { @trials.last()?.seam == Seam { machine: @machine } }
 
+  // Sewing changes neither the machine nor any earlier seam.
+  claim @machine == old @machine and @as_found == old @as_found
+  claim @trials.size == old @trials.size + if result { 1 } else { 0 }
+  claim every index, trial in old @trials { @trials[index] == trial }
+
   if not @machine.can_sew() { return false }
   @trials.push(Trial { steps: replace(edit @untested_steps, []), seam: Seam { machine: @machine } })
   true
 }
 
-pub fn Session.give_answer(edit self, index: Int, answer: Answer) { @trials[index].answer = answer }
+pub fn Session.give_answer(edit self, index: Int, answer: Answer) {
+  claim @trials.size == old @trials.size
+  claim every at, trial in old @trials {
+    @trials[at] == if at == index { Trial { ..trial, answer } } else { trial }
+  }
+
+  @trials[index].answer = answer
+}
 
 // The work is done by a sound seam on the fabric that the machine came with.
 pub fn Session.is_done_by(self, trial: Trial) -> Bool {
+  spec sewn_by = trial.seam.machine
+  claim if sewn_by.can_sew() {
+    result
+      == (sewn_by.fabric == @as_found.fabric and every part: Part { part.is_right_on(sewn_by) })
+  }
+
   trial.seam.machine.fabric == @as_found.fabric and trial.seam.is_sound()
 }

@@ -51,6 +51,9 @@ pub fn stitch_at(machine: Machine, position: Position) -> Stitch {
 // The dial only presses the discs together. It can't pull on a thread that isn't between them, or
 // while the raised foot holds them apart, or without the take-up lever to do the pulling.
 pub fn upper_pull(machine: Machine) -> Int {
+  // Slow motion shows this number, so the dial mustn't seem to do anything there either.
+  claim if not machine.threading.is_in_discs { result == 0 }
+
   thread = machine.threading
   is_gripped = thread.is_in_discs and machine.foot == :lowered and thread.slipped != :take_up
   if is_gripped { pull_at_dial_zero + machine.dial } else { 0 }
@@ -111,6 +114,23 @@ pub proof fn tightening_never_lowers_a_lock(looser: Machine, tighter: Machine, p
     == (tighter.threading, tighter.foot, tighter.needle, tighter.bobbin, tighter.fabric)
   claim if stitch_at(looser, position).depth is some(before) {
     stitch_at(tighter, position).depth is some(after) and after <= before
+  }
+}
+
+// A dial that never did anything would meet both of those. While both threads are gripped, each
+// notch lifts each lock, until it shows on top.
+pub proof fn the_dial_works_inside_the_discs(
+  looser: Machine,
+  tighter: Machine,
+  position: Position,
+) {
+  require looser.dial < tighter.dial
+  require (looser.threading, looser.foot, looser.needle, looser.bobbin, looser.fabric)
+    == (tighter.threading, tighter.foot, tighter.needle, tighter.bobbin, tighter.fabric)
+  require looser.threading.is_in_discs and looser.threading.is_held_by(:take_up)
+  require looser.foot == :lowered and looser.bobbin == :under_spring
+  claim if stitch_at(looser, position).depth is some(before) and before >= 0 {
+    stitch_at(tighter, position).depth is some(after) and after < before
   }
 }
 

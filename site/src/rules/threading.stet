@@ -35,9 +35,20 @@ pub fn Threading.new() -> Threading { Threading {} }
 
 pub fn Threading.has_visited(self, guide: Guide) -> Bool { Int(guide) < @visited }
 
-pub fn Threading.is_complete(self) -> Bool { @visited == guide_count }
+pub fn Threading.is_complete(self) -> Bool {
+  claim result == every guide: Guide { @has_visited(guide) }
 
-pub fn Threading.next_guide(self) -> Guide? { Guide.all.get(@visited) }
+  @visited == guide_count
+}
+
+pub fn Threading.next_guide(self) -> Guide? {
+  // The guides that have been visited are just those that are listed before this one.
+  claim every guide: Guide {
+    @has_visited(guide) == if result is some(next) { Int(guide) < Int(next) } else { true }
+  }
+
+  Guide.all.get(@visited)
+}
 
 // Whether the thread runs through this guide now.
 pub fn Threading.is_held_by(self, guide: Guide) -> Bool {

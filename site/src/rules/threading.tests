@@ -6,6 +6,9 @@ fn threaded(foot: Foot) -> Threading {
 
 expect Guide.all.size == guide_count
 
+// The claims are about the order of this list, whatever that is.
+expect Guide.all == [:top_guide, :discs, :check_spring, :take_up, :bar_guide, :eye]
+
 test "a guide is refused before its turn, and after it" {
   var threading = Threading()
   expect not threading.lead(:discs, :raised)
