@@ -1,8 +1,8 @@
 // Chooses what to suggest next.
-import ./fault { Fault }
+import ./fault { Fault, Part }
 import ./machine { Machine, Step }
 import ./seam { Seam }
-import ./threading { Guide }
+import ./threading { Guide, guide_count }
 
 // The fault to deal with first, and the next step toward mending it.
 pub data Hint { fault: Fault, step: Step }
@@ -14,6 +14,8 @@ spec fn is_threaded_properly(machine: Machine) -> Bool {
 }
 
 pub fn hint_for(machine: Machine) -> Hint? {
+  claim never panics
+
   // There's a hint whenever something is wrong, and it's about something that is wrong.
   claim (result is none) == every fault: Fault { not fault.affects(machine) }
   claim if result is some(hint) { hint.fault.affects(machine) }
@@ -27,6 +29,15 @@ pub fn hint_for(machine: Machine) -> Hint? {
   // So a change of tension is suggested only after that, and always to a setting that suits.
   claim if result is some(hint) and hint.step is :turn_dial(dial) {
     is_threaded_properly(machine) and machine.fabric.min_dial <= dial <= machine.fabric.max_dial
+  }
+
+  // The bobbin waits for the upper thread, and the dial waits for everything.
+  claim if result is some(hint) and hint.fault.part == :bobbin {
+    Part.upper_threading.is_right_on(machine)
+  }
+
+  claim if result is some(hint) and (hint.fault.part == :dial or hint.step is :turn_dial(_)) {
+    every part: Part { part.is_right_on(machine) == (part != :dial) }
   }
 
   // A hint never leads someone into the mistake of threading closed discs.
@@ -65,4 +76,32 @@ pub proof fn the_debrief_names_the_hinted_fault(seam: Seam, hint: Hint) {
   require seam.machine.can_sew() and hint_for(seam.machine) == hint
   claim seam.is_marked_by(hint.fault)
     == not (hint.fault == :loose_bobbin and seam.machine.foot == :raised)
+}
+
+// Mending a fault can mean pulling the thread out and moving the foot, so it counts for more than
+// all of that.
+spec fn work_left(machine: Machine) -> Int {
+  repairs =
+    Fault.all.count(fault => fault is not :unthreaded | :foot_raised and fault.affects(machine))
+  foot_moves = if machine.foot == :raised {
+    1
+  } else if machine.threading.has_visited(:discs) {
+    0
+  } else {
+    2
+  }
+
+  8 * repairs + (guide_count - machine.threading.visited) + foot_moves
+}
+
+// Each hint leaves less to do, so the hints run out. The machine then sews a flawless seam, on the
+// fabric that it started with.
+pub proof fn the_hints_end_in_a_flawless_seam(machine: Machine) {
+  claim match hint_for(machine) {
+    some(hint) => {
+      next = machine.after([hint.step])
+      0 <= work_left(next) < work_left(machine) and next.fabric == machine.fabric
+    }
+    none => machine.can_sew() and Seam { machine }.is_sound()
+  }
 }
