@@ -1,5 +1,5 @@
 import test_tabs { BrowserTab, css, open_tab }
-import ../helpers { click_each, guides, rethread_properly }
+import ../helpers { click_each, guides, rethread_properly, sew }
 
 with test_tabs
 
@@ -35,4 +35,68 @@ test "a hint says so when nothing is wrong" {
   rethread_properly(tab)
   tab.click("Hint")
   expect hint_text(tab) == "Nothing is wrong for cotton. Sew a test seam, and see."
+}
+
+// Does what an instruction says, going by its words and the labels on the page alone.
+fn obey(tab: BrowserTab, words: Str) {
+  if words.cut_text("number ") is (_, some(rest)) {
+    tab.click(css(".guides b", text: rest.first_bytes(1)))
+  } else if words.strip_prefix("Set the upper tension to ") is some(setting) {
+    tab.type("Upper tension", setting.replace(".", ""))
+  } else if words.strip_prefix("Fit a new ") is some(kind) {
+    tab.click(kind.replace(" needle.", ""))
+  } else {
+    tab.click(button_for(words))
+  }
+}
+
+table button_for(words: Str) -> Str {
+  "Raise the presser foot, to part the tension discs." => "Foot up"
+  "Lower the presser foot." => "Foot down"
+  "Turn the needle round."  => "Turn needle round"
+  "Rethread the bobbin."    => "Rethread bobbin"
+  else                      => panic("no button does that")
+}
+
+test "someone who does just what the hints say finishes each job, and touches the dial last" {
+  set_time_limit(120s)
+  tab = open_tab("/")
+  tab.set_frame_rate(4)
+  tab.click(
+    each(
+      "Bird’s nest",
+      "From the spool",
+      "Curtain",
+      "T-shirt",
+      "Jeans",
+      "Clunk",
+      "Coat",
+      "Attic find",
+      "Mystery",
+    )
+  )
+  var told = List<Text>()
+  loop {
+    if hint_text(tab) == "" { click_each(tab, ["Hint", "Hint"]) }
+    words = hint_text(tab)
+    if words.starts_with("Nothing is wrong") { break }
+    expect told.size < 14 and not told.any(earlier => earlier.starts_with("Set the upper tension"))
+    obey(tab, words)
+    told.push(words)
+  }
+
+  sew(tab)
+  expect not told.is_empty() and tab.is_visible("Job done")
+}
+
+test "a nudge about tension gives way as soon as the thread is out of a guide" {
+  tab = open_tab("/")
+  tab.click("Free play")
+  tab.type("Upper tension", "9")
+  tab.click("Hint")
+  expect hint_text(tab).ends_with("is pulling too hard for this cloth.")
+  click_each(tab, ["Make trouble", "Flick the thread out of the needle guide"])
+  expect hint_text(tab) == ""
+  tab.click("Hint")
+  expect hint_text(tab).starts_with("Follow the thread down to the needle.")
 }

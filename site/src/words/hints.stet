@@ -1,6 +1,9 @@
 // A hint comes in two strengths: a nudge toward the fault, and then the very next thing to do.
-import ../rules/fault { Fault }
-import ../rules/machine { Step }
+import ../rules/fault { Fault, Part }
+import ../rules/hint { Hint, hint_for }
+import ../rules/machine { Machine, Step }
+import ../rules/needle { NeedleKind }
+import ../rules/threading { Guide }
 
 pub table nudge(fault: Fault) -> Str {
   :missed_discs     => "Look closely at the tension discs. The thread can only get between them if it’s threaded while the foot is up."
@@ -33,4 +36,33 @@ pub fn instruction(step: Step) -> Text {
     :slip(_) | :blunt_needle | :thread_bobbin(:loose) | :take_scrap(_) =>
       panic("this step mends nothing")
   }
+}
+
+// Any talk of tension counts, apart from two phrases that are about where a thread goes.
+fn speaks_of_tension(words: Str) -> Bool {
+  rest =
+    words.lower_ascii().replace("tension discs", "").replace("its thread needs tension too", "")
+  ["tension", "dial", "tight", "loosen", "looser", "slacken", "pulling"].any(
+    word => rest.contains(word)
+  )
+}
+
+// The build reads the words for the proof below, and keeps those that leave the tension alone.
+const safe_to_nudge: List<Fault> = Fault.all.filter(fault => not speaks_of_tension(nudge(fault)))
+
+const safe_to_spell_out: List<Step> =
+  repairs().filter(step => not speaks_of_tension(instruction(step)))
+
+// Every step that a hint may ask for, other than turning the dial.
+fn repairs() -> List<Step> {
+  Guide.all.map(guide => Step.lead(guide))
+    + Guide.all.map(guide => Step.pull_out_of(guide))
+    + NeedleKind.all.map(kind => Step.fit_needle(kind))
+    + [:move_foot(:raised), :move_foot(:lowered), :turn_needle, :thread_bobbin(:under_spring)]
+}
+
+pub proof fn the_words_put_threading_before_tension(machine: Machine, hint: Hint) {
+  require hint_for(machine) == hint
+  require not Part.upper_threading.is_right_on(machine) or not Part.bobbin.is_right_on(machine)
+  claim safe_to_nudge.has(hint.fault) and safe_to_spell_out.has(hint.step)
 }
