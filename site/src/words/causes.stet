@@ -1,5 +1,5 @@
 // How the debrief explains what went wrong.
-import ../rules/fault { Part }
+import ../rules/fault { Fault, Part }
 import ../rules/seam { Finding, Seam }
 import ../rules/sewing { Position }
 
@@ -25,6 +25,30 @@ pub fn explanation(finding: Finding) -> Str {
       "The upper thread wins its tug of war by too much, and drags the bobbin thread to the top."
     :no_needle | :unthreaded => "A machine can’t sew without a threaded needle."
   }
+}
+
+// Any mention of the bobbin counts, apart from two phrases in which it's only a bystander.
+fn points_at_the_bobbin(words: Str) -> Bool {
+  rest = words.lower_ascii()
+    .replace("gone round the bobbin", "")
+    .replace("loses its tug of war with the bobbin thread", "")
+  ["bobbin", "lower thread", "bottom thread"].any(word => rest.contains(word))
+}
+
+fn account_of_loops(cause: Fault) -> Text {
+  "{cause.label}. {explanation(Finding { flaw: :loop_below, cause, positions: [] })}"
+}
+
+// The build reads the words for the proof below.
+const spares_the_bobbin: List<Fault> =
+  Fault.all.filter(cause => not points_at_the_bobbin(account_of_loops(cause)))
+
+pub proof fn loops_underneath_are_never_put_down_to_the_bobbin(seam: Seam, finding: Finding) {
+  require seam.findings().has(finding) and finding.flaw == :loop_below
+  claim spares_the_bobbin.has(finding.cause)
+
+  // Those are the words that are shown, whichever stitches have the loops.
+  claim explanation(finding) == explanation(Finding { ..finding, positions: [] })
 }
 
 pub fn reply(seam: Seam, guess: Part) -> Text {
