@@ -1,4 +1,5 @@
 import test_tabs { BrowserTab, css, wait }
+import ./rules/helpers as machines { Setup }
 
 pub const guides: List<Text> = [
   "Top guide", "Tension discs", "Check spring", "Take-up lever", "Needle guide", "Needle’s eye",
@@ -30,3 +31,17 @@ pub fn notice(tab: BrowserTab) -> Text { tab.texts(css(".notice")).join("") }
 pub fn loops_underneath(tab: BrowserTab) -> Int {
   tab.count(css(".face-underside .loop .thread-upper"))
 }
+
+// Opens Free play, and brings its machine to this setup by the page's own controls.
+pub fn set_up(tab: BrowserTab, setup: Setup) {
+  click_each(tab, ["Free play", setup.fabric.label, setup.needle.kind.label])
+  if setup.needle.is_backward { tab.click("Turn needle round") }
+  if setup.foot_for_threading == :lowered { rethread(tab) } else { tab.click("Needle’s eye") }
+  if setup.needle.is_blunt { make_trouble(tab, "Blunt the needle") }
+  if setup.slipped is some(open) { make_trouble(tab, "Flick the thread out of {open.guide.noun}") }
+  if setup.bobbin == :loose { make_trouble(tab, "Unhook the bobbin thread") }
+  if setup.foot == :raised { tab.click("Foot up") }
+  tab.type("Upper tension", "{setup.dial}")
+}
+
+fn make_trouble(tab: BrowserTab, trouble: Str) { click_each(tab, ["Make trouble", trouble]) }

@@ -9,10 +9,10 @@ pub data Setup {
   fabric: Fabric,
   needle: Needle,
   dial: Dial,
-  foot_for_threading: Foot,
-  slipped: OpenGuide?,
-  bobbin: Bobbin,
-  foot: Foot,
+  foot_for_threading: Foot = :raised,
+  slipped: OpenGuide? = none,
+  bobbin: Bobbin = :under_spring,
+  foot: Foot = :lowered,
 }
 
 pub fn Setup.machine(self) -> Machine {

@@ -1,0 +1,148 @@
+// Reads the mat as a learner would, by where things are on the screen: under which caption, and
+// over which stitch's number.
+import test_tabs { BoundingBox, BrowserTab, css, open_tab }
+import ../helpers { set_up, sew }
+import ../rules/helpers as machines { Setup }
+import ../rules/job { Job, machine_for }
+import ../rules/needle { Needle }
+import ../rules/seam { Seam }
+import ../rules/stitch { Flaw }
+import ../words/stories
+import ./geometry { Point }
+import ./helpers as drawings { DrawnSection }
+
+with test_tabs
+
+// The captions from top to bottom, and the stitches' numbers from left to right.
+data Landmarks { captions: List<BoundingBox>, numbers: List<BoundingBox> }
+
+const captions: List<Text> = ["top", "cross section", "underside"]
+
+fn boxes(tab: BrowserTab, selector: Str) -> List<BoundingBox> {
+  target = css(".mat {selector}")
+  if tab.count(target) == 0 { [] } else { tab.bounding_boxes(target) }
+}
+
+fn middle(box: BoundingBox) -> Point { Point(box.x + box.width / 2.0, box.y + box.height / 2.0) }
+
+fn landmarks(tab: BrowserTab) -> Landmarks {
+  expect tab.texts(css(".mat .caption")).map(text => text.lower_ascii()) == captions
+  expect tab.texts(css(".mat .column > text")) == List.filled_by(14, i => "{i + 1}")
+  Landmarks { captions: boxes(tab, ".caption"), numbers: boxes(tab, ".column > text") }
+}
+
+fn Landmarks.caption_over(self, box: BoundingBox) -> Text {
+  captions[@captions.count(caption => caption.y < middle(box).y) - 1]
+}
+
+// The start of the seam, before the first stitch, is 0.
+fn Landmarks.number_at(self, x: F64) -> Int {
+  (first, second) = (middle(@numbers[0]).x, middle(@numbers[1]).x)
+  1 + ((x - first) / (second - first)).round().to_int_clamped()
+}
+
+fn Landmarks.places_of(self, found: [BoundingBox]) -> List<Text> {
+  found.map(box => "{@caption_over(box)} {@number_at(middle(box).x)}")
+}
+
+fn Landmarks.stretches_of(self, found: [BoundingBox]) -> List<Text> {
+  found.map(box => "{@caption_over(box)} {@number_at(box.x)} to {@number_at(box.x + box.width)}")
+}
+
+fn numbers_where(seam: Seam, wanted: fn(Stitch) -> Bool) -> List<Int> {
+  stitches = seam.stitches()
+  List.filled_by(14, i => i + 1).filter(number => wanted(stitches[number - 1]))
+}
+
+fn flawed(seam: Seam, flaw: Flaw, caption: Str) -> List<Text> {
+  numbers_where(seam, stitch => stitch.shows(flaw)).map(number => "{caption} {number}")
+}
+
+fn expect_true_faces(tab: BrowserTab, mat: Landmarks, seam: Seam) {
+  // A loop or a knot is made of the thread from the other side.
+  expect mat.places_of(boxes(tab, ".loop .thread-upper")) == flawed(seam, :loop_below, "underside")
+  expect mat.places_of(boxes(tab, ".knot .thread-upper")) == flawed(seam, :knot_below, "underside")
+  expect mat.places_of(boxes(tab, ".loop .thread-lower")) == flawed(seam, :loop_above, "top")
+  expect mat.places_of(boxes(tab, ".knot .thread-lower")) == flawed(seam, :knot_above, "top")
+  for (selector, flaw) in [(".fold", Flaw.pucker), (".skipped", Flaw.skipped)] {
+    expect mat.places_of(boxes(tab, selector))
+      == flawed(seam, flaw, "top") + flawed(seam, flaw, "underside")
+  }
+
+  // Each is big enough to see, and a loop can be told from a knot.
+  pitch = middle(mat.numbers[1]).x - middle(mat.numbers[0]).x
+  expect boxes(tab, ".knot").all(box => 0.2 < box.height / pitch < 0.3)
+  expect boxes(tab, ".loop").all(box => 0.3 < max(box.width, box.height) / pitch < 1.5)
+  expect boxes(tab, ".fold").all(box => box.height > pitch)
+
+  // Each face's own thread runs from each lock to the next.
+  ends = [0] + numbers_where(seam, stitch => stitch.depth is not none)
+  for (strand, caption) in [("upper", "top"), ("lower", "underside")] {
+    expect mat.stretches_of(boxes(tab, ".spans .thread-{strand}"))
+      == List.filled_by(ends.size - 1, i => "{caption} {ends[i]} to {ends[i + 1]}")
+  }
+}
+
+fn section_path(tab: BrowserTab, part: Str) -> Text {
+  tab.attribute(css(".mat .section > {part} > :first-child"), "d") else panic("it has no path")
+}
+
+fn expect_true_section(tab: BrowserTab, mat: Landmarks, seam: Seam) {
+  expect mat.places_of(boxes(tab, ".lock"))
+    == numbers_where(seam, stitch => stitch.depth is not none)
+      .map(number => "cross section {number}")
+  drawn = DrawnSection {
+    top_layer: section_path(tab, ".cloth:nth-child(1)"),
+    bottom_layer: section_path(tab, ".cloth:nth-child(2)"),
+    upper: section_path(tab, ".thread-upper"),
+    lower: section_path(tab, ".thread-lower"),
+  }
+
+  drawn.expect_to_show(seam.stitches())
+}
+
+fn expect_true_mat(tab: BrowserTab, seam: Seam) {
+  mat = landmarks(tab)
+  expect boxes(tab, ".cloth-{seam.machine.fabric.name}").map(box => mat.caption_over(box))
+    == ["top", "cross section", "cross section", "underside"]
+  expect_true_faces(tab, mat, seam)
+  expect_true_section(tab, mat, seam)
+}
+
+test "the seam that comes with each job is drawn as it was sewn" {
+  tab = open_tab("/")
+  for job in [Job.nest, :curtain, :t_shirt, :jeans, :jam, :coat, :attic, :free_play] {
+    tab.click(stories.title(job))
+    expect_true_mat(tab, Seam { machine: machine_for(job) })
+  }
+}
+
+// No job has knots underneath, or a pucker on a stitch that skips or loops.
+const mixtures: List<Setup> = [
+  Setup { fabric: :denim, needle: Needle { kind: :jeans, is_blunt: true }, dial: 3 },
+  Setup { fabric: :jersey, needle: Needle { kind: :jeans }, dial: 6, slipped: :bar_guide },
+  Setup { fabric: :voile, needle: Needle { kind: :ballpoint }, dial: 2, bobbin: :loose },
+  Setup { fabric: :cotton, needle: Needle { kind: :jeans }, dial: 9, foot_for_threading: :lowered },
+  Setup {
+    fabric: :tweed,
+    needle: Needle { kind: :fine, is_backward: true },
+    dial: 5,
+    foot: :raised,
+  },
+]
+
+test "a mixture of flaws is drawn as it was sewn" {
+  (tab, setup) = (open_tab("/"), each(mixtures))
+  set_up(tab, setup)
+  sew(tab)
+  expect_true_mat(tab, Seam { machine: setup.machine() })
+}
+
+test "the legend puts each thread's name beside that thread" {
+  tab = open_tab("/")
+  for (strand, name) in [("upper", "upper thread"), ("lower", "bobbin thread")] {
+    sample = tab.bounding_box(css(".mat > .thread-{strand}"))
+    gap = tab.bounding_box(css(".mat > text", text: name)).x - (sample.x + sample.width)
+    expect 0.0 < gap < sample.width
+  }
+}
