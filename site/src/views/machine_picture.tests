@@ -1,5 +1,5 @@
 import test_tabs { BrowserTab, css, open_blank_tab, open_tab, role }
-import ../helpers { click_each, notice, rethread_properly }
+import ../helpers { click_each, guides, notice, rethread_properly }
 
 with test_tabs
 
@@ -110,4 +110,13 @@ test "the damage from hitting a pin can be seen on the machine" {
   expect not thread_passes(tab, route.place_of(:take_up))
   rethread_properly(tab)
   expect thread_passes(tab, route.place_of(:take_up))
+}
+
+test "the picture and the list number the guides alike, in the order that they're threaded" {
+  tab = open_tab("/")
+  for index, label in guides {
+    expect tab.texts(css(".guides li:nth-child({index + 1}) [aria-label='{label}'] b"))
+      == ["{index + 1}"]
+    expect tab.texts(css(".stage [data-tip='{label}'] text")) == ["{index + 1}"]
+  }
 }
