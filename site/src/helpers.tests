@@ -38,7 +38,10 @@ pub fn set_up(tab: BrowserTab, setup: Setup) {
   if setup.needle.is_backward { tab.click("Turn needle round") }
   if setup.foot_for_threading == :lowered { rethread(tab) } else { tab.click("Needle’s eye") }
   if setup.needle.is_blunt { make_trouble(tab, "Blunt the needle") }
-  if setup.slipped is some(open) { make_trouble(tab, "Flick the thread out of {open.guide.noun}") }
+  if setup.slipped is some(open) {
+    make_trouble(tab, "Flick the thread out of {open.guide.noun}")
+  }
+
   if setup.bobbin == :loose { make_trouble(tab, "Unhook the bobbin thread") }
   if setup.foot == :raised { tab.click("Foot up") }
   tab.type("Upper tension", "{setup.dial}")

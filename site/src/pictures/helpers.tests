@@ -17,7 +17,8 @@ pub fn points_on(path: Str) -> List<Point> {
       ("M" | "L", [x, y]) => points.push(Point(x, y))
       ("V", [y]) => points.append(bezier([here, Point(here.x, y)]))
       ("Q", [a, b, x, y]) => points.append(bezier([here, Point(a, b), Point(x, y)]))
-      ("C", [a, b, c, d, x, y]) => points.append(bezier([here, Point(a, b), Point(c, d), Point(x, y)]))
+      ("C", [a, b, c, d, x, y]) =>
+        points.append(bezier([here, Point(a, b), Point(c, d), Point(x, y)]))
       else => continue
     }
 
@@ -28,7 +29,9 @@ pub fn points_on(path: Str) -> List<Point> {
   points
 }
 
-fn bezier(controls: [Point]) -> List<Point> { List.filled_by(8, i => along(controls, F64(i + 1) / 8.0)) }
+fn bezier(controls: [Point]) -> List<Point> {
+  List.filled_by(8, i => along(controls, F64(i + 1) / 8.0))
+}
 
 fn along(controls: [Point], share: F64) -> Point {
   if controls.size == 1 { return controls[0] }
@@ -59,7 +62,8 @@ pub fn DrawnSection.expect_to_show(self, stitches: [Stitch]) {
   thickness = most(points_on(@bottom_layer).map(point => point.y)) - cloth[0].y
   for position, stitch in stitches {
     x = 51.0 + 46.0 * F64(position)
-    (upper_reach, lower_reach) = (most(depths_near(x, upper, cloth)), least(depths_near(x, lower, cloth)))
+    (upper_reach, lower_reach) =
+      (most(depths_near(x, upper, cloth)), least(depths_near(x, lower, cloth)))
 
     // The cloth rises by 7 units for each step of pucker.
     expect (cloth[0].y - edge_at(cloth, x)).is_near(7.0 * F64(stitch.pucker), 0.5)

@@ -16,3 +16,17 @@ test "a mystery machine always sews, and never sews well" (seed: u64) {
   machine = machine_for(:mystery, seed: seed)
   expect machine.can_sew() and not Seam { machine }.is_sound()
 }
+
+test "no two mishaps undo each other, on any fabric" {
+  good = well_set(each(Fabric.all))
+  for i, first in mishaps {
+    for j, second in mishaps {
+      // A mystery never gets the same one twice, which would turn its needle back again.
+      if i == j { continue }
+      machine = good.after(first).after(second)
+      expect machine.can_sew() and not Seam { machine }.is_sound()
+    }
+  }
+}
+
+expect faults_of(machine_for(:free_play)).is_empty()

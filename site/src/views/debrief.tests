@@ -48,6 +48,9 @@ test "with several faults, each stitch is pinned to the causes of its own flaws"
   ]
   pins = [1, 2, 3, 8].map(number => tab.texts(css(".column-{number} .pin")).join(""))
   expect pins == ["C", "CD", "AB", "BD"]
+  expect tab.texts(css(".findings .pin")) == ["A", "B", "C", "D"]
+  expect tab.texts(css(".evidence + p")).map(words => words.words().list()[..3].join(" "))
+    == ["A thick needle", "A sharp point", "The upper thread", "The thread is"]
 }
 
 test "blaming the foot for empty discs is told that it's close" {
@@ -62,4 +65,15 @@ test "the debrief says when its seam is out of date" {
   expect tab.count(css(".outdated")) == 1
   sew(tab)
   expect tab.count(css(".outdated")) == 0
+}
+
+test "the debrief gives the settings that sewed the seam, and marks only a right guess" {
+  tab = open_tab("/")
+  click_each(tab, ["Attic find", "Denim", "Tension dial"])
+  tab.type("Upper tension", "2")
+  expect tab.texts(css(".debrief .eyebrow"))[0].lower_ascii()
+    == "debrief · seam 1 · cotton · dial at 9"
+  expect tab.count(css(".reply")) == 1 and tab.count(css(".reply.right")) == 0
+  click_each(tab, ["Curtain", "Tension dial"])
+  expect tab.count(css(".reply.right")) == 1
 }

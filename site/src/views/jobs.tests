@@ -98,3 +98,14 @@ test "two tabs that finish jobs at the same time both keep the credit" {
   sew(other)
   expect done_jobs(one) == ["T-shirt", "Coat"] and done_jobs(other) == ["T-shirt", "Coat"]
 }
+
+test "a job isn't done by mending one of its faults, or by mending both without sewing" {
+  tab = open_tab("/")
+  click_each(tab, ["Jeans", "Jeans 100", "Needle’s eye"])
+  sew(tab)
+  tab.type("Upper tension", "6")
+  expect not tab.is_visible("Job done") and done_jobs(tab).is_empty()
+  sew(tab)
+  expect done_jobs(tab) == ["Jeans"]
+  expect tab.has_text(css(".outcome"), "Heavy cloth takes a stout needle and a firmer pull.")
+}
