@@ -1,4 +1,4 @@
-import test_tabs { BrowserTab, css, open_tab }
+import test_tabs { BrowserTab, css, open_tab, role }
 import ../helpers { click_each }
 import ./helpers as drawings { most, points_on }
 
@@ -31,12 +31,22 @@ test "the lens shows the needle that's fitted, and which way it faces" {
   expect tab.count(css(".groove")) == 0 and tab.count(css(".flat")) == 1
 }
 
+fn blade_length(tab: BrowserTab) -> F64 { tab.bounding_box(css(".steel:has(~ .groove)")).height }
+
+test "a needle that has hit a pin is drawn shorter than a new one" {
+  tab = open_tab("/")
+  sharp = blade_length(tab)
+  tab.click("Clunk")
+  expect blade_length(tab) < sharp - 3.0
+}
+
 test "the bobbin's spring is drawn over its thread only when it holds it" {
   (held, free) = (css(".thread-lower + .spring"), css(".spring + .thread-lower"))
   tab = open_tab("/")
   expect (tab.count(held), tab.count(free)) == (1, 0)
   tab.click("Coat")
   expect (tab.count(held), tab.count(free)) == (0, 1)
+  expect tab.is_visible(role(:img, "The bobbin thread is running free of its spring."))
 }
 
 fn gap_between_discs(tab: BrowserTab) -> F64 {

@@ -88,7 +88,7 @@ fn section_path(tab: BrowserTab, part: Str) -> Text {
 }
 
 fn expect_true_section(tab: BrowserTab, mat: Landmarks, seam: Seam) {
-  expect mat.places_of(boxes(tab, ".lock"))
+  expect mat.places_of(boxes(tab, ".lock .thread-upper"))
     == numbers_where(seam, stitch => stitch.depth is not none)
       .map(number => "cross section {number}")
   drawn = DrawnSection {
@@ -136,6 +136,22 @@ test "a mixture of flaws is drawn as it was sewn" {
   set_up(tab, setup)
   sew(tab)
   expect_true_mat(tab, Seam { machine: setup.machine() })
+}
+
+test "a thread lies straight between good stitches, and bows out over a skipped one" {
+  tab = open_tab("/")
+  tab.click("T-shirt")
+  bowed = boxes(tab, ".spans .thread-upper").filter(box => box.height > 5.0)
+  expect landmarks(tab).stretches_of(bowed) == ["top 2 to 4", "top 6 to 9", "top 12 to 14"]
+}
+
+test "easing the tension makes the folds smaller" {
+  tab = open_tab("/")
+  tab.click("Curtain")
+  tight = boxes(tab, ".fold-lit")[0]
+  tab.type("Upper tension", "4")
+  sew(tab)
+  expect boxes(tab, ".fold-lit")[0].width < tight.width
 }
 
 test "the legend puts each thread's name beside that thread" {

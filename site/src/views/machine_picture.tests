@@ -120,3 +120,26 @@ test "the picture and the list number the guides alike, in the order that they'r
     expect tab.texts(css(".stage [data-tip='{label}'] text")) == ["{index + 1}"]
   }
 }
+
+test "the dial turns down as well, and brings its setting under the mark" {
+  tab = open_tab("/")
+  tab.click(css(".target text", text: "−"))
+  expect tab.texts(css(".dial .set")) == ["3"]
+  (mark, setting) = (tab.bounding_box(css(".dial-mark")), tab.bounding_box(css(".dial .set")))
+  expect setting.x.is_near(mark.x, 4.0) and setting.y.is_near(mark.y + mark.height, 8.0)
+}
+
+fn pressed_controls(tab: BrowserTab) -> List<Text> {
+  tab.texts(css(".controls .small[aria-pressed=true]"))
+}
+
+test "the controls and the picture show how the machine is set" {
+  tab = open_tab("/")
+  expect pressed_controls(tab) == ["Foot down", "Universal 80", "Cotton"]
+  expect tab.texts(css(".foot-lever text")) == ["foot is down"]
+  click_each(tab, ["Foot up", "Jeans 100", "Denim"])
+  expect pressed_controls(tab) == ["Foot up", "Jeans 100", "Denim"]
+  expect tab.texts(css(".foot-lever text")) == ["foot is up"]
+  expect tab.count(css(".stage .cloth-denim")) == 1
+  expect tab.texts(css(".stage .next text, .guides .next b")) == ["6", "6"]
+}
