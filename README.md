@@ -24,31 +24,68 @@ The browser remembers which jobs are done. The machines and their seams last unt
 
 ## The rules, and what's proved
 
-These are proved for every state of the machine. The files are in site/src/rules. What counts as a
-fault is defined in fault.stet, which the claims take on trust.
+These are proved for every state of the machine, or for a seam, every state in which it can sew. The
+files are in site/src/rules, unless a folder is named.
 
 - **Guides are visited in their listed order.** The thread gets to a guide only when it has visited
-  all the earlier ones. The next guide is never refused, unless it's the eye of a missing needle, and
-  a refused step changes nothing (machine.stet).
+  all the earlier ones, even if it had only jumped out. The next guide is never refused, unless it's
+  the eye of a missing needle, and a refused step changes nothing (machine.stet).
 - **The thread enters the tension discs just when it's led to them with the foot raised.** Nothing
-  else puts it there, not even raising the foot afterward (machine.stet).
-- **Otherwise the dial does nothing:** every stitch is the same at any setting (sewing.stet).
+  else puts it there, not even raising the foot afterward, and it stays until it's pulled out. The
+  foot, dial, needle, bobbin and fabric each change only by their own controls (machine.stet).
+- **Otherwise the dial does nothing:** every stitch is the same at any setting. With both threads
+  gripped, each notch lifts each lock until it reaches the top. Tightening never moves one downward
+  (sewing.stet).
 - **Hints address a threading error before any change of tension.** While either thread is wrong, the
-  hint is about a thread or a missing needle. A hint is always about a real fault, never says to
-  thread closed discs, and suggests only a tension that suits the fabric (hint.stet).
-- **The debrief gives a cause for every flaw,** and that cause really was wrong with the machine that
-  sewed the seam. It never blames the bobbin for loops underneath, or the dial while the thread is
-  outside the discs (seam.stet).
-- **A seam is flawless just when the machine has no fault,** and tightening the dial never moves a
-  lock downward (sewing.stet).
+  hint is about a thread or a missing needle, and its words don't speak of the upper tension. The
+  dial waits until all else is right. A hint is always about a real fault, never says to thread
+  closed discs, and suggests only a tension that suits the fabric (hint.stet, words/hints.stet).
+- **Taking the hints' steps always ends in a flawless seam,** on the same fabric (hint.stet).
+- **The debrief gives a cause for every flaw,** and lists no flaw that isn't there. The cause really
+  was wrong with the machine that sewed the seam, can make that flaw, and would go on making it on
+  that fabric whatever else was put right (seam.stet).
+- **It never blames the bobbin for loops underneath,** in the cause, its explanation or the verdict
+  on a guess. Of several reasons for them, it names the discs first, then the take-up lever, the foot
+  and the dial. Nor does it blame the dial while the thread is outside the discs (seam.stet,
+  words/causes.stet).
+- **The debrief names the fault that the hint is about,** unless that's a loose bobbin thread and the
+  foot is up (hint.stet).
+- **A guess is right just when the debrief names that part,** and wrong just when the part has no
+  fault (seam.stet).
+- **A seam is flawless just when the machine has no fault,** and counts for a job just when it's
+  flawless and on that job's fabric. Nothing that's done later in a job alters it, short of starting
+  over (seam.stet, session.stet).
+- **A part has no fault just when it's set as the manual says,** and "too low" or "too fine" points
+  the right way (fault.stet).
 
-These are only tested:
+### Where the proofs stop
 
-- How deep each lock is, which stitches skip or pucker, and which of several real faults is named
-  for a flaw.
-- That following the hints always ends in a flawless seam.
+- The manual is this page's own. Its charts of what suits each fabric (`Part.is_right_on`) and of
+  what can make each flaw (`can_make`) are written apart from the code, and the proofs show that the
+  two agree. Neither has been checked against a real machine.
+- The two proofs about words look for listed terms, such as "dial" and "bobbin", outside a few
+  phrases that are let off. They can't tell what a sentence means. So tests also hold each hint,
+  explanation and reading word for word, and a new wording needs a person to read it.
+- No proof covers bench.stet or a view, so none says that a control takes the right step, or that the
+  page shows the right seam, hint or words.
+- The proofs are about calls that return. Only choosing a hint is claimed never to panic. Elsewhere,
+  any index or sum that the compiler can't prove safe is checked at run time.
+
+### What's only tested
+
+- Which guide comes where in the list, and that changing or turning the needle unthreads its eye.
+- How deep each lock is, at what depth it's a knot or a loop, and which stitches skip or pucker.
+- Which of a part's faults goes by which name, which cause is named for a skip that has two, and the
+  order of the debrief's findings.
 - That each job has the faults in its story, and that a mystery machine always has one.
-- All that the page draws and says, the judging of guesses, dragging, the notebook and saving.
+- The rest of the words. A stitch's reading is tried at every depth, and each job is finished on the
+  page by doing just what its hints say.
+- The drawings. Each loop, knot, fold, skip and lock is read back from the screen, by its caption,
+  stitch number and thread, on thirteen seams that have every flaw and fabric between them. The cross
+  section's depths and the thread's route are measured on generated machines, and the lenses and slow
+  motion on examples. No test looks at pixels: the two threads' colors are read from the style sheet,
+  and other colors and textures aren't checked.
+- The controls, dragging, the notebook and saving.
 
 ## Where the brief was silent
 
@@ -58,6 +95,8 @@ These are only tested:
   It then has to be pulled back to that guide and led on in order.
 - Changing or turning the needle unthreads its eye.
 - The machine will sew with its foot up. The discs are then apart, so it makes loops underneath.
+- A loose bobbin thread counts as a threading error, so its hint comes before that for a raised foot.
+  With both wrong, the hint is about the bobbin, while the debrief puts the loops down to the foot.
 
 ## The code
 
