@@ -100,3 +100,21 @@ test "a nudge about tension gives way as soon as the thread is out of a guide" {
   tab.click("Hint")
   expect hint_text(tab).starts_with("Follow the thread down to the needle.")
 }
+
+test "with loops underneath, the hint is about the raised foot and not the loose bobbin thread" {
+  tab = open_tab("/")
+  click_each(tab, ["Coat", "Foot up"])
+  sew(tab)
+  click_each(tab, ["Just tell me", "Hint"])
+  expect tab.texts(css(".symptoms, .findings h3"))
+    == ["14 loops underneath", "Presser foot left up"]
+  expect hint_text(tab) == "The tension discs stay apart for as long as the presser foot is up."
+
+  // The bobbin's turn comes once its own loops can show.
+  tab.click("Foot down")
+  expect hint_text(tab) == ""
+  sew(tab)
+  tab.click("Hint")
+  expect tab.texts(css(".symptoms")) == ["14 loops on top"]
+  expect hint_text(tab).starts_with("Look closely at the bobbin.")
+}
