@@ -2,6 +2,7 @@
 import ./fault { Fault, Part }
 import ./machine { Machine, Step }
 import ./seam { Seam }
+import ./sewing { Position, stitch_at }
 import ./threading { Guide, guide_count }
 
 // The fault to deal with first, and the next step toward mending it.
@@ -70,12 +71,20 @@ fn next_threading_step(machine: Machine) -> Step {
   :lead(machine.threading.next_guide() else panic("the machine is already threaded"))
 }
 
-// The hint and the debrief tell the same story, but for one case. A raised foot leaves nothing
-// pulling on the bobbin thread, so a loose one makes no mark for the debrief to explain.
+// The hint and the debrief tell the same story.
 pub proof fn the_debrief_names_the_hinted_fault(seam: Seam, hint: Hint) {
   require seam.machine.can_sew() and hint_for(seam.machine) == hint
   claim seam.is_marked_by(hint.fault)
-    == not (hint.fault == :loose_bobbin and seam.machine.foot == :raised)
+}
+
+// A beginner blames the bobbin for loops underneath, and no hint may seem to agree with her.
+pub proof fn no_hint_is_about_the_bobbin_while_it_loops_underneath(
+  machine: Machine,
+  position: Position,
+  hint: Hint,
+) {
+  require hint_for(machine) == hint and stitch_at(machine, position).shows(:loop_below)
+  claim hint.fault.part != :bobbin and hint.step is not :thread_bobbin(_)
 }
 
 // Mending a fault can mean pulling the thread out and moving the foot, so it counts for more than
