@@ -36,10 +36,11 @@ files are in site/src/rules, unless a folder is named.
 - **Otherwise the dial does nothing:** every stitch is the same at any setting. With both threads
   gripped, each notch lifts each lock until it reaches the top. Tightening never moves one downward
   (sewing.stet).
-- **Hints address a threading error before any change of tension.** While either thread is wrong, the
-  hint is about a thread or a missing needle, and its words don't speak of the upper tension. The
-  dial waits until all else is right. A hint is always about a real fault, never says to thread
-  closed discs, and suggests only a tension that suits the fabric (hint.stet, words/hints.stet).
+- **Hints address a threading error before any change of tension.** While the upper thread is wrong,
+  the hint is about that or a missing needle. A loose bobbin thread comes next, once the foot is down.
+  Until both threads are right, a hint's words don't speak of the upper tension, and the dial waits
+  until all else is right. A hint is always about a real fault, never says to thread closed discs,
+  and suggests only a tension that suits the fabric (hint.stet, words/hints.stet).
 - **Taking the hints' steps always ends in a flawless seam,** on the same fabric (hint.stet).
 - **The debrief gives a cause for every flaw,** and lists no flaw that isn't there. The cause really
   was wrong with the machine that sewed the seam, can make that flaw, and would go on making it on
@@ -48,8 +49,8 @@ files are in site/src/rules, unless a folder is named.
   on a guess. Of several reasons for them, it names the discs first, then the take-up lever, the foot
   and the dial. Nor does it blame the dial while the thread is outside the discs (seam.stet,
   words/causes.stet).
-- **The debrief names the fault that the hint is about,** unless that's a loose bobbin thread and the
-  foot is up (hint.stet).
+- **The debrief names the fault that the hint is about,** if the machine sews as it stands. No hint
+  is about the bobbin while the machine would loop underneath (hint.stet).
 - **A guess is right just when the debrief names that part,** and wrong just when the part has no
   fault (seam.stet).
 - **A seam is flawless just when the machine has no fault,** and counts for a job just when it's
@@ -95,8 +96,8 @@ files are in site/src/rules, unless a folder is named.
   It then has to be pulled back to that guide and led on in order.
 - Changing or turning the needle unthreads its eye.
 - The machine will sew with its foot up. The discs are then apart, so it makes loops underneath.
-- A loose bobbin thread counts as a threading error, so its hint comes before that for a raised foot.
-  With both wrong, the hint is about the bobbin, while the debrief puts the loops down to the foot.
+- A loose bobbin thread counts as a threading error, and "a change of tension" means turning the dial.
+  The hint for a raised foot comes before the bobbin's, since the foot's loops are the ones that show.
 
 ## The code
 

@@ -19,8 +19,8 @@ pub table Fault    | part: Part       | label: Str {
   off_bar_guide    | :upper_threading | "Thread out of the needle guide"
   no_needle        | :needle          | "No needle"
   unthreaded       | :upper_threading | "Threading not finished"
-  loose_bobbin     | :bobbin          | "Bobbin thread not under its spring"
   foot_raised      | :foot            | "Presser foot left up"
+  loose_bobbin     | :bobbin          | "Bobbin thread not under its spring"
   needle_backward  | :needle          | "Needle in backward"
   needle_too_fine  | :needle          | "Needle too fine"
   needle_too_thick | :needle          | "Needle too thick"

@@ -22,9 +22,14 @@ pub fn hint_for(machine: Machine) -> Hint? {
   claim if result is some(hint) { hint.fault.affects(machine) }
 
   // While there's a threading error, the hint is about a thread, or the needle that it lacks.
-  claim if not is_threaded_properly(machine) {
+  claim if not Part.upper_threading.is_right_on(machine) {
+    result is some(hint) and (hint.fault.part == :upper_threading or hint.fault == :no_needle)
+  }
+
+  // A loose bobbin thread comes next, but it can't show in a seam until the foot is down.
+  claim if Part.upper_threading.is_right_on(machine) and machine.bobbin == :loose {
     result is some(hint)
-      and (hint.fault.part == :upper_threading or hint.fault is :loose_bobbin | :no_needle)
+      and hint.fault.part == if machine.foot == :raised { :foot } else { :bobbin }
   }
 
   // So a change of tension is suggested only after that, and always to a setting that suits.
