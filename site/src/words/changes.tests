@@ -33,3 +33,17 @@ test "a step that was refused isn't noted, and nor is a setting that was put bac
     :lead(:discs), :turn_dial(9), :turn_dial(4), :take_scrap(:voile), :take_scrap(:cotton),
   ]) == "Nothing"
 }
+
+test "a needle that was turned and turned back isn't noted as turned once" {
+  expect noted([:turn_needle, :turn_needle, :lead(:eye)])
+    == "Turned the needle · Turned the needle · Threaded the eye"
+}
+
+test "a blunt needle that was replaced isn't noted as a new needle that was blunted" {
+  expect noted([:fit_needle(:fine), :blunt_needle, :fit_needle(:fine), :lead(:eye)])
+    == "Blunted the needle · New Fine 70 · Threaded the eye"
+}
+
+test "rethreading that stops short of the take-up lever isn't noted like rethreading that mends it" {
+  expect noted(rethreading_from(:bar_guide)) != noted(rethreading_from(:take_up))
+}
