@@ -1,5 +1,8 @@
+import ../rules/fabric { Fabric }
+import ../rules/helpers { Setup }
+import ../rules/needle { Needle, NeedleKind }
 import ../rules/session { Session }
-import ../rules/threading { Guide }
+import ../rules/threading { Guide, OpenGuide }
 
 // What the notebook says of these steps, when they're tried on a machine that was in order.
 fn noted(steps: [Step]) -> Text {
@@ -46,4 +49,58 @@ test "a blunt needle that was replaced isn't noted as a new needle that was blun
 
 test "rethreading that stops short of the take-up lever isn't noted like rethreading that mends it" {
   expect noted(rethreading_from(:bar_guide)) != noted(rethreading_from(:take_up))
+}
+
+// Changes a setup as a reader would take the note to mean, going by its words alone.
+fn read_note(words: Str, edit setup: Setup) {
+  match words {
+    "Threaded with the foot up" => setup.foot_for_threading = :raised
+    "Threaded with the foot down" => setup.foot_for_threading = :lowered
+    "Foot raised" => setup.foot = :raised
+    "Foot lowered" => setup.foot = :lowered
+    "Turned the needle" => setup.needle.is_backward = not setup.needle.is_backward
+    "Blunted the needle" => setup.needle.is_blunt = true
+    "Bobbin thread loose" => setup.bobbin = :loose
+    "Rethreaded the bobbin" => setup.bobbin = :under_spring
+    else => {}
+  }
+
+  if setup.slipped is some(open) and says_rethreaded(words, open.guide) { setup.slipped = none }
+  for open in OpenGuide.all {
+    if words == "Thread out of {open.guide.noun}" { setup.slipped = open }
+  }
+
+  for kind in NeedleKind.all {
+    if words == "New {kind.label}" { setup.needle = Needle { kind } }
+  }
+
+  for cloth in Fabric.all {
+    if words == "Changed to {cloth.name}" { setup.fabric = cloth }
+  }
+
+  for dial in 0..=9 {
+    if words == "Dial {setup.dial} → {dial}" { setup.dial = dial }
+  }
+}
+
+fn says_rethreaded(words: Str, guide: Guide) -> Bool {
+  words.starts_with("Threaded with the foot")
+    or words == "Rethreaded below the discs"
+    or Guide.all[..Int(guide) + 1].any(first => words == "Rethreaded from {first.noun}")
+}
+
+test "doing just what the notebook says was changed gives the machine that sewed the seam" (
+  setup: Setup,
+  steps: List<Step>,
+) {
+  var work = Session(setup.machine())
+  for step in steps + Guide.all.map(guide => Step.lead(guide)) { _ = work.adjust(step) }
+  expect work.sew()
+
+  var as_read = copy setup
+  for words in summary(work.as_found, work.trials[1]).split_text(" · ") {
+    read_note(words, edit as_read)
+  }
+
+  expect as_read.machine() == work.machine
 }
