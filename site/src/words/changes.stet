@@ -2,11 +2,17 @@
 // worth seeing that it didn't.
 import ../rules/machine { Machine, Step }
 import ../rules/session { Trial }
+import ../rules/threading { Guide }
 
 pub fn summary(before: Machine, trial: Trial) -> Text {
   var notes = List<Text>()
   for step in trial.steps {
-    if note(step, before, trial) is some(text) and not notes.has(text) { notes.push(text) }
+    text = note(step, before, trial) else continue
+
+    // Only the last time that something was done counts, except that each turn undoes the one
+    // before.
+    if step != :turn_needle { notes.retain(earlier => earlier != text) }
+    notes.push(text)
   }
 
   if notes.is_empty() { "Nothing" } else { notes.join(" · ") }
@@ -18,8 +24,9 @@ fn note(step: Step, before: Machine, trial: Trial) -> Text? {
   match step {
     :lead(:discs) =>
       "Threaded with the foot {if after.threading.is_in_discs { "up" } else { "down" }}"
-    :lead(:bar_guide) if not trial.steps.has(:lead(:discs)) => "Rethreaded below the discs"
-    :lead(:eye) if not trial.steps.has(:lead(:bar_guide)) => "Threaded the eye"
+    :lead(guide) if guide == :top_guide or guide != first_rethreaded(trial) => none
+    :lead(:eye) => "Threaded the eye"
+    :lead(guide) => "Rethreaded from {guide.noun}"
     :slip(open) if after.threading.slipped == open => "Thread out of {open.guide.noun}"
     :move_foot(_) if after.foot != before.foot => "Foot {after.foot.name}"
     :turn_dial(_) if after.dial != before.dial => "Dial {before.dial} → {after.dial}"
@@ -34,4 +41,8 @@ fn note(step: Step, before: Machine, trial: Trial) -> Text? {
     }
     else => none
   }
+}
+
+fn first_rethreaded(trial: Trial) -> Guide? {
+  Guide.all.first_where(guide => trial.steps.has(:lead(guide)))
 }

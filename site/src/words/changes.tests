@@ -20,7 +20,7 @@ test "the notebook says how far back the thread was taken, and where the foot wa
   expect noted(rethreading_from(:top_guide)) == "Threaded with the foot down"
   expect noted([Step.move_foot(:raised)] + rethreading_from(:discs))
     == "Foot raised · Threaded with the foot up"
-  expect noted(rethreading_from(:take_up)) == "Rethreaded below the discs"
+  expect noted(rethreading_from(:take_up)) == "Rethreaded from the take-up lever"
 }
 
 test "the notebook lists the other changes in the order that they were made" {
@@ -48,7 +48,7 @@ test "a blunt needle that was replaced isn't noted as a new needle that was blun
 }
 
 test "rethreading that stops short of the take-up lever isn't noted like rethreading that mends it" {
-  expect noted(rethreading_from(:bar_guide)) != noted(rethreading_from(:take_up))
+  expect noted(rethreading_from(:bar_guide)) == "Rethreaded from the needle guide"
 }
 
 // Changes a setup as a reader would take the note to mean, going by its words alone.
@@ -85,7 +85,6 @@ fn read_note(words: Str, edit setup: Setup) {
 
 fn says_rethreaded(words: Str, guide: Guide) -> Bool {
   words.starts_with("Threaded with the foot")
-    or words == "Rethreaded below the discs"
     or Guide.all[..Int(guide) + 1].any(first => words == "Rethreaded from {first.noun}")
 }
 
