@@ -143,3 +143,11 @@ test "the controls and the picture show how the machine is set" {
   expect tab.count(css(".stage .cloth-denim")) == 1
   expect tab.texts(css(".stage .next text, .guides .next b")) == ["6", "6"]
 }
+
+test "a double click turns a backward needle round, and not back again" {
+  tab = open_tab("/")
+  tab.click("Attic find")
+  tab.double_click("Turn needle round")
+  expect notice(tab).starts_with("You turned the needle round.")
+  expect tab.count(css(".flat")) == 0 and tab.count(css(".groove")) == 1
+}
