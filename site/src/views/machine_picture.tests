@@ -151,3 +151,27 @@ test "a double click turns a backward needle round, and not back again" {
   expect notice(tab).starts_with("You turned the needle round.")
   expect tab.count(css(".flat")) == 0 and tab.count(css(".groove")) == 1
 }
+
+// The dial's two sides are left out, since each press of those is meant to be another notch.
+test "each control of the machine does the same for a double click as for one" {
+  set_time_limit(120s)
+  (once, twice) = (open_tab("/"), open_tab("/"))
+  pictured = ".target:not(:has(path.halo))"
+  controls = once.texts(css(".controls button")).map(label => css(".controls button", text: label))
+    + List.filled_by(once.count(css(pictured)), i => css(":nth-child({i + 1} of {pictured}) text"))
+  var differing = List<Text>()
+  for control in controls {
+    once.click(control)
+    twice.double_click(control)
+    if machine_as_shown(once) != machine_as_shown(twice) { differing.push(control) }
+    for tab in [once, twice] { tab.click("Start over") }
+  }
+
+  expect controls.size == 26
+  expect differing == []
+}
+
+fn machine_as_shown(tab: BrowserTab) -> List<Text> {
+  tab.texts(css(".controls [aria-pressed=true]"))
+    + [1, 2, 3].map(number => tab.name_of(css(":nth-child({number} of .lens)")))
+}
