@@ -5,6 +5,7 @@ import ../rules/machine { max_dial }
 import ../rules/needle { NeedleKind }
 import ../rules/threading { Guide }
 import ../words/looking
+import ./clicks { is_first_click }
 
 pub view Controls() {
   <div class="controls">
@@ -40,8 +41,7 @@ view GuideList() {
             class.next={@threading.next_guide() == guide}
             aria-label={guide.label}
             aria-pressed={@threading.has_visited(guide)}
-            // The second click of a double click would undo the first.
-            on.click={if event.click_count < 2 { bench.toggle_guide(guide) }}
+            on.click={if is_first_click(event) { bench.toggle_guide(guide) }}
           >
             <b>"{Int(guide) + 1}"</b>
             {guide.label}
@@ -103,7 +103,9 @@ view NeedleChoice() {
           {kind.label}
         </button>
       }
-      <button class="small link" on.click={bench.adjust(:turn_needle)}>"Turn needle round"</button>
+      <button class="small link" on.click={if is_first_click(event) { bench.adjust(:turn_needle) }}>
+        "Turn needle round"
+      </button>
     </div>
   </Group>
 }

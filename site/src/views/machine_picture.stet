@@ -9,6 +9,7 @@ import ../pictures/route
 import ../rules/machine { Dial }
 import ../rules/threading { Guide }
 import ../words/looking
+import ./clicks { is_first_click }
 
 // Where the thread's end is, for as long as it's being dragged.
 var held_end: Point? = none
@@ -96,7 +97,10 @@ view FootLever() {
     class="target foot-lever"
     role="presentation"
     transform="translate(72 176)"
-    on.click={bench.adjust(:move_foot(if @is_raised { :lowered } else { :raised }))}
+    on.click={
+      if not is_first_click(event) { return }
+      bench.adjust(:move_foot(if @is_raised { :lowered } else { :raised }))
+    }
   >
     <circle class="halo" r="32"/>
     <text x="-22" y="52">
@@ -134,7 +138,7 @@ view GuideMarker(guide: Guide) {
     class.visited={@threading.has_visited(guide)}
     transform="translate({route.place_of(guide).svg()})"
     data-tip={guide.label}
-    on.click={if event.click_count < 2 { bench.toggle_guide(guide) }}
+    on.click={if is_first_click(event) { bench.toggle_guide(guide) }}
   >
     <circle class="halo" r="21"/>
     <g transform="translate({route.badge_offset(guide).svg()})">
