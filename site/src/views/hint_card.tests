@@ -118,3 +118,11 @@ test "with loops underneath, the hint is about the raised foot and not the loose
   expect tab.texts(css(".symptoms")) == ["14 loops on top"]
   expect hint_text(tab).starts_with("Look closely at the bobbin.")
 }
+
+test "closing the hint from the keyboard goes back to the Hint button" {
+  tab = open_tab("/")
+  tab.press_in("Hint", "enter")
+  tab.press_in("Close the hint", "enter")
+  expect hint_text(tab) == ""
+  expect tab.is_focused("Hint")
+}
