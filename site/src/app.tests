@@ -92,3 +92,20 @@ test "nothing that's pressed at random breaks the page" {
   tab.set_frame_rate(4)
   tab.run_random_steps(120)
 }
+
+test "each button that goes away when it's pressed leaves the focus in its own panel" {
+  set_time_limit(120s)
+  tab = open_tab("/")
+  click_each(tab, ["Coat", "Hint"])
+  for button in ["Tell me what to do", "Close the hint"] {
+    tab.press_in(button, "enter")
+    expect tab.count(css("[aria-label='The machine'] :focus")) == 1
+  }
+
+  for button in ["Just tell me", "Tension dial", "Close", "Next job"] {
+    if button == "Close" { click_each(tab, ["Rethread bobbin", "Slow motion"]) }
+    tab.press_in(button, "enter")
+    expect tab.count(css("#seam :focus")) == 1
+    sew(tab)
+  }
+}
