@@ -2,7 +2,7 @@ import icons { Icon }
 import ../bench
 import ../words/hints
 
-pub view HintCard() {
+pub view HintCard(on.close) {
   <div class="hint" tabindex="-1">
     <p role="status">
       match bench.hint {
@@ -16,7 +16,7 @@ pub view HintCard() {
         "Tell me what to do"
       </button>
     }
-    <button class="ghost icon small" aria-label="Close the hint" on.click={bench.ask_for(:nothing)}>
+    <button class="ghost icon small" aria-label="Close the hint" on.click={on.close()}>
       <Icon name={icons.x}/>
     </button>
   </div>

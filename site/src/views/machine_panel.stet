@@ -12,16 +12,24 @@ pub view MachinePanel() {
       <p class="notice" class.refused={bench.notice.is_refusal} role="status">
         {bench.notice.text}
       </p>
-      <button on.click={bench.ask_for(if bench.help == :nothing { :nudge } else { :instruction })}>
+      <button
+        id="hint-button"
+        on.click={bench.ask_for(if bench.help == :nothing { :nudge } else { :instruction })}
+      >
         <Icon name={icons.lightbulb}/>"Hint"
       </button>
       <button class="primary" on.click={sew_and_watch()}>
         <Icon name={icons.play}/>"Sew a test seam"
       </button>
     </div>
-    if bench.help != :nothing { <HintCard/> }
+    if bench.help != :nothing { <HintCard on.close={close_hint()}/> }
     <Controls/>
   </section>
+}
+
+fn close_hint() {
+  bench.ask_for(:nothing)
+  Window.focus("hint-button")
 }
 
 // On a narrow screen, the seam is below the controls and out of sight.
