@@ -1,5 +1,5 @@
 import test_tabs { BrowserTab, css, open_tab, wait }
-import ../helpers { click_each, loops_underneath, rethread_properly, sew }
+import ../helpers { click_each, loops_underneath, notice, rethread_properly, sew }
 
 with test_tabs
 
@@ -38,4 +38,13 @@ test "pressing Sew twice sews one seam" {
   tab.click("Sew a test seam")
   sew(tab)
   expect column(tab, 2) == ["Cotton", "Cotton"]
+}
+
+test "going back to an earlier seam doesn't leave the notice calling it the latest" {
+  tab = open_tab("/")
+  rethread_properly(tab)
+  sew(tab)
+  tab.click("Seam 1")
+  expect loops_underneath(tab) == 14
+  expect notice(tab) == "That’s seam 1. Read its top and its underside."
 }
