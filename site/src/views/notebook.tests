@@ -48,3 +48,18 @@ test "going back to an earlier seam doesn't leave the notice calling it the late
   expect loops_underneath(tab) == 14
   expect notice(tab) == "That’s seam 1. Read its top and its underside."
 }
+
+test "wherever the page names the seam on the mat, it's the same one, after each way to change it" {
+  set_time_limit(120s)
+  tab = open_tab("/")
+  for (button, number) in [
+    ("Sew a test seam", 2), ("Seam 1", 1), ("Sew a test seam", 3), ("Seam 2", 2), ("Coat", 1),
+    ("Sew a test seam", 2), ("Bird’s nest", 3), ("Sew a test seam", 4), ("Start over", 1),
+  ] {
+    tab.click(button)
+    wait(2s)
+    expect tab.texts(css(".notebook [aria-pressed=true]")) == ["Seam {number}"]
+    expect tab.texts(css(".debrief .eyebrow"))[0].lower_ascii().contains("seam {number} ")
+    expect not notice(tab).contains("seam") or notice(tab).contains("seam {number}.")
+  }
+}
