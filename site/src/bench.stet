@@ -87,7 +87,12 @@ pub fn give_answer(answer: Answer) { @session.give_answer(@shown, answer) }
 
 pub fn show_seam(index: Int) {
   finish_sewing()
+  put_on_mat(index)
+}
+
+fn put_on_mat(index: Int) {
   @shown = index
+  @notice = Notice { text: "That’s seam {index + 1}. Read its top and its underside." }
 }
 
 pub fn adjust(step: Step) {
@@ -119,9 +124,8 @@ pub action sew() {
     return
   }
 
-  @shown = @session.trials.size - 1
+  put_on_mat(@session.trials.size - 1)
   @help = :nothing
-  @notice = Notice { text: "That’s seam {@shown + 1}. Read its top and its underside." }
   @stitches_sewn = 0
   while @is_sewing {
     await sleep(stitch_time)
