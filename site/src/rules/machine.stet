@@ -58,6 +58,11 @@ pub fn Machine.apply(edit self, step: Step) -> Refusal? {
     @threading.has_visited(guide) == (guide != :eye or @needle is not none)
   }
 
+  // Nobody is told that she threaded a guide when she didn't.
+  claim if step is :lead(guide) and result is none {
+    @threading.is_held_by(guide) and not old @threading.has_visited(guide)
+  }
+
   // The thread enters the discs just when it's led to them, in their turn, with the foot raised.
   claim (@threading.is_in_discs and not old @threading.is_in_discs)
     == (step == :lead(:discs) and result is none and old @foot == :raised)
@@ -91,6 +96,16 @@ pub fn Machine.apply(edit self, step: Step) -> Refusal? {
   claim @bobbin == if step is :thread_bobbin(threaded) { threaded } else { old @bobbin }
   claim @fabric == if step is :take_scrap(taken) { taken } else { old @fabric }
   claim step is :fit_needle(_) | :turn_needle | :blunt_needle or @needle == old @needle
+
+  // A new needle is sound, and of the kind that was asked for. Turning or blunting does nothing
+  // else.
+  claim if step is :fit_needle(kind) {
+    @needle == Needle { kind, is_blunt: false, is_backward: false }
+  } else {
+    @needle?.kind == (old @needle)?.kind
+      and (step == :blunt_needle or @needle?.is_blunt == (old @needle)?.is_blunt)
+      and (step == :turn_needle or @needle?.is_backward == (old @needle)?.is_backward)
+  }
 
   match step {
     :lead(guide) => return @lead(guide)

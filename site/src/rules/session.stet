@@ -20,6 +20,8 @@ pub type Session {
 
 // If the machine can sew, it comes with the last seam that its owner made.
 pub fn Session.new(machine: Machine) -> Session {
+  claim result.as_found == machine and result.machine == machine
+
   var session = Session { as_found: machine, machine }
   _ = session.sew()
   session
@@ -27,6 +29,9 @@ pub fn Session.new(machine: Machine) -> Session {
 
 pub fn Session.adjust(edit self, step: Step) -> Refusal? {
   claim identical(@trials, old @trials) and @as_found == old @as_found
+
+  // The machine gets that step and no other, so what's proved of one step holds here too.
+  claim @machine == (old @machine).after([step])
 
   refusal = @machine.apply(step)
   if refusal is none { @untested_steps.push(step) }
@@ -49,6 +54,7 @@ pub fn Session.sew(edit self) -> Bool {
 }
 
 pub fn Session.give_answer(edit self, index: Int, answer: Answer) {
+  claim @machine == old @machine and @as_found == old @as_found
   claim @trials.size == old @trials.size
   claim every at, trial in old @trials {
     @trials[at] == if at == index { Trial { ..trial, answer } } else { trial }
