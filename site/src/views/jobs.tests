@@ -109,3 +109,17 @@ test "a job isn't done by mending one of its faults, or by mending both without 
   expect done_jobs(tab) == ["Jeans"]
   expect tab.has_text(css(".outcome"), "Heavy cloth takes a stout needle and a firmer pull.")
 }
+
+test "the next job after a mystery is another mystery" {
+  tab = open_tab("/")
+  tab.click("Mystery")
+  goal = tab.texts(css(".goal"))[0]
+  cloth = Fabric.all.first_where(it => goal.contains(it.name)) else panic("it names no fabric")
+  click_each(tab, [cloth.best_needle().label, "Rethread bobbin"])
+  rethread_properly(tab)
+  tab.type("Upper tension", "{cloth.best_dial()}")
+  sew(tab)
+  tab.click("Next job")
+  expect tab.texts(css("[role=tab][aria-selected=true]")) == ["Mystery"]
+  expect tab.is_visible("Just tell me") and tab.count(css(".notebook td:nth-child(2)")) == 1
+}

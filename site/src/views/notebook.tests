@@ -63,3 +63,11 @@ test "wherever the page names the seam on the mat, it's the same one, after each
     expect not notice(tab).contains("seam") or notice(tab).contains("seam {number}.")
   }
 }
+
+test "choosing a seam on a phone brings it into view" {
+  tab = open_tab("/")
+  tab.resize(360, 700)
+  tab.click("Seam 1")
+  wait(1s)
+  expect 0.0 <= tab.bounding_box(css(".mat")).y < 400.0
+}
