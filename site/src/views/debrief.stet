@@ -30,7 +30,7 @@ view Report(trial: Trial) {
   <h2 class="symptoms">{seams.symptoms(trial.seam)}</h2>
   if trial.seam.is_sound() {
     <p>"Every lock is hidden inside the cloth, and the seam lies flat."</p>
-    if bench.job.has_goal() { <Outcome fabric={machine.fabric}/> }
+    if bench.job.has_goal() { <Outcome trial={trial}/> }
   } else if bench.is_explained(trial) {
     <Causes trial={trial}/>
   } else {

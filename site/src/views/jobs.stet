@@ -4,8 +4,8 @@ import widgets/menus
 import widgets/tabs
 import ../bench
 import ../progress
-import ../rules/fabric { Fabric }
 import ../rules/job { Job }
+import ../rules/session { Trial }
 import ../rules/threading { OpenGuide }
 import ../words/stories
 
@@ -66,10 +66,9 @@ view TroubleMenu() {
 }
 
 // This follows a seam that has no flaws.
-pub view Outcome(fabric: Fabric) {
-  wanted = bench.session.as_found.fabric
-
-  if fabric != wanted {
+pub view Outcome(trial: Trial) {
+  if not bench.session.is_done_by(trial) {
+    (fabric, wanted) = (trial.seam.machine.fabric, bench.session.as_found.fabric)
     <p class="reminder">"That suits {fabric.name}, but this job is on {wanted.name}."</p>
     return
   }

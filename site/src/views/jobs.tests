@@ -1,5 +1,6 @@
 import test_tabs { BrowserTab, css, open_tab, role, wait }
 import ../helpers { click_each, guides, loops_underneath, notice, rethread_properly, sew }
+import ../rules/fabric { Fabric }
 
 with test_tabs
 
