@@ -7,6 +7,17 @@ stitches look wrong.
 It's written in Stet, and runs in the browser with no server. Stet's pages are experimental, and
 this one has been tried only in Chromium.
 
+## Open questions for the owner
+
+- **Should work in a job be kept?** A reload loses every machine and notebook, and the credit for a
+  seam that's still being sewn. "Start over" and a new mystery wipe that job's without asking. The
+  page could save them in the browser, and ask or offer an undo.
+- **Should a guess at the dial hear that it's wrong too, while the thread is outside the discs?** It
+  does, with "but it isn't what you're seeing here". That's not a hint, but could send her to the dial
+  before the threading. The reply could say only that the dial is doing nothing.
+- **Should hints lead back to the job's fabric?** They suit the machine to the scrap that's chosen, and
+  only a flawless seam on it brings a reminder. They could ask for the job's own fabric first.
+
 ## Using it
 
 1. **Pick a job.** Eight machines come in with a story. Mystery has faults chosen at random, and in
@@ -29,10 +40,11 @@ files are in site/src/rules, unless a folder is named.
 
 - **Guides are visited in their listed order.** The thread gets to a guide only when it has visited
   all the earlier ones, even if it had only jumped out. The next guide is never refused, unless it's
-  the eye of a missing needle, and a refused step changes nothing (machine.stet).
+  the eye of a missing needle. Any other is refused, and a refused step changes nothing (machine.stet).
 - **The thread enters the tension discs just when it's led to them with the foot raised.** Nothing
   else puts it there, not even raising the foot afterward, and it stays until it's pulled out. The
-  foot, dial, needle, bobbin and fabric each change only by their own controls (machine.stet).
+  foot, dial, needle, bobbin and fabric each change only by their own controls, and only a new needle
+  cures a blunt one (machine.stet).
 - **Otherwise the dial does nothing:** every stitch is the same at any setting. With both threads
   gripped, each notch lifts each lock until it reaches the top. Tightening never moves one downward
   (sewing.stet).
@@ -86,7 +98,9 @@ files are in site/src/rules, unless a folder is named.
   section's depths and the thread's route are measured on generated machines, and the lenses and slow
   motion on examples. No test looks at pixels: the two threads' colors are read from the style sheet,
   and other colors and textures aren't checked.
-- The controls, dragging, the notebook and saving.
+- The notebook. On generated machines and steps, doing just what an entry says was changed gives the
+  machine that sewed its seam.
+- The controls, double clicks, the keyboard's focus, dragging and saving.
 
 ## Where the brief was silent
 
@@ -95,6 +109,7 @@ files are in site/src/rules, unless a folder is named.
 - You can't skip a guide, but a thread can jump out of the take-up lever or the needle guide later.
   It then has to be pulled back to that guide and led on in order.
 - Changing or turning the needle unthreads its eye.
+- A double click on a guide, the foot's lever or "Turn needle round" counts as one press.
 - The machine will sew with its foot up. The discs are then apart, so it makes loops underneath.
 - A loose bobbin thread counts as a threading error, and "a change of tension" means turning the dial.
   The hint for a raised foot comes before the bobbin's, since the foot's loops are the ones that show.
