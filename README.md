@@ -7,17 +7,6 @@ stitches look wrong.
 It's written in Stet, and runs in the browser with no server. Stet's pages are experimental, and
 this one has been tried only in Chromium.
 
-## Open questions for the owner
-
-- **Should work in a job be kept?** A reload loses every machine and notebook, and the credit for a
-  seam that's still being sewn. "Start over" and a new mystery wipe that job's without asking. The
-  page could save them in the browser, and ask or offer an undo.
-- **Should a guess at the dial hear that it's wrong too, while the thread is outside the discs?** It
-  does, with "but it isn't what you're seeing here". That's not a hint, but could send her to the dial
-  before the threading. The reply could say only that the dial is doing nothing.
-- **Should hints lead back to the job's fabric?** They suit the machine to the scrap that's chosen, and
-  only a flawless seam on it brings a reminder. They could ask for the job's own fabric first.
-
 ## Using it
 
 1. **Pick a job.** Eight machines come in with a story. Mystery has faults chosen at random, and in
@@ -31,7 +20,22 @@ this one has been tried only in Chromium.
 5. **Sew again.** A flawless seam on the job's own fabric finishes the job. The notebook shows what
    each change did, or didn't do.
 
-The browser remembers which jobs are done. The machines and their seams last until a reload.
+While the thread is outside the discs, a guess at the dial hears only that the dial does nothing.
+Until a job's notebook has a seam that finishes it, the hints lead back to the job's own fabric. That
+hint comes after the upper threading, a missing needle, the foot and the bobbin, and before the
+needle's other faults and the dial. In Free play and finished jobs, hints suit the chosen scrap.
+
+### Your work is kept
+
+- A reload brings back the open job and its seam on the mat, and every job's tick, machine, notebook,
+  guesses and changes not yet sewn. A mystery stays the same machine, and a seam that was under way
+  counts as finished.
+- If a job's saved work is unreadable, or the rules couldn't have produced it, that job alone starts
+  afresh. With storage full, the page still works.
+- **With two browser tabs open, the last change to a job wins.** Work in one job never wipes another's.
+- After "Start over", "Another machine", or "Next job" from a mystery, "Undo" brings the wiped work
+  back whole. It lasts until you adjust, sew, guess, change job or reload. Wiping again meanwhile
+  keeps the first Undo.
 
 ## The rules, and what's proved
 
