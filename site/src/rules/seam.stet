@@ -161,23 +161,26 @@ fn Seam.finding(self, flaw: Flaw, cause: Fault) -> Finding {
   }
 }
 
-// A guess is `hidden` if the part is at fault, but another fault keeps that from showing.
-pub type Verdict = right | hidden | wrong
+// A guess is `hidden` if the part is at fault, but another fault keeps that from showing. It's
+// `too_early` if it's at a dial that was doing nothing, whose setting is then best left unjudged.
+pub type Verdict = right | hidden | wrong | too_early
 
 pub fn Seam.judge(self, guess: Part) -> Verdict {
   claim (result == :right) == any cause: Fault { cause.part == guess and @is_marked_by(cause) }
-  claim if @machine.can_sew() {
+  claim (result == :too_early) == (guess == :dial and not @machine.threading.is_in_discs)
+  claim if @machine.can_sew() and result != :too_early {
     (result == :wrong) == every found: Fault { found.part != guess or not found.affects(@machine) }
   }
 
-  // Nobody is told that it was the bobbin when there's a loop underneath, or that it was the dial
-  // when the thread missed the discs.
+  // Nobody is told that it was the bobbin when there's a loop underneath, or that anything is wrong
+  // with the dial when the thread missed the discs.
   claim if guess == :bobbin and result == :right {
     every position in 0..stitch_count { not stitch_at(@machine, position).shows(:loop_below) }
   }
 
-  claim if guess == :dial and result == :right { @machine.threading.is_in_discs }
+  claim if guess == :dial and result is :right | :hidden { @machine.threading.is_in_discs }
 
+  if guess == :dial and not @machine.threading.is_in_discs { return :too_early }
   if @causes().any(cause => cause.part == guess) { return :right }
   if fault.faults_of(@machine).any(found => found.part == guess) { :hidden } else { :wrong }
 }

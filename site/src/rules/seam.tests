@@ -24,8 +24,11 @@ test "each flaw of each stitch is in just one finding, and no others are" (setup
 test "a guess is right only if that part left its mark on the seam" {
   seam = Seam { machine: Machine.ready(:cotton, :universal, 9).rethreaded(:lowered) }
   expect seam.judge(:upper_threading) == :right
-  expect seam.judge(:dial) == :hidden
+  expect seam.judge(:dial) == :too_early
   expect seam.judge(:bobbin) == :wrong
+  expect Seam { machine: Machine.ready(:cotton, :universal, 9).after([:slip(:take_up)]) }.judge(
+    :dial
+  ) == :hidden
 }
 
 test "loops underneath are put down to the threading first, then the foot, and the dial last" {

@@ -77,3 +77,22 @@ test "the debrief gives the settings that sewed the seam, and marks only a right
   click_each(tab, ["Curtain", "Tension dial"])
   expect tab.count(css(".reply.right")) == 1
 }
+
+test "a guess at the dial is sent to the threading while the thread is outside the discs" {
+  tab = open_tab("/")
+  click_each(tab, [each("Attic find", "Bird’s nest"), "Tension dial"])
+  expect tab.texts(css(".reply")) == [
+    "The dial does nothing while the thread is outside the discs. Put the threading right first.",
+  ]
+}
+
+test "a guess at a fault that another hides is told to mend what's listed first" {
+  tab = open_tab("/")
+  tab.click("Clunk")
+  tab.type("Upper tension", "9")
+  sew(tab)
+  tab.click("Tension dial")
+  expect tab.texts(css(".reply")) == [
+    "Something is wrong with the tension dial too, but it isn’t what you’re seeing here. Mend what’s listed here first.",
+  ]
+}

@@ -52,9 +52,16 @@ pub proof fn loops_underneath_are_never_put_down_to_the_bobbin(seam: Seam, findi
 }
 
 pub fn reply(seam: Seam, guess: Part) -> Text {
+  claim if guess == :dial and not seam.machine.threading.is_in_discs {
+    result
+      == "The dial does nothing while the thread is outside the discs. Put the threading right first."
+  }
+
   match seam.judge(guess) {
     :right => "Yes, {guess.noun} left its mark on this seam."
-    :hidden => "Something is wrong with {guess.noun} too, but it isn’t what you’re seeing here."
+    :hidden => "Something is wrong with {guess.noun} too, but it isn’t what you’re seeing here. Mend what’s listed here first."
+    :too_early =>
+      "The dial does nothing while the thread is outside the discs. Put the threading right first."
     :wrong if guess == :bobbin and seam.count(:loop_below) > 0 => "Nearly everyone blames the bobbin. But look at the color of those loops: that’s the upper thread."
     :wrong if guess == :foot and seam.causes().has(:missed_discs) =>
       "Close. The foot was right for sewing, but not while the machine was being threaded."

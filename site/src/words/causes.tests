@@ -1,5 +1,5 @@
 import ../rules/helpers { Setup, machine_with }
-import ../rules/machine { Machine }
+import ../rules/machine { Dial, Machine }
 
 // Each finding as the debrief gives it. Before you change any of the words below, check that
 // they're still true of the machine in `machine_with`.
@@ -43,7 +43,7 @@ test "each guess about a thread that missed the discs gets its own reply" {
   expect replies(machine_with(:missed_discs).after([:turn_dial(9)])) == [
     "Bobbin? Nearly everyone blames the bobbin. But look at the color of those loops: that’s the upper thread.",
     "Upper threading? Yes, the upper threading left its mark on this seam.",
-    "Tension dial? Something is wrong with the tension dial too, but it isn’t what you’re seeing here.",
+    "Tension dial? The dial does nothing while the thread is outside the discs. Put the threading right first.",
     "Needle? No, it wasn’t the needle.",
     "Presser foot? Close. The foot was right for sewing, but not while the machine was being threaded.",
   ]
@@ -62,7 +62,15 @@ test "a reply doesn't speak of loops or of the discs when they aren't the troubl
 test "even a bobbin that's loose isn't blamed for loops underneath" {
   machine = machine_with(each(Fault.missed_discs, Fault.off_take_up, Fault.foot_raised))
   expect reply(Seam { machine: machine.after([:thread_bobbin(:loose)]) }, :bobbin)
-    == "Something is wrong with the bobbin too, but it isn’t what you’re seeing here."
+    == "Something is wrong with the bobbin too, but it isn’t what you’re seeing here. Mend what’s listed here first."
+}
+
+test "with the thread outside the discs, no reply gives away how the dial is set" (
+  setup: Setup,
+  dial: Dial,
+) {
+  machine = Setup { ..setup, foot_for_threading: :lowered }.machine()
+  expect replies(machine) == replies(machine.after([:turn_dial(dial)]))
 }
 
 test "a reply says yes just when the debrief goes on to name that part" (
