@@ -1,6 +1,6 @@
 // The machine on the bench, and the seams that it has sewn.
 import ./progress
-import ./rules/hint { hint_for }
+import ./rules/hint { hint_for, wanted_fabric }
 import ./rules/job { Job, machine_for }
 import ./rules/machine { Step }
 import ./rules/seam { Finding }
@@ -34,7 +34,8 @@ pub var shown = 0
 var stitches_sewn = stitch_count
 
 pub live machine = @session.machine
-pub live hint = hint_for(@machine)
+pub live wanted = wanted_fabric(@job, @session)
+pub live hint = hint_for(@machine, @wanted)
 pub live is_sewing = @stitches_sewn < stitch_count
 pub live trial: Trial? = @session.trials.get(@shown)
 
@@ -98,7 +99,7 @@ fn put_on_mat(index: Int) {
 pub fn adjust(step: Step) {
   // A seam comes from one state of the machine, so any that's under way is finished first.
   finish_sewing()
-  fault_before = @hint?.fault
+  topic_before = @hint?.topic
   @notice = match @session.adjust(step) {
     some(reason) => Notice { text: steps.refusal(reason, @machine), is_refusal: true }
     none => Notice { text: steps.report(step, @machine) }
@@ -106,7 +107,7 @@ pub fn adjust(step: Step) {
 
   // A hint follows along through the rethreading that a repair needs, but doesn't give away the
   // next fault.
-  if @hint?.fault != fault_before and @hint?.fault is not some(:unthreaded | :foot_raised) {
+  if @hint?.topic != topic_before and @hint?.topic is not some(:fault(:unthreaded | :foot_raised)) {
     @help = :nothing
   }
 }

@@ -1,12 +1,19 @@
 // Chooses what to suggest next.
+import ./fabric { Fabric }
 import ./fault { Fault, Part }
+import ./job { Job }
 import ./machine { Machine, Step }
 import ./seam { Seam }
+import ./session { Session, Trial }
 import ./sewing { Position, stitch_at }
 import ./threading { Guide, guide_count }
 
-// The fault to deal with first, and the next step toward mending it.
-pub data Hint { fault: Fault, step: Step }
+pub type Topic = fault(Fault) | wrong_scrap
+
+// What to deal with first, and the next step toward putting it right.
+pub data Hint { topic: Topic, step: Step }
+
+spec fn Hint.is_about(self, part: Part) -> Bool { @topic is :fault(fault) and fault.part == part }
 
 spec fn is_threaded_properly(machine: Machine) -> Bool {
   (every guide: Guide { machine.threading.is_held_by(guide) })
@@ -14,43 +21,84 @@ spec fn is_threaded_properly(machine: Machine) -> Bool {
     and machine.bobbin == :under_spring
 }
 
-pub fn hint_for(machine: Machine) -> Hint? {
+// The fabric that the hints lead to.
+pub fn wanted_fabric(job: Job, session: Session) -> Fabric {
+  claim result
+    == if job == :free_play or any trial in session.trials { session.is_done_by(trial) } {
+      session.machine.fabric
+    } else {
+      session.as_found.fabric
+    }
+
+  if job.has_goal() and not session.is_done() {
+    session.as_found.fabric
+  } else {
+    session.machine.fabric
+  }
+}
+
+pub fn hint_for(machine: Machine, wanted: Fabric) -> Hint? {
   claim never panics
 
   // There's a hint whenever something is wrong, and it's about something that is wrong.
-  claim (result is none) == every fault: Fault { not fault.affects(machine) }
-  claim if result is some(hint) { hint.fault.affects(machine) }
+  claim (result is none)
+    == (machine.fabric == wanted and every fault: Fault { not fault.affects(machine) })
+  claim if result is some(hint) {
+    match hint.topic {
+      :fault(fault) => fault.affects(machine)
+      :wrong_scrap => hint.step == :take_scrap(wanted)
+    }
+  }
 
   // While there's a threading error, the hint is about a thread, or the needle that it lacks.
   claim if not Part.upper_threading.is_right_on(machine) {
-    result is some(hint) and (hint.fault.part == :upper_threading or hint.fault == :no_needle)
+    result is some(hint) and (hint.is_about(:upper_threading) or hint.topic == :fault(:no_needle))
   }
 
   // A loose bobbin thread comes next, but it can't show in a seam until the foot is down.
   claim if Part.upper_threading.is_right_on(machine) and machine.bobbin == :loose {
-    result is some(hint)
-      and hint.fault.part == if machine.foot == :raised { :foot } else { :bobbin }
+    result is some(hint) and hint.is_about(if machine.foot == :raised { :foot } else { :bobbin })
   }
+
+  // The scrap's turn comes just when both threads and the foot are right.
+  claim (result?.topic == :wrong_scrap)
+    == (machine.fabric != wanted and is_threaded_properly(machine) and machine.foot == :lowered)
 
   // So a change of tension is suggested only after that, and always to a setting that suits.
   claim if result is some(hint) and hint.step is :turn_dial(dial) {
-    is_threaded_properly(machine) and machine.fabric.min_dial <= dial <= machine.fabric.max_dial
+    is_threaded_properly(machine)
+      and machine.fabric == wanted
+      and wanted.min_dial <= dial <= wanted.max_dial
   }
 
   // The bobbin waits for the upper thread, and the dial waits for everything.
-  claim if result is some(hint) and hint.fault.part == :bobbin {
+  claim if result is some(hint) and hint.is_about(:bobbin) {
     Part.upper_threading.is_right_on(machine)
   }
 
-  claim if result is some(hint) and (hint.fault.part == :dial or hint.step is :turn_dial(_)) {
+  claim if result is some(hint) and (hint.is_about(:dial) or hint.step is :turn_dial(_)) {
     every part: Part { part.is_right_on(machine) == (part != :dial) }
   }
 
   // A hint never leads someone into the mistake of threading closed discs.
   claim if result is some(hint) and hint.step == :lead(:discs) { machine.foot == :raised }
 
-  fault = try Fault.all.first_where(fault => fault.affects(machine))
-  Hint { fault, step: next_step(fault, machine) }
+  // Nor does it have her take out a needle for the sake of a scrap that isn't wanted.
+  claim if result is some(hint) and hint.step is :fit_needle(_) {
+    machine.needle is none or machine.fabric == wanted
+  }
+
+  first = Fault.all.first_where(fault => fault.affects(machine))
+  if machine.fabric != wanted and not (first is some(urgent) and comes_before_the_scrap(urgent)) {
+    return Hint { topic: :wrong_scrap, step: :take_scrap(wanted) }
+  }
+
+  fault = try first
+  Hint { topic: :fault(fault), step: next_step(fault, machine) }
+}
+
+fn comes_before_the_scrap(fault: Fault) -> Bool {
+  fault == :no_needle or fault.part is :upper_threading | :foot | :bobbin
 }
 
 fn next_step(fault: Fault, machine: Machine) -> Step {
@@ -77,24 +125,26 @@ fn next_threading_step(machine: Machine) -> Step {
 }
 
 // The hint and the debrief tell the same story.
-pub proof fn the_debrief_names_the_hinted_fault(seam: Seam, hint: Hint) {
-  require seam.machine.can_sew() and hint_for(seam.machine) == hint
-  claim seam.is_marked_by(hint.fault)
+pub proof fn the_debrief_names_the_hinted_fault(seam: Seam, wanted: Fabric, fault: Fault) {
+  require seam.machine.can_sew() and hint_for(seam.machine, wanted)?.topic == :fault(fault)
+  claim seam.is_marked_by(fault)
 }
 
 // A beginner blames the bobbin for loops underneath, and no hint may seem to agree with her.
 pub proof fn no_hint_is_about_the_bobbin_while_it_loops_underneath(
   machine: Machine,
+  wanted: Fabric,
   position: Position,
   hint: Hint,
 ) {
-  require hint_for(machine) == hint and stitch_at(machine, position).shows(:loop_below)
-  claim hint.fault.part != :bobbin and hint.step is not :thread_bobbin(_)
+  require hint_for(machine, wanted) == hint and stitch_at(machine, position).shows(:loop_below)
+  claim not hint.is_about(:bobbin) and hint.step is not :thread_bobbin(_)
 }
 
 // Mending a fault can mean pulling the thread out and moving the foot, so it counts for more than
-// all of that.
-spec fn work_left(machine: Machine) -> Int {
+// all of that. Another scrap can bring new faults, so it counts for more than all of those.
+spec fn work_left(machine: Machine, wanted: Fabric) -> Int {
+  scraps = if machine.fabric == wanted { 0 } else { 1 }
   repairs =
     Fault.all.count(fault => fault is not :unthreaded | :foot_raised and fault.affects(machine))
   foot_moves = if machine.foot == :raised {
@@ -105,17 +155,34 @@ spec fn work_left(machine: Machine) -> Int {
     2
   }
 
-  8 * repairs + (guide_count - machine.threading.visited) + foot_moves
+  100 * scraps + 8 * repairs + (guide_count - machine.threading.visited) + foot_moves
 }
 
 // Each hint leaves less to do, so the hints run out. The machine then sews a flawless seam, on the
-// fabric that it started with.
-pub proof fn the_hints_end_in_a_flawless_seam(machine: Machine) {
-  claim match hint_for(machine) {
+// fabric that's wanted, and no hint leads away from that.
+pub proof fn the_hints_end_in_a_flawless_seam(machine: Machine, wanted: Fabric) {
+  claim match hint_for(machine, wanted) {
     some(hint) => {
       next = machine.after([hint.step])
-      0 <= work_left(next) < work_left(machine) and next.fabric == machine.fabric
+      0 <= work_left(next, wanted) < work_left(machine, wanted)
+        and (next.fabric == machine.fabric or next.fabric == wanted)
     }
-    none => machine.can_sew() and Seam { machine }.is_sound()
+    none => machine.can_sew() and Seam { machine }.is_sound() and machine.fabric == wanted
+  }
+}
+
+// A step leaves the notebook alone, so taking a hint doesn't change which fabric is wanted, and the
+// hints run out in a job too. Her next seam then finishes it, whichever scrap she had chosen.
+pub proof fn the_hints_finish_any_job(job: Job, now: Session, later: Session, next: Trial) {
+  require later.trials == now.trials and later.as_found == now.as_found
+
+  spec wanted = wanted_fabric(job, now)
+  claim match hint_for(now.machine, wanted) {
+    some(hint) => if later.machine == now.machine.after([hint.step]) {
+      wanted_fabric(job, later) == wanted
+    }
+    none => if job != :free_play and not now.is_done() and next.seam.machine == now.machine {
+      now.is_done_by(next)
+    }
   }
 }

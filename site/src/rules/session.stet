@@ -73,3 +73,5 @@ pub fn Session.is_done_by(self, trial: Trial) -> Bool {
 
   trial.seam.machine.fabric == @as_found.fabric and trial.seam.is_sound()
 }
+
+pub fn Session.is_done(self) -> Bool { @trials.any(trial => @is_done_by(trial)) }

@@ -45,6 +45,8 @@ fn obey(tab: BrowserTab, words: Str) {
     tab.type("Upper tension", setting.replace(".", ""))
   } else if words.strip_prefix("Fit a new ") is some(kind) {
     tab.click(kind.replace(" needle.", ""))
+  } else if words.strip_prefix("Choose a ") is some(scrap) {
+    tab.click(scrap[..1].upper_ascii() + scrap[1..].replace(" scrap.", ""))
   } else {
     tab.click(button_for(words))
   }
@@ -56,6 +58,21 @@ table button_for(words: Str) -> Str {
   "Turn the needle round."  => "Turn needle round"
   "Rethread the bobbin."    => "Rethread bobbin"
   else                      => panic("no button does that")
+}
+
+fn finish_by_the_hints(tab: BrowserTab) {
+  var told = List<Text>()
+  loop {
+    if hint_text(tab) == "" { click_each(tab, ["Hint", "Hint"]) }
+    words = hint_text(tab)
+    if words.starts_with("Nothing is wrong") { break }
+    expect told.size < 14 and not told.any(earlier => earlier.starts_with("Set the upper tension"))
+    obey(tab, words)
+    told.push(words)
+  }
+
+  sew(tab)
+  expect not told.is_empty() and tab.is_visible("Job done")
 }
 
 test "someone who does just what the hints say finishes each job, and touches the dial last" {
@@ -75,18 +92,15 @@ test "someone who does just what the hints say finishes each job, and touches th
       "Mystery",
     )
   )
-  var told = List<Text>()
-  loop {
-    if hint_text(tab) == "" { click_each(tab, ["Hint", "Hint"]) }
-    words = hint_text(tab)
-    if words.starts_with("Nothing is wrong") { break }
-    expect told.size < 14 and not told.any(earlier => earlier.starts_with("Set the upper tension"))
-    obey(tab, words)
-    told.push(words)
-  }
+  finish_by_the_hints(tab)
+}
 
-  sew(tab)
-  expect not told.is_empty() and tab.is_visible("Job done")
+test "the hints finish a job whose scrap she has changed" {
+  set_time_limit(120s)
+  tab = open_tab("/")
+  tab.set_frame_rate(4)
+  click_each(tab, [each("From the spool", "Curtain"), "Denim"])
+  finish_by_the_hints(tab)
 }
 
 test "a nudge about tension gives way as soon as the thread is out of a guide" {
@@ -125,4 +139,39 @@ test "closing the hint from the keyboard goes back to the Hint button" {
   tab.press_in("Close the hint", "enter")
   expect hint_text(tab) == ""
   expect tab.is_focused("Hint")
+}
+
+test "the hints lead back to the job's fabric before they set the dial" {
+  tab = open_tab("/")
+  click_each(tab, ["Curtain", "Denim", "Hint"])
+  expect hint_text(tab) == "This job is on voile, and the scrap is denim."
+  tab.click("Tell me what to do")
+  expect hint_text(tab) == "Choose a voile scrap."
+  click_each(tab, ["Voile", "Hint", "Tell me what to do"])
+  expect hint_text(tab) == "Set the upper tension to 2."
+}
+
+test "the hints suit the chosen scrap once a job is finished, until it's started over" {
+  set_time_limit(120s)
+  tab = open_tab("/")
+  click_each(tab, ["Denim", "Hint"])
+  expect hint_text(tab).starts_with("Look closely at the tension discs.")
+  rethread_properly(tab)
+  tab.click("Hint")
+  expect hint_text(tab) == "This job is on cotton, and the scrap is denim."
+  tab.click("Cotton")
+  sew(tab)
+  click_each(tab, ["Denim", "Hint"])
+  expect hint_text(tab)
+    == "This is heavy cloth. Is the needle stout enough to go through without bending?"
+  click_each(tab, ["Start over", "Denim"])
+  rethread_properly(tab)
+  tab.click("Hint")
+  expect hint_text(tab) == "This job is on cotton, and the scrap is denim."
+}
+
+test "in free play, the hints suit the chosen scrap" {
+  tab = open_tab("/")
+  click_each(tab, ["Free play", "Denim", "Hint", "Hint"])
+  expect hint_text(tab) == "Fit a new Jeans 100 needle."
 }

@@ -1,11 +1,19 @@
 // A hint comes in two strengths: a nudge toward the fault, and then the very next thing to do.
+import ../rules/fabric { Fabric }
 import ../rules/fault { Fault, Part }
-import ../rules/hint { Hint, hint_for }
+import ../rules/hint { Hint, Topic, hint_for }
 import ../rules/machine { Machine, Step }
 import ../rules/needle { NeedleKind }
 import ../rules/threading { Guide }
 
-pub table nudge(fault: Fault) -> Str {
+pub fn nudge(topic: Topic, scrap: Fabric, wanted: Fabric) -> Text {
+  match topic {
+    :fault(fault) => nudge_toward(fault)
+    :wrong_scrap => "This job is on {wanted.name}, and the scrap is {scrap.name}."
+  }
+}
+
+table nudge_toward(fault: Fault) -> Str {
   :missed_discs     => "Look closely at the tension discs. The thread can only get between them if it’s threaded while the foot is up."
   :off_take_up      => "Follow the thread upward from the check spring. Does it reach the take-up lever?"
   :off_bar_guide    => "Follow the thread down to the needle. Is it still in the guide just above it?"
@@ -33,8 +41,8 @@ pub fn instruction(step: Step) -> Text {
     :fit_needle(kind) => "Fit a new {kind.label} needle."
     :turn_needle => "Turn the needle round."
     :thread_bobbin(:under_spring) => "Rethread the bobbin."
-    :slip(_) | :blunt_needle | :thread_bobbin(:loose) | :take_scrap(_) =>
-      panic("this step mends nothing")
+    :take_scrap(fabric) => "Choose a {fabric.name} scrap."
+    :slip(_) | :blunt_needle | :thread_bobbin(:loose) => panic("this step mends nothing")
   }
 }
 
@@ -48,12 +56,13 @@ fn speaks_of_tension(words: Str) -> Bool {
 }
 
 // The build reads the words for the proof below, and keeps those that leave the tension alone.
-const safe_to_nudge: List<Fault> = Fault.all.filter(fault => not speaks_of_tension(nudge(fault)))
+const safe_to_nudge: List<Fault> =
+  Fault.all.filter(fault => not speaks_of_tension(nudge_toward(fault)))
 
 const safe_to_spell_out: List<Step> =
   repairs().filter(step => not speaks_of_tension(instruction(step)))
 
-// Every step that a hint may ask for, other than turning the dial.
+// Every step that a hint may ask for, other than turning the dial or changing the scrap.
 fn repairs() -> List<Step> {
   Guide.all.map(guide => Step.lead(guide))
     + Guide.all.map(guide => Step.pull_out_of(guide))
@@ -61,8 +70,10 @@ fn repairs() -> List<Step> {
     + [:move_foot(:raised), :move_foot(:lowered), :turn_needle, :thread_bobbin(:under_spring)]
 }
 
-pub proof fn the_words_put_threading_before_tension(machine: Machine, hint: Hint) {
-  require hint_for(machine) == hint
+pub proof fn the_words_put_threading_before_tension(machine: Machine, wanted: Fabric, hint: Hint) {
+  require hint_for(machine, wanted) == hint
   require not Part.upper_threading.is_right_on(machine) or not Part.bobbin.is_right_on(machine)
-  claim safe_to_nudge.has(hint.fault) and safe_to_spell_out.has(hint.step)
+  claim hint.topic is :fault(fault)
+    and safe_to_nudge.has(fault)
+    and safe_to_spell_out.has(hint.step)
 }

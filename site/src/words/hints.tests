@@ -2,9 +2,15 @@ import ../rules/helpers { machine_with }
 
 // These words are all that a learner sees of a hint, so each is written out. Before you change one,
 // check that it's still true of the machine in `machine_with`.
-fn hint_about(fault: Fault) -> Hint { hint_for(machine_with(fault)) else panic("there's no hint") }
+fn hint_about(fault: Fault) -> Hint {
+  machine = machine_with(fault)
+  hint_for(machine, machine.fabric) else panic("there's no hint")
+}
 
-fn nudge_for(fault: Fault) -> Text { nudge(hint_about(fault).fault) }
+fn nudge_for(fault: Fault) -> Text {
+  scrap = machine_with(fault).fabric
+  nudge(hint_about(fault).topic, scrap, scrap)
+}
 
 test nudge_for {
   :missed_discs     => "Look closely at the tension discs. The thread can only get between them if it’s threaded while the foot is up."
@@ -47,10 +53,12 @@ test instruction {
   :lead(:check_spring) => "Lead the thread to the check spring, number 3."
   :turn_dial(2)        => "Set the upper tension to 2."
   :turn_dial(6)        => "Set the upper tension to 6."
+  :take_scrap(:tweed)  => "Choose a tweed scrap."
 }
 
 test "the check that the proof rests on does hear talk of tension" {
-  expect Fault.all.filter(fault => speaks_of_tension(nudge(fault))) == [:tension_low, :tension_high]
+  expect Fault.all.filter(fault => speaks_of_tension(nudge_toward(fault)))
+    == [:tension_low, :tension_high]
   expect speaks_of_tension(instruction(:turn_dial(4)))
   expect speaks_of_tension("Turn the upper tension up.")
   expect speaks_of_tension("Tighten the tension discs.")
