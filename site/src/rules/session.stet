@@ -18,6 +18,29 @@ pub type Session {
   // The debrief's claims rely on this.
   claim every trial in @trials { trial.seam.machine.can_sew() }
 
+  // Each machine follows from the one before by the steps that are noted, which is what lets a
+  // session be saved as its steps.
+  claim every index, trial in @trials {
+    after_all(machine_before(@as_found, @trials, index), trial.steps) == trial.seam.machine
+  }
+
+  claim after_all(machine_before(@as_found, @trials, @trials.size), @untested_steps) == @machine
+
+spec fn machine_before(as_found: Machine, trials: [Trial], index: Int) -> Machine {
+  if 0 < index <= trials.size { trials[index - 1].seam.machine } else { as_found }
+}
+
+// The machine as these steps leave it, or none if any of them is refused.
+spec fn after_all(start: Machine, steps: [Step]) -> Machine? {
+  last = steps.last() else return start
+  after_one(try after_all(start, steps[..steps.size - 1]), last)
+}
+
+fn after_one(start: Machine, step: Step) -> Machine? {
+  var machine = start
+  if machine.apply(step) is none { machine } else { none }
+}
+
 // If the machine can sew, it comes with the last seam that its owner made.
 pub fn Session.new(machine: Machine) -> Session {
   claim result.as_found == machine and result.machine == machine
@@ -75,3 +98,61 @@ pub fn Session.is_done_by(self, trial: Trial) -> Bool {
 }
 
 pub fn Session.is_done(self) -> Bool { @trials.any(trial => @is_done_by(trial)) }
+
+// All that was done in a session. It holds no machine, so none can be read from it but by the
+// rules.
+pub data History { seams: List<SeamHistory>, untested_steps: List<Step> }
+pub data SeamHistory { steps: List<Step>, answer: Answer }
+
+pub fn Session.history(self) -> History {
+  History {
+    seams: @trials.map(trial => SeamHistory { steps: trial.steps, answer: trial.answer }),
+    untested_steps: @untested_steps,
+  }
+}
+
+spec fn History.is_of(self, session: Session, as_found: Machine) -> Bool {
+  session.as_found == as_found and session.history() == self
+}
+
+// Does it all again. Returns none if the machine refuses a step or can't sew a seam.
+pub fn History.replay(self, as_found: Machine) -> Session? {
+  claim if result is some(session) { @is_of(session, as_found) }
+
+  // The session that this was taken from comes back exactly as it was.
+  claim every original: Session {
+    if @is_of(original, as_found) { result == original }
+  }
+
+  var machine = as_found, trials = List<Trial>()
+  for done, sewn in @seams {
+    invariant trials.size == done and machine == machine_before(as_found, trials, done)
+    invariant every index, trial in trials {
+      SeamHistory { steps: trial.steps, answer: trial.answer } == @seams[index]
+    }
+
+    invariant every original: Session {
+      if @is_of(original, as_found) { trials == original.trials[..done] }
+    }
+
+    machine = try take_all(machine, sewn.steps)
+    if not machine.can_sew() { return none }
+    trials.push(Trial { steps: sewn.steps, seam: Seam { machine }, answer: sewn.answer })
+  }
+
+  machine = try take_all(machine, @untested_steps)
+  Session { as_found, machine, trials, untested_steps: @untested_steps }
+}
+
+fn take_all(start: Machine, steps: [Step]) -> Machine? {
+  claim result == after_all(start, steps)
+
+  var machine: Machine? = start
+  for done, step in steps {
+    invariant machine == after_all(start, steps[..done])
+
+    machine = if machine is some(so_far) { after_one(so_far, step) } else { none }
+  }
+
+  machine
+}
