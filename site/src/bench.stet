@@ -1,13 +1,15 @@
 // The machine on the bench, and the seams that it has sewn.
 import ./progress
+import ./saving { Place }
 import ./rules/hint { hint_for, wanted_fabric }
-import ./rules/job { Job, machine_for }
+import ./rules/job { Job }
 import ./rules/machine { Step }
 import ./rules/seam { Finding }
-import ./rules/session { Answer, Session, Trial }
+import ./rules/session { Answer, Trial }
 import ./rules/sewing { stitch_count }
 import ./rules/stitch { Stitch }
 import ./rules/threading { Guide }
+import ./rules/work { Work }
 import ./words/steps
 
 const stitch_time = 120ms
@@ -19,20 +21,19 @@ const greeting = Notice {
 pub data Notice { text: Text, is_refusal: Bool = false }
 pub type Help = nothing | nudge | instruction
 
-pub var job = Job.nest
-pub var session = Session(machine_for(:nest))
+var first_place = saving.load_place() else Place { job: :nest, seam: 0 }
+var work = resume(@first_place.job)
 pub var help = Help.nothing
 pub var notice = greeting
 
-// The other jobs wait here, just as they were left.
-var set_aside = Map<Job, Session>()
-
 // Which of the session's seams is on the mat.
-pub var shown = 0
+pub var shown = if @work.session.trials.get(@first_place.seam) is none { latest_seam(@work) } else { @first_place.seam }
 
 // This is less than the whole seam while the machine is running.
 var stitches_sewn = stitch_count
 
+pub live job = @work.job
+pub live session = @work.session
 pub live machine = @session.machine
 pub live wanted = wanted_fabric(@job, @session)
 pub live hint = hint_for(@machine, @wanted)
@@ -59,32 +60,55 @@ pub fn is_explained(sewn: Trial) -> Bool {
   not @job.has_goal() or @is_done or sewn.answer != :pending
 }
 
+task keep_place {
+  restart on @job, @shown
+
+  saving.save_place(Place { job: @job, seam: @shown })
+}
+
+task settle_opened_job {
+  restart on @job
+
+  // A mystery has to stay the same machine, even if she never touches it.
+  if saving.load(@job) is none { saving.save(@work) }
+
+  // A reload may have cut short the seam that finishes the job.
+  tick_if_done()
+}
+
 pub fn open_job(chosen: Job) {
   finish_sewing()
-  @set_aside[@job] = @session
-  @job = chosen
-  begin(@set_aside.get(chosen) else new_session(chosen))
+  begin(resume(chosen))
 }
 
 pub fn start_over() {
   finish_sewing()
-  begin(new_session(@job))
+  begin(new_work(@job))
+  keep_change()
 }
 
-fn new_session(chosen: Job) -> Session {
-  Session(machine_for(chosen, seed: u64(Random.below(1_000_000))))
-}
+fn resume(chosen: Job) -> Work { saving.load(chosen) else new_work(chosen) }
 
-fn begin(take work: Session) {
-  @shown = max(0, work.trials.size - 1)
-  @session = work
+fn new_work(chosen: Job) -> Work { Work(chosen, u64(Random.below(1_000_000))) }
+
+fn latest_seam(opened: Work) -> Int { max(0, opened.session.trials.size - 1) }
+
+fn begin(take opened: Work) {
+  @shown = latest_seam(opened)
+  @work = opened
   @help = :nothing
   @notice = greeting
 }
 
+// Only a change replaces saved work, so a tab that just looks at a job never undoes another's work in it.
+fn keep_change() { saving.save(@work) }
+
 pub fn ask_for(wanted: Help) { @help = wanted }
 
-pub fn give_answer(answer: Answer) { @session.give_answer(@shown, answer) }
+pub fn give_answer(answer: Answer) {
+  @work.give_answer(@shown, answer)
+  keep_change()
+}
 
 pub fn show_seam(index: Int) {
   finish_sewing()
@@ -100,7 +124,9 @@ pub fn adjust(step: Step) {
   // A seam comes from one state of the machine, so any that's under way is finished first.
   finish_sewing()
   topic_before = @hint?.topic
-  @notice = match @session.adjust(step) {
+  refusal = @work.adjust(step)
+  if refusal is none { keep_change() }
+  @notice = match refusal {
     some(reason) => Notice { text: steps.refusal(reason, @machine), is_refusal: true }
     none => Notice { text: steps.report(step, @machine) }
   }
@@ -120,12 +146,13 @@ pub fn toggle_guide(guide: Guide) {
 pub action sew() {
   skip if running
 
-  if not @session.sew() {
+  if not @work.sew() {
     @notice = Notice { text: "It can’t sew yet. {steps.what_is_next(@machine)}", is_refusal: true }
     return
   }
 
-  put_on_mat(@session.trials.size - 1)
+  keep_change()
+  put_on_mat(latest_seam(@work))
   @help = :nothing
   @stitches_sewn = 0
   while @is_sewing {
@@ -136,7 +163,11 @@ pub action sew() {
 
 fn sew_one_stitch() {
   @stitches_sewn += 1
-  if not @is_sewing and @is_done { progress.mark_done(@job) }
+  if not @is_sewing { tick_if_done() }
+}
+
+fn tick_if_done() {
+  if @is_done { progress.mark_done(@job) }
 }
 
 fn finish_sewing() {

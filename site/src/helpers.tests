@@ -32,6 +32,19 @@ pub fn loops_underneath(tab: BrowserTab) -> Int {
   tab.count(css(".face-underside .loop .thread-upper"))
 }
 
+pub fn done_jobs(tab: BrowserTab) -> List<Text> { tab.texts(css("[role=tab]:has(.done)")) }
+
+pub fn column(tab: BrowserTab, number: Int) -> List<Text> {
+  tab.texts(css(".notebook td:nth-child({number})"))
+}
+
+// All that the page shows of the open job's machine, notebook and seam.
+pub fn work_as_shown(tab: BrowserTab) -> List<Text> {
+  tab.texts(css("[role=tab][aria-selected=true], .goal, .controls [aria-pressed=true], .debrief, .notebook td, .notebook [aria-pressed=true]"))
+    + [1, 2, 3].map(number => tab.name_of(css(":nth-child({number} of .lens)")))
+    + [tab.name_of(css(".stage > svg")), tab.value("Upper tension")]
+}
+
 // Opens Free play, and brings its machine to this setup by the page's own controls.
 pub fn set_up(tab: BrowserTab, setup: Setup) {
   click_each(tab, ["Free play", setup.fabric.label, setup.needle.kind.label])

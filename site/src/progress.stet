@@ -1,4 +1,4 @@
-// Which jobs have been done. This is all that's kept in the browser.
+// Which jobs have been done. A tick outlasts the work that earned it.
 import json { Json }
 import storage
 import ./rules/job { Job }

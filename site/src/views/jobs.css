@@ -5,6 +5,7 @@
 p, h3 { margin: 0; }
 .story { font: italic 1.2rem/1.3 var(--font-heading); }
 .goal { margin-top: 0.1rem; color: var(--muted-foreground); font-size: 0.875rem; }
+.unsaved { color: var(--flawed); font-size: 0.875rem; }
 
 .reminder { font-weight: 600; }
 

@@ -7,6 +7,7 @@ import ../progress
 import ../rules/job { Job }
 import ../rules/session { Trial }
 import ../rules/threading { OpenGuide }
+import ../saving
 import ../words/stories
 
 pub view JobTabs() {
@@ -38,6 +39,11 @@ pub view Brief() {
           "Try any needle on any fabric, at any tension."
         }
       </p>
+      if not saving.is_saved(bench.job) {
+        <p class="unsaved" role="status">
+          "The browser couldn’t save this job, so a reload would lose your changes."
+        </p>
+      }
     </div>
     if bench.job == :free_play { <TroubleMenu/> }
     <button class="ghost small" on.click={bench.start_over()}>

@@ -1,10 +1,10 @@
-import test_tabs { BrowserTab, css, open_tab, role, wait }
-import ../helpers { click_each, guides, loops_underneath, notice, rethread_properly, sew }
+import test_tabs { css, open_tab, role, wait }
+import ../helpers {
+  click_each, done_jobs, guides, loops_underneath, notice, rethread_properly, sew,
+}
 import ../rules/fabric { Fabric }
 
 with test_tabs
-
-fn done_jobs(tab: BrowserTab) -> List<Text> { tab.texts(css("[role=tab]:has(.done)")) }
 
 test "a job is done once its seam is finished, which explains the earlier ones and is remembered" {
   tab = open_tab("/")

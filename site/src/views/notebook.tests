@@ -1,11 +1,7 @@
-import test_tabs { BrowserTab, css, open_tab, wait }
-import ../helpers { click_each, loops_underneath, notice, rethread_properly, sew }
+import test_tabs { css, open_tab, wait }
+import ../helpers { click_each, column, loops_underneath, notice, rethread_properly, sew }
 
 with test_tabs
-
-fn column(tab: BrowserTab, number: Int) -> List<Text> {
-  tab.texts(css(".notebook td:nth-child({number})"))
-}
 
 test "the notebook shows which changes made a difference" {
   tab = open_tab("/")
