@@ -102,6 +102,10 @@ test "each button that goes away when it's pressed leaves the focus in its own p
     expect tab.count(css("[aria-label='The machine'] :focus")) == 1
   }
 
+  tab.click("Start over")
+  tab.press_in("Undo", "enter")
+  expect tab.is_focused(css(".brief"))
+
   for button in ["Just tell me", "Tension dial", "Close", "Next job"] {
     if button == "Close" { click_each(tab, ["Rethread bobbin", "Slow motion"]) }
     tab.press_in(button, "enter")

@@ -20,6 +20,7 @@ const greeting = Notice {
 
 pub data Notice { text: Text, is_refusal: Bool = false }
 pub type Help = nothing | nudge | instruction
+data Wiped { work: Work, shown: Int }
 
 var first_place = saving.load_place() else Place { job: :nest, seam: 0 }
 var work = resume(@first_place.job)
@@ -27,7 +28,14 @@ pub var help = Help.nothing
 pub var notice = greeting
 
 // Which of the session's seams is on the mat.
-pub var shown = if @work.session.trials.get(@first_place.seam) is none { latest_seam(@work) } else { @first_place.seam }
+pub var shown = if @work.session.trials.get(@first_place.seam) is none {
+  latest_seam(@work)
+} else {
+  @first_place.seam
+}
+
+// What Undo would bring back.
+var wiped: Wiped? = none
 
 // This is less than the whole seam while the machine is running.
 var stitches_sewn = stitch_count
@@ -37,6 +45,7 @@ pub live session = @work.session
 pub live machine = @session.machine
 pub live wanted = wanted_fabric(@job, @session)
 pub live hint = hint_for(@machine, @wanted)
+pub live can_undo = @wiped is not none
 pub live is_sewing = @stitches_sewn < stitch_count
 pub live trial: Trial? = @session.trials.get(@shown)
 
@@ -78,12 +87,23 @@ task settle_opened_job {
 
 pub fn open_job(chosen: Job) {
   finish_sewing()
+  if chosen != @job { @wiped = none }
   begin(resume(chosen))
 }
 
 pub fn start_over() {
   finish_sewing()
+
+  // A second wipe finds only an untouched machine, which isn't what she'd want back.
+  if @wiped is none { @wiped = Wiped { work: @work, shown: @shown } }
   begin(new_work(@job))
+  saving.save(@work)
+}
+
+pub fn undo() {
+  before = @wiped else return
+  begin(before.work)
+  @shown = before.shown
   keep_change()
 }
 
@@ -100,8 +120,12 @@ fn begin(take opened: Work) {
   @notice = greeting
 }
 
-// Only a change replaces saved work, so a tab that just looks at a job never undoes another's work in it.
-fn keep_change() { saving.save(@work) }
+// Only a change replaces saved work, so a tab that just looks at a job never undoes another's work
+// in it.
+fn keep_change() {
+  @wiped = none
+  saving.save(@work)
+}
 
 pub fn ask_for(wanted: Help) { @help = wanted }
 

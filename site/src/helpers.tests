@@ -1,4 +1,5 @@
 import test_tabs { BrowserTab, css, wait }
+import ./rules/fabric { Fabric }
 import ./rules/helpers as machines { Setup }
 
 pub const guides: List<Text> = [
@@ -24,6 +25,15 @@ pub fn rethread_properly(tab: BrowserTab) {
   tab.click("Foot up")
   rethread(tab)
   tab.click("Foot down")
+}
+
+pub fn finish_mystery(tab: BrowserTab) {
+  goal = tab.texts(css(".goal"))[0]
+  cloth = Fabric.all.first_where(it => goal.contains(it.name)) else panic("it names no fabric")
+  click_each(tab, [cloth.best_needle().label, "Rethread bobbin"])
+  rethread_properly(tab)
+  tab.type("Upper tension", "{cloth.best_dial()}")
+  sew(tab)
 }
 
 pub fn notice(tab: BrowserTab) -> Text { tab.texts(css(".notice")).join("") }

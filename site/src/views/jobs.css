@@ -1,11 +1,15 @@
 .done { display: inline-flex; color: var(--primary-text); }
 
-.brief { display: flex; flex-wrap: wrap; gap: 0 1rem; align-items: center; padding-block: 0.7rem; }
-.brief div { flex: 1 1 20rem; }
+.brief { display: flex; flex-wrap: wrap; gap: 0 1rem; align-items: center; justify-content: end; padding-block: 0.7rem; outline: none; }
+.brief > :first-child { flex: 1 1 20rem; }
+.buttons { display: flex; flex-wrap: wrap; gap: 0.4rem; justify-content: end; }
 p, h3 { margin: 0; }
 .story { font: italic 1.2rem/1.3 var(--font-heading); }
 .goal { margin-top: 0.1rem; color: var(--muted-foreground); font-size: 0.875rem; }
 .unsaved { color: var(--flawed); font-size: 0.875rem; }
+
+/* Undo's room is always kept, so that nothing moves under the pointer as it comes and goes. */
+.undo { display: grid; width: 5.5rem; }
 
 .reminder { font-weight: 600; }
 

@@ -29,7 +29,7 @@ pub view JobTabs() {
 }
 
 pub view Brief() {
-  <div class="brief">
+  <div class="brief" tabindex="-1">
     <div>
       <p class="story">{stories.story(bench.job)}</p>
       <p class="goal">
@@ -45,6 +45,17 @@ pub view Brief() {
         </p>
       }
     </div>
+    <JobButtons/>
+  </div>
+}
+
+view JobButtons() {
+  <div class="buttons">
+    <span class="undo" aria-live="polite">
+      if bench.can_undo {
+        <button class="small" on.click={bench.undo()}><Icon name={icons.undo_2}/>"Undo"</button>
+      }
+    </span>
     if bench.job == :free_play { <TroubleMenu/> }
     <button class="ghost small" on.click={bench.start_over()}>
       <Icon name={icons.rotate_ccw}/>

@@ -1,8 +1,7 @@
 import test_tabs { css, open_tab, role, wait }
 import ../helpers {
-  click_each, done_jobs, guides, loops_underneath, notice, rethread_properly, sew,
+  click_each, done_jobs, finish_mystery, guides, loops_underneath, notice, rethread_properly, sew,
 }
-import ../rules/fabric { Fabric }
 
 with test_tabs
 
@@ -114,12 +113,7 @@ test "a job isn't done by mending one of its faults, or by mending both without 
 test "the next job after a mystery is another mystery" {
   tab = open_tab("/")
   tab.click("Mystery")
-  goal = tab.texts(css(".goal"))[0]
-  cloth = Fabric.all.first_where(it => goal.contains(it.name)) else panic("it names no fabric")
-  click_each(tab, [cloth.best_needle().label, "Rethread bobbin"])
-  rethread_properly(tab)
-  tab.type("Upper tension", "{cloth.best_dial()}")
-  sew(tab)
+  finish_mystery(tab)
   tab.click("Next job")
   expect tab.texts(css("[role=tab][aria-selected=true]")) == ["Mystery"]
   expect tab.is_visible("Just tell me") and tab.count(css(".notebook td:nth-child(2)")) == 1

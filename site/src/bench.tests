@@ -1,0 +1,95 @@
+import test_tabs { css, open_tab, wait }
+import ./helpers { click_each, column, finish_mystery, rethread_properly, sew, work_as_shown }
+
+with test_tabs
+
+test "Undo brings back the work that was first wiped, with its seam on the mat, and saves it" {
+  set_time_limit(120s)
+  tab = open_tab("/")
+  rethread_properly(tab)
+  sew(tab)
+  click_each(tab, ["Seam 1", "Foot up"])
+  before = work_as_shown(tab)
+  expect not tab.is_visible("Undo")
+  click_each(tab, ["Start over", "Start over"])
+  expect column(tab, 1) == ["Seam 1"]
+  tab.click("Undo")
+  expect column(tab, 1) == ["Seam 1", "Seam 2"] and not tab.is_visible("Undo")
+  expect tab.name_of(css(":nth-child(1 of .lens)"))
+    == "The discs are apart, with the thread between them."
+  expect work_as_shown(tab) == before
+  tab.reload()
+  expect work_as_shown(tab) == before
+  sew(tab)
+  expect column(tab, 3)[2] == "Foot raised"
+}
+
+test "Undo brings back a mystery after Another machine, and after Next job" {
+  set_time_limit(120s)
+  tab = open_tab("/")
+  click_each(tab, ["Mystery", "Just tell me"])
+  explained = work_as_shown(tab)
+  tab.reload()
+  click_each(tab, ["Another machine", "Undo"])
+  expect work_as_shown(tab) == explained
+  finish_mystery(tab)
+  finished = work_as_shown(tab)
+  click_each(tab, ["Next job", "Undo"])
+  expect work_as_shown(tab) == finished and tab.is_visible("Job done")
+}
+
+test "Undo lasts until she adjusts, sews, guesses, changes job or reloads" {
+  set_time_limit(120s)
+  tab = open_tab("/")
+  for button in ["Foot up", "Sew a test seam", "Tension dial", "Just tell me", "Coat"] {
+    tab.click("Start over")
+    expect tab.is_visible("Undo")
+    tab.click(button)
+    expect not tab.is_visible("Undo")
+  }
+
+  click_each(tab, ["Foot up", "Start over"])
+  fresh = work_as_shown(tab)
+  tab.reload()
+  expect not tab.is_visible("Undo") and work_as_shown(tab) == fresh
+}
+
+test "Undo outlasts whatever leaves the new work untouched" {
+  tab = open_tab("/")
+  click_each(tab, ["From the spool", "Foot up"])
+  before = work_as_shown(tab)
+  click_each(tab, ["Start over", "Hint", "Next stitch", "From the spool"])
+
+  // The machine refuses both of these.
+  click_each(tab, ["Take-up lever", "Sew a test seam"])
+  tab.click("Undo")
+  expect work_as_shown(tab) == before
+}
+
+test "nothing moves as Undo appears, so a double click on Start over doesn't land on it" {
+  tab = open_tab("/")
+  tab.resize(each(390, 700, 1280), 800)
+  tab.click("Free play")
+  controls = css(".brief .ghost, .workbench")
+  before = tab.bounding_boxes(controls)
+  tab.double_click("Start over")
+  expect tab.is_visible("Undo") and tab.bounding_boxes(controls) == before
+}
+
+test "after each kind of thing that she can do, a reload and an Undo each bring it all back" {
+  set_time_limit(120s)
+  tab = open_tab("/")
+  tab.set_frame_rate(4)
+  for button in [
+    "Upper threading", "Foot up", "Sew a test seam", "Seam 1", "Tension discs", "Tension discs",
+    "Foot down", "Jeans 100", "Denim", "From the spool", "Mystery",
+  ] {
+    tab.click(button)
+    wait(2s)
+    before = work_as_shown(tab)
+    tab.reload()
+    expect work_as_shown(tab) == before
+    click_each(tab, [css(".brief .ghost"), "Undo"])
+    expect work_as_shown(tab) == before
+  }
+}
