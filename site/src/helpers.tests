@@ -1,10 +1,23 @@
-import test_tabs { BrowserTab, css, wait }
+import test_tabs { BrowserTab, css, open_blank_tab, wait }
 import ./rules/fabric { Fabric }
 import ./rules/helpers as machines { Setup }
 
 pub const guides: List<Text> = [
   "Top guide", "Tension discs", "Check spring", "Take-up lever", "Needle guide", "Needle’s eye",
 ]
+
+pub fn open_phone() -> BrowserTab {
+  tab = open_blank_tab()
+  tab.add_touch_screen()
+  tab.resize(390, 800)
+  tab.visit("/")
+  tab
+}
+
+pub fn is_on_phone_screen(tab: BrowserTab, target: Str) -> Bool {
+  box = tab.bounding_box(target)
+  box.x >= 0.0 and box.x + box.width <= 390.0 and box.y >= 0.0 and box.y + box.height <= 800.0
+}
 
 pub fn click_each(tab: BrowserTab, labels: [Text]) {
   for label in labels { tab.click(label) }

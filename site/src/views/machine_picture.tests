@@ -1,5 +1,5 @@
-import test_tabs { BrowserTab, css, open_blank_tab, open_tab, role }
-import ../helpers { click_each, guides, notice, rethread_properly }
+import test_tabs { BrowserTab, css, open_blank_tab, open_tab, role, wait }
+import ../helpers { click_each, guides, is_on_phone_screen, notice, open_phone, rethread_properly }
 
 with test_tabs
 
@@ -174,4 +174,14 @@ test "each control of the machine does the same for a double click as for one" {
 fn machine_as_shown(tab: BrowserTab) -> List<Text> {
   tab.texts(css(".controls [aria-pressed=true]"))
     + [1, 2, 3].map(number => tab.name_of(css(":nth-child({number} of .lens)")))
+}
+
+const tip = "[role=tooltip]"
+
+test "a tap on the Discs lens shows its description" {
+  tab = open_phone()
+  tab.tap(css(":nth-child(1 of .lens)"))
+  wait(1s)
+  expect tab.texts(css(tip)) == ["The discs are closed, with the thread lying outside them."]
+  expect is_on_phone_screen(tab, css(tip))
 }
