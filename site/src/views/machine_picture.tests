@@ -185,3 +185,22 @@ test "a tap on the Discs lens shows its description" {
   expect tab.texts(css(tip)) == ["The discs are closed, with the thread lying outside them."]
   expect is_on_phone_screen(tab, css(tip))
 }
+
+// A press on a control works it, so those are left out.
+test "a finger gets the same words as a mouse from every picture that has some, on screen" {
+  set_time_limit(120s)
+  (phone, desktop) = (open_phone(), open_tab("/", browser: "desktop"))
+  pictures = "[data-tip]:not(button, .target)"
+  expect phone.count(css(pictures)) == 3
+  for job in ["Coat", "From the spool", "Attic find"] {
+    for tab in [phone, desktop] { tab.click(job) }
+    for number in 1..=3 {
+      picture = css(":nth-child({number} of {pictures})")
+      desktop.hover(picture)
+      phone.tap(picture)
+      wait(1s)
+      expect desktop.count(css(tip)) == 1 and phone.texts(css(tip)) == desktop.texts(css(tip))
+      expect is_on_phone_screen(phone, css(tip))
+    }
+  }
+}
