@@ -4,28 +4,40 @@ import ../rules/needle { Needle }
 import ../words/looking
 import ./materials { Thread }
 
-pub view CloseUps(machine: Machine) {
-  <Lens x={314} title="Discs" description={looking.discs(machine)}><Discs machine={machine}/></Lens>
-  <Lens x={408} title="Needle" description={looking.needle(machine)}>
-    if machine.needle is some(fitted) { <NeedleBlade fitted={fitted}/> }
-  </Lens>
-  <Lens x={502} title="Bobbin" description={looking.bobbin(machine)}>
-    <BobbinCase bobbin={machine.bobbin}/>
-  </Lens>
+pub table Lens | title: Str | x: Int {
+  discs        | "Discs"    | 314
+  needle       | "Needle"   | 408
+  bobbin       | "Bobbin"   | 502
 }
 
-view Lens(x: Int, title: Str, description: Str, children: view()) {
+pub fn Lens.description(self, machine: Machine) -> Text {
+  match self {
+    :discs => looking.discs(machine)
+    :needle => looking.needle(machine)
+    :bobbin => looking.bobbin(machine)
+  }
+}
+
+pub view CloseUp(lens: Lens, machine: Machine, on.press, on.leave) {
   <g
-    class="lens"
-    transform="translate({x} 228)"
+    class="lens lens-{lens.name}"
+    transform="translate({lens.x} 228)"
     role="img"
     tabindex="0"
-    aria-label={description}
-    data-tip={description}
+    aria-label={lens.description(machine)}
+    data-tip={lens.description(machine)}
+    on.pointerleave={on.leave()}
   >
-    <circle class="glass" r="42"/>
-    children()
-    <text y="62">{title}</text>
+    // A keyboard needs no press, since the focus brings up the tooltip.
+    <g role="presentation" on.click={on.press()}>
+      <circle class="glass" r="42"/>
+      match lens {
+        :discs => <Discs machine={machine}/>
+        :needle => if machine.needle is some(fitted) { <NeedleBlade fitted={fitted}/> }
+        :bobbin => <BobbinCase bobbin={machine.bobbin}/>
+      }
+      <text y="62">{lens.title}</text>
+    </g>
   </g>
 }
 

@@ -1,8 +1,9 @@
 // The picture of the machine, on which it can be threaded.
 import icons { Icon }
+import widgets/floating
 import ../bench
 import ../pictures/body { Body }
-import ../pictures/close_ups { CloseUps }
+import ../pictures/close_ups { CloseUp, Lens }
 import ../pictures/geometry { Point }
 import ../pictures/materials { Thread }
 import ../pictures/route
@@ -51,6 +52,8 @@ task let_go_when_threaded {
 }
 
 pub view MachinePicture() {
+  var pressed_lens: Lens? = none
+
   <div class="stage" on.pointermove={drag_end(event)}>
     <svg
       viewBox="0 0 {route.width} {route.height}"
@@ -68,10 +71,35 @@ pub view MachinePicture() {
         <DialSide notches={1}/>
         for guide in Guide.all { <GuideMarker guide={guide}/> }
       </g>
-      <CloseUps machine={bench.machine}/>
+      for lens in Lens.all {
+        <CloseUp
+          lens={lens}
+          machine={bench.machine}
+          on.press={@pressed_lens = lens}
+          on.leave={@pressed_lens = none}
+        />
+      }
     </svg>
+    if @pressed_lens is some(lens) { <LensWords lens={lens} on.close={@pressed_lens = none}/> }
     if @loose_end is some(end) { <Handle end={end}/> }
   </div>
+}
+
+// A finger can't rest on a lens to get its tooltip, so a press shows the same words.
+view LensWords(lens: Lens, on.close) {
+  // If a press on the words closed them, its click would go to the control that they cover.
+  task close_at_press_outside {
+    await Window.wait_for_press_outside("#lens-words")
+    await on.close()
+  }
+
+  <floating.Panel
+    id="lens-words"
+    anchor={:element(".lens-{lens.name}")}
+    placement={floating.Placement { align: :center }}
+  >
+    <div role="tooltip">{lens.description(bench.machine)}</div>
+  </floating.Panel>
 }
 
 // This lies over the picture, so that a finger can drag it and still scroll by all the rest.

@@ -1,5 +1,7 @@
 import test_tabs { BrowserTab, css, open_blank_tab, open_tab, role, wait }
-import ../helpers { click_each, guides, is_on_phone_screen, notice, open_phone, rethread_properly }
+import ../helpers {
+  click_each, guides, is_on_phone_screen, notice, open_phone, rethread_properly, work_as_shown,
+}
 
 with test_tabs
 
@@ -203,4 +205,17 @@ test "a finger gets the same words as a mouse from every picture that has some, 
       expect is_on_phone_screen(phone, css(tip))
     }
   }
+}
+
+test "a tap on a lens's words doesn't reach the machine behind them, and a tap elsewhere closes them" {
+  tab = open_phone()
+  before = work_as_shown(tab)
+  for target in [".lens-discs", ".lens-discs", tip] {
+    tab.tap(css(target))
+    wait(1s)
+    expect tab.count(css(tip)) == 1 and work_as_shown(tab) == before
+  }
+
+  tab.tap("Foot up")
+  expect tab.count(css(tip)) == 0 and notice(tab).starts_with("The foot is up")
 }
