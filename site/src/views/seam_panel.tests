@@ -1,5 +1,5 @@
-import test_tabs { BrowserTab, css, open_tab }
-import ../helpers { rethread_properly, sew }
+import test_tabs { BrowserTab, css, open_tab, wait }
+import ../helpers { open_phone, rethread_properly, sew }
 
 with test_tabs
 
@@ -43,4 +43,20 @@ test "each face has its own thread, and the cross section hangs the loops below 
 
   // This loop is 110% outside the cloth, which is drawn as 33 units, and the thread goes 5 past it.
   expect drawn_depth(tab).is_near(100.0 + 100.0 * 38.0 / 41.0, 8.0)
+}
+
+fn stitch_being_read(tab: BrowserTab) -> Text { tab.texts(css(".reading b")).join("") }
+
+test "a scroll that starts on a stitch doesn't pick it, and a tap does" {
+  tab = open_phone()
+  eleventh = css(".column-11 rect")
+  top = tab.bounding_box(css("h1")).y
+  tab.finger_down(eleventh, 10.0, 150.0)
+  tab.finger_move(eleventh, 10.0, 20.0)
+  tab.finger_up()
+  wait(1s)
+  expect tab.bounding_box(css("h1")).y < top
+  expect stitch_being_read(tab) == "Stitch 6."
+  tab.tap(eleventh)
+  expect stitch_being_read(tab) == "Stitch 11."
 }
