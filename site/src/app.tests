@@ -1,5 +1,7 @@
 import test_tabs { css, open_tab, wait }
-import ./helpers { click_each, loops_underneath, notice, rethread, rethread_properly, sew }
+import ./helpers {
+  click_each, loops_underneath, notice, open_phone, rethread, rethread_properly, sew,
+}
 
 with test_tabs
 
@@ -112,4 +114,34 @@ test "each button that goes away when it's pressed leaves the focus in its own p
     expect tab.count(css("#seam :focus")) == 1
     sew(tab)
   }
+}
+
+test "scrolling the page changes nothing on it, whatever the finger starts on" {
+  set_time_limit(120s)
+  tab = open_phone()
+  var changed = List<Text>()
+  for selector in [
+    "#jobs > :nth-child(2)",
+    ".brief .ghost",
+    ".column-2 rect",
+    ".inspector > :last-child",
+    ".suspects > :first-child",
+    ".marker-discs .halo",
+    ".foot-lever .halo",
+    ".tighter .halo",
+    ".lens-discs",
+    "#hint-button",
+    ".guides > :first-child",
+    ".slider input",
+    "button:has(.cloth-denim)",
+  ] {
+    (start, before) = (css(selector), tab.screen())
+    tab.finger_down(start, 10.0, 10.0)
+    tab.finger_move(start, 10.0, -60.0)
+    tab.finger_up()
+    wait(1s)
+    if tab.screen() != before { changed.push(selector) }
+  }
+
+  expect changed == []
 }

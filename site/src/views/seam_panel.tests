@@ -60,3 +60,18 @@ test "a scroll that starts on a stitch doesn't pick it, and a tap does" {
   tab.tap(eleventh)
   expect stitch_being_read(tab) == "Stitch 11."
 }
+
+test "on a magnified seam, a drag or a right click picks no stitch, and a click does" {
+  tab = open_tab("/")
+  tab.click("Zoom in")
+  wait(1s)
+  eighth = css(".column-8 rect")
+  tab.hover(eighth)
+  tab.pointer_down()
+  tab.hover(css(".column-9 rect"))
+  tab.pointer_up()
+  tab.right_click(eighth)
+  expect stitch_being_read(tab) == "Stitch 6."
+  tab.click(eighth)
+  expect stitch_being_read(tab) == "Stitch 8."
+}
