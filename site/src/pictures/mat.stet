@@ -50,7 +50,8 @@ view Column(position: Position, findings: [Finding], is_inspected: Bool, on.pick
     class="column column-{position + 1}"
     class.inspected={is_inspected}
     transform="translate({scrap.hole_x(position)} 0)"
-    on.pointerdown={on.pick()}
+    role="presentation"
+    on.click={on.pick()}
   >
     <rect x={-scrap.pitch / 2.0} y="36" width={scrap.pitch} height={height - 39} rx="8"/>
     <text y="425">"{position + 1}"</text>

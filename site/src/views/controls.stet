@@ -1,7 +1,7 @@
 // The controls for all that can be done to the machine.
 import ../bench
 import ../rules/fabric { Fabric }
-import ../rules/machine { max_dial }
+import ../rules/machine { Dial, max_dial }
 import ../rules/needle { NeedleKind }
 import ../rules/threading { Guide }
 import ../words/looking
@@ -73,7 +73,32 @@ view FootSwitch() {
   </Group>
 }
 
+// The slider jumps to a finger as it lands, but that may be the start of a scroll. So the dial waits
+// for the finger to lift or to slide along, and stays as it was if the browser takes over.
 view TensionDial() {
+  var is_finger_landing = false
+  var landed_on: Dial? = none
+  live thumb: Dial = @landed_on else bench.machine.dial
+
+  fn slide_to(dial: Dial) {
+    if @is_finger_landing and @landed_on is none {
+      @landed_on = dial
+    } else {
+      forget_finger()
+      bench.adjust(:turn_dial(dial))
+    }
+  }
+
+  fn lift_finger() {
+    if @landed_on is some(dial) { bench.adjust(:turn_dial(dial)) }
+    forget_finger()
+  }
+
+  fn forget_finger() {
+    @is_finger_landing = false
+    @landed_on = none
+  }
+
   <Group title="Upper tension: {bench.machine.dial}" class="grow">
     <div class="slider">
       <small>"Loose"</small>
@@ -82,8 +107,11 @@ view TensionDial() {
         aria-label="Upper tension"
         min="0"
         max={max_dial}
-        value={bench.machine.dial}
-        on.input={bench.adjust(:turn_dial(value))}
+        value={@thumb}
+        on.input={slide_to(value)}
+        on.pointerdown={@is_finger_landing = event.touch}
+        on.pointerup={lift_finger()}
+        on.pointercancel={forget_finger()}
       />
       <small>"Tight"</small>
     </div>
