@@ -1,6 +1,7 @@
-import test_tabs { css, open_tab, role, wait }
+import test_tabs { BrowserTab, css, open_tab, role, wait }
 import ../helpers {
-  click_each, done_jobs, finish_mystery, guides, loops_underneath, notice, rethread_properly, sew,
+  click_each, done_jobs, finish_mystery, guides, is_on_phone_screen, loops_underneath, notice,
+  open_phone, rethread_properly, sew,
 }
 
 with test_tabs
@@ -117,4 +118,29 @@ test "the next job after a mystery is another mystery" {
   tab.click("Next job")
   expect tab.texts(css("[role=tab][aria-selected=true]")) == ["Mystery"]
   expect tab.is_visible("Just tell me") and tab.count(css(".notebook td:nth-child(2)")) == 1
+}
+
+const open_job = "[role=tab][aria-selected=true]"
+
+// The row of tabs cuts off whatever is scrolled past its ends. Scrolling is by whole pixels.
+fn is_within_row(tab: BrowserTab) -> Bool {
+  wait(1s)
+  (row, open) = (tab.bounding_box(css("[role=tablist]")), tab.bounding_box(css(open_job)))
+  row.x - 1.0 < open.x and open.x + open.width < row.x + row.width + 1.0
+}
+
+fn shows_whole_tab(tab: BrowserTab) -> Bool {
+  is_within_row(tab) and is_on_phone_screen(tab, css(open_job))
+}
+
+test "on a phone, Next job brings its tab onto the screen, and so does a reload" {
+  set_time_limit(120s)
+  tab = open_phone()
+  click_each(tab, ["Jeans", "Jeans 100", "Needle’s eye"])
+  tab.type("Upper tension", "6")
+  sew(tab)
+  tab.click("Next job")
+  expect tab.texts(css(open_job)) == ["Clunk"] and shows_whole_tab(tab)
+  tab.reload()
+  expect tab.texts(css(open_job)) == ["Clunk"] and shows_whole_tab(tab)
 }
