@@ -144,3 +144,37 @@ test "on a phone, Next job brings its tab onto the screen, and so does a reload"
   tab.reload()
   expect tab.texts(css(open_job)) == ["Clunk"] and shows_whole_tab(tab)
 }
+
+test "each job's tab is wholly in view once it's open, and after a reload from far down the page" {
+  set_time_limit(120s)
+  tab = open_phone()
+  var cut_off = List<Text>()
+  for _ in Job.all {
+    tab.press_in(css(open_job), "left")
+    title = tab.texts(css(open_job))[0]
+    if not shows_whole_tab(tab) { cut_off.push(title) }
+    tab.click("Hint")
+    tab.reload()
+    if not shows_whole_tab(tab) { cut_off.push("{title}, reloaded") }
+  }
+
+  expect cut_off == []
+}
+
+test "the open tab stays whole as the row narrows or gains a tick, and after a next mystery" {
+  set_time_limit(120s)
+  tab = open_phone()
+  tab.resize(800, 390)
+  tab.click("Mystery")
+  tab.resize(390, 800)
+  expect is_within_row(tab)
+  finish_mystery(tab)
+  expect is_within_row(tab)
+
+  // The tick doesn't pull the page away from the seam that she's reading.
+  expect tab.bounding_box(css(open_job)).y < 0.0
+  tab.scroll_by(css("[role=tablist]"), -1000.0, 0.0)
+  expect not is_within_row(tab)
+  tab.click("Next job")
+  expect shows_whole_tab(tab)
+}
