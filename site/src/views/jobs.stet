@@ -1,4 +1,5 @@
 // Choosing a job, reading its story, and finishing it.
+import browser
 import icons { Icon }
 import widgets/menus
 import widgets/tabs
@@ -10,7 +11,40 @@ import ../rules/threading { OpenGuide }
 import ../saving
 import ../words/stories
 
+// This scrolls only sideways, so that a new tick doesn't pull her away from the seam.
+action slide_row_to_open_tab() {
+  restart if running
+
+  await next_draw()
+  row = document.get_element_by_id("jobs") else return
+  frame = row.get_bounding_client_rect()
+  open = (row.query_selector("[aria-selected=true]") else return).get_bounding_client_rect()
+  row.scroll_by(
+    min(open.left - frame.left, 0.0).floor() + max(open.right - frame.right, 0.0).ceil(),
+    0,
+  )
+}
+
 pub view JobTabs() {
+  live tick_count = Job.all.count(job => progress.is_done(job))
+
+  task show_open_tab {
+    restart on bench.job
+
+    // Otherwise the browser would scroll back down the page after a reload.
+    window.history.scroll_restoration = :manual
+    Window.scroll_into_view("jobs")
+  }
+
+  task keep_open_tab_in_row {
+    restart on bench.job, @tick_count
+
+    loop {
+      slide_row_to_open_tab()
+      await Window.wait_for(["resize"])
+    }
+  }
+
   <tabs.Tabs
     id="jobs"
     class="job-tabs"
@@ -105,4 +139,5 @@ fn take_next_job() {
   next = bench.job.next()
   if next == bench.job { bench.start_over() } else { bench.open_job(next) }
   Window.scroll_to("top")
+  slide_row_to_open_tab()
 }
