@@ -1,5 +1,5 @@
-import test_tabs { css, open_tab, role }
-import ../helpers { click_each, rethread_properly, sew }
+import test_tabs { BrowserTab, css, open_tab, role }
+import ../helpers { click_each, guides, rethread_properly, sew }
 
 with test_tabs
 
@@ -95,4 +95,41 @@ test "a guess at a fault that another hides is told to mend what's listed first"
   expect tab.texts(css(".reply")) == [
     "Something is wrong with the tension dial too, but it isn’t what you’re seeing here. Mend what’s listed here first.",
   ]
+}
+
+test "the reply to a guess is still about that seam once a later one is sewn" {
+  tab = open_tab("/")
+  tab.click("Upper threading")
+  rethread_properly(tab)
+  sew(tab)
+  tab.click("Seam 1")
+  expect tab.texts(css(".reply.right")) == ["Yes, the upper threading left its mark on this seam."]
+}
+
+// The note that the machine has changed is left out, since it's about the present.
+fn report(tab: BrowserTab) -> List<Text> {
+  tab.texts(css(".debrief > :not(.outdated), .reply.right, .column .pin, .reading"))
+}
+
+test "each seam's whole debrief reads the same when she comes back to it" {
+  set_time_limit(120s)
+  tab = open_tab("/")
+  tab.click("Attic find")
+  var reports = List<List<Text>>()
+  for (guess, changes) in [
+    ("Tension dial", ["Foot up", "Top guide"] + guides),
+    ("Presser foot", ["Foot down", "Voile"]),
+    ("Needle", ["Fine 70", "Needle’s eye"]),
+    ("Tension dial", ["Denim"]),
+  ] {
+    tab.click(role(:button, guess))
+    reports.push(report(tab))
+    click_each(tab, changes)
+    sew(tab)
+  }
+
+  for index, first_reading in reports {
+    tab.click("Seam {index + 1}")
+    expect report(tab) == first_reading
+  }
 }
