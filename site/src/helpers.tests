@@ -63,7 +63,11 @@ pub fn column(tab: BrowserTab, number: Int) -> List<Text> {
 
 // All that the page shows of the open job's machine, notebook and seam.
 pub fn work_as_shown(tab: BrowserTab) -> List<Text> {
-  tab.texts(css("[role=tab][aria-selected=true], .goal, .controls [aria-pressed=true], .debrief, .notebook td, .notebook [aria-pressed=true]"))
+  tab.texts(
+    css(
+      "[role=tab][aria-selected=true], .goal, .controls [aria-pressed=true], .debrief, .notebook td, .notebook [aria-pressed=true]"
+    )
+  )
     + [1, 2, 3].map(number => tab.name_of(css(":nth-child({number} of .lens)")))
     + [tab.name_of(css(".stage > svg")), tab.value("Upper tension")]
 }

@@ -73,8 +73,8 @@ view FootSwitch() {
   </Group>
 }
 
-// The slider jumps to a finger as it lands, but that may be the start of a scroll. So the dial waits
-// for the finger to lift or to slide along, and stays as it was if the browser takes over.
+// The slider jumps to a finger as it lands, but that may be the start of a scroll. So the dial
+// waits for the finger to lift or to slide along, and stays as it was if the browser takes over.
 view TensionDial() {
   var is_finger_landing = false
   var landed_on: Dial? = none

@@ -76,4 +76,8 @@ pub proof fn the_words_put_threading_before_tension(machine: Machine, wanted: Fa
   claim hint.topic is :fault(fault)
     and safe_to_nudge.has(fault)
     and safe_to_spell_out.has(hint.step)
+
+  // Those are the words that are shown.
+  claim hint.topic is :fault(fault)
+    and nudge(hint.topic, machine.fabric, wanted) == nudge_toward(fault)
 }
