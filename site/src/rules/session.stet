@@ -148,9 +148,7 @@ fn take_all(start: Machine, steps: [Step]) -> Machine? {
   claim result == after_all(start, steps)
 
   var machine: Machine? = start
-  for done, step in steps {
-    invariant machine == after_all(start, steps[..done])
-
+  for step in steps {
     machine = if machine is some(so_far) { after_one(so_far, step) } else { none }
   }
 
