@@ -43,8 +43,8 @@ var stitches_sewn = stitch_count
 pub live job = @work.job
 pub live session = @work.session
 pub live machine = @session.machine
-pub live wanted = wanted_fabric(@job, @session)
-pub live hint = hint_for(@machine, @wanted)
+pub live hinted_fabric = wanted_fabric(@job, @session)
+pub live hint = hint_for(@machine, @hinted_fabric)
 pub live can_undo = @wiped is not none
 pub live is_sewing = @stitches_sewn < stitch_count
 pub live trial: Trial? = @session.trials.get(@shown)
@@ -120,8 +120,8 @@ fn begin(take opened: Work) {
   @notice = greeting
 }
 
-// Only a change replaces saved work, so a tab that just looks at a job never undoes another's work
-// in it.
+// Only a change ends Undo or replaces saved work, so a tab that just looks at a job never wipes
+// what another has done in it.
 fn keep_change() {
   @wiped = none
   saving.save(@work)

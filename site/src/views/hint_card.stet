@@ -8,7 +8,7 @@ pub view HintCard(on.close) {
       match bench.hint {
         none => "Nothing is wrong for {bench.machine.fabric.name}. Sew a test seam, and see."
         some(hint) if bench.help == :instruction => "{hints.instruction(hint.step)}"
-        some(hint) => "{hints.nudge(hint.topic, bench.machine.fabric, bench.wanted)}"
+        some(hint) => "{hints.nudge(hint.topic, bench.machine.fabric, bench.hinted_fabric)}"
       }
     </p>
     if bench.hint is not none and bench.help == :nudge {
