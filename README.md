@@ -7,12 +7,21 @@ stitches look wrong.
 It's written in Stet, and runs in the browser with no server. Stet's pages are experimental, and
 this one has been tried only in Chromium.
 
+## Open questions for the owner
+
+- **Should the hint for a missing needle suit the job's fabric?** It comes before the hint about the
+  scrap, and names a needle for the chosen one. In From the spool with voile chosen, she fits a
+  Fine 70, is sent back to tweed, and then fits another.
+- **Should a finger get the needles' and fabrics' tooltips?** A tap on one of those buttons makes the
+  choice, and doesn't show words such as "A rounded point for knits".
+
 ## Using it
 
 1. **Pick a job.** Eight machines come in with a story. Mystery has faults chosen at random, and in
    Free play you make the trouble yourself.
 2. **Read the seam.** Its top, cross section and underside line up stitch by stitch. Press a stitch
-   to learn where its threads lock, or watch it being made in slow motion.
+   to learn where its threads lock, or watch it being made in slow motion. Press a lens on the
+   machine to be told what it shows.
 3. **Say what's to blame.** The debrief then pins each loop, knot, pucker and skipped stitch to its
    cause.
 4. **Put it right.** Drag the thread through its guides, or press them in order. Pressing one that's
@@ -31,8 +40,10 @@ needle's other faults and the dial. In Free play and finished jobs, hints suit t
   guesses and changes not yet sewn. A mystery stays the same machine, and a seam that was under way
   counts as finished.
 - If a job's saved work is unreadable, or the rules couldn't have produced it, that job alone starts
-  afresh. With storage full, the page still works.
-- **With two browser tabs open, the last change to a job wins.** Work in one job never wipes another's.
+  afresh. With storage full, the page still works, and says that it couldn't save.
+- **With two browser tabs open, the last change to a job wins.** A tab doesn't see the other's changes
+  until it opens that job again or reloads, and if it changes the job first, they're lost. Work in
+  one job never wipes another's.
 - After "Start over", "Another machine", or "Next job" from a mystery, "Undo" brings the wiped work
   back whole. It lasts until you adjust, sew, guess, change job or reload. Wiping again meanwhile
   keeps the first Undo.
@@ -55,9 +66,13 @@ files are in site/src/rules, unless a folder is named.
 - **Hints address a threading error before any change of tension.** While the upper thread is wrong,
   the hint is about that or a missing needle. A loose bobbin thread comes next, once the foot is down.
   Until both threads are right, a hint's words don't speak of the upper tension, and the dial waits
-  until all else is right. A hint is always about a real fault, never says to thread closed discs,
-  and suggests only a tension that suits the fabric (hint.stet, words/hints.stet).
-- **Taking the hints' steps always ends in a flawless seam,** on the same fabric (hint.stet).
+  until all else is right. A hint is always about a real fault or a wrong scrap, never says to thread
+  closed discs, and suggests only a tension that suits the fabric (hint.stet, words/hints.stet).
+- **A hint asks for the job's fabric** just when the job is unfinished, another scrap is chosen, and
+  both threads and the foot are right. Until then, none changes the needle for another, or turns the
+  dial (hint.stet).
+- **Taking the hints' steps always ends in a flawless seam.** In an unfinished job, that seam finishes
+  it, whichever scrap was chosen. Elsewhere it's on the chosen scrap (hint.stet).
 - **The debrief gives a cause for every flaw,** and lists no flaw that isn't there. The cause really
   was wrong with the machine that sewed the seam, can make that flaw, and would go on making it on
   that fabric whatever else was put right (seam.stet).
@@ -68,7 +83,11 @@ files are in site/src/rules, unless a folder is named.
 - **The debrief names the fault that the hint is about,** if the machine sews as it stands. No hint
   is about the bobbin while the machine would loop underneath (hint.stet).
 - **A guess is right just when the debrief names that part,** and wrong just when the part has no
-  fault (seam.stet).
+  fault. The exception is a guess at the dial with the thread outside the discs, which always hears
+  that the dial does nothing (seam.stet, words/causes.stet).
+- **A job's saved text reads back as exactly the work that was saved:** each machine, seam, guess and
+  step not yet sewn. Any text that's read at all gives machines that follow from the job's own by
+  steps that the rules allow (session.stet, work.stet).
 - **A seam is flawless just when the machine has no fault,** and counts for a job just when it's
   flawless and on that job's fabric. Nothing that's done later in a job alters it, short of starting
   over (seam.stet, session.stet).
@@ -83,8 +102,8 @@ files are in site/src/rules, unless a folder is named.
 - The two proofs about words look for listed terms, such as "dial" and "bobbin", outside a few
   phrases that are let off. They can't tell what a sentence means. So tests also hold each hint,
   explanation and reading word for word, and a new wording needs a person to read it.
-- No proof covers bench.stet or a view, so none says that a control takes the right step, or that the
-  page shows the right seam, hint or words.
+- No proof covers bench.stet, saving.stet or a view, so none says that a control takes the right step,
+  that the page shows the right seam, hint or words, or that work is saved when it should be.
 - The proofs are about calls that return. Only choosing a hint is claimed never to panic. Elsewhere,
   any index or sum that the compiler can't prove safe is checked at run time.
 
@@ -104,7 +123,11 @@ files are in site/src/rules, unless a folder is named.
   and other colors and textures aren't checked.
 - The notebook. On generated machines and steps, doing just what an entry says was changed gives the
   machine that sewed its seam.
-- The controls, double clicks, the keyboard's focus, dragging and saving.
+- When work is saved and loaded, two tabs, full storage, and Undo.
+- That a mystery's seed, which is all that's saved of the machine as it came, goes on giving the same
+  machine in a later version of the page. Three seeds are written out.
+- The controls, double clicks, the keyboard's focus and dragging. Taps, scrolling and the row of tabs
+  are tried on a phone that Chromium emulates.
 
 ## Where the brief was silent
 
@@ -117,6 +140,10 @@ files are in site/src/rules, unless a folder is named.
 - The machine will sew with its foot up. The discs are then apart, so it makes loops underneath.
 - A loose bobbin thread counts as a threading error, and "a change of tension" means turning the dial.
   The hint for a raised foot comes before the bobbin's, since the foot's loops are the ones that show.
+- "Just tell me" counts as a guess, so it ends Undo. A step that the machine refuses doesn't.
+- Each browser tab reloads to its own job, and a new tab opens where the latest was. A reload starts
+  at the top of the page, so that the job's tab is in view.
+- A scroll that starts on the tension's slider doesn't turn the dial.
 
 ## The code
 
@@ -125,11 +152,12 @@ files are in site/src/rules, unless a folder is named.
     stet prove          # proves the claims
     stet release        # writes the site to site/dist
 
-In site/src, rules/ has the machine and its stitches, with no vars or views. bench.stet and
-progress.stet hold the state, words/ has what the page says, pictures/ draws, and views/ has the
-panels and their controls.
+In site/src, rules/ has the machine and its stitches, with no vars or views. bench.stet holds
+the state, and saving.stet and progress.stet keep it in the browser. words/ has what the page says,
+pictures/ draws, and views/ has the panels and their controls.
 
-The page uses Stet's look, icons, tabs, menus, tooltips, dialog, data table and zoomable frame. It
-leaves out toasts, since its messages belong beside the machine and have to stay while they're acted
-on; shortcuts, since each action is a button or a slider that the keyboard already reaches; and
-panes, since both pictures have a fixed shape.
+The page uses Stet's look, icons, tabs, menus, tooltips, floating panel, dialog, data table and
+zoomable frame. It leaves out toasts, since its messages belong beside the machine and have to stay
+while they're acted on, and a toast for Undo could be dismissed early or cover the guesses; extra/undo,
+since there's only one step and no redo; shortcuts, since each action is a button or a slider that the
+keyboard already reaches; and panes, since both pictures have a fixed shape.
