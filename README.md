@@ -69,8 +69,8 @@ files are in site/src/rules, unless a folder is named.
   until all else is right. A hint is always about a real fault or a wrong scrap, never says to thread
   closed discs, and suggests only a tension that suits the fabric (hint.stet, words/hints.stet).
 - **A hint asks for the job's fabric** just when the job is unfinished, another scrap is chosen, and
-  both threads and the foot are right. Until then, none changes the needle for another, or turns the
-  dial (hint.stet).
+  both threads and the foot are right. While that scrap is chosen, none swaps the needle for another
+  or turns the dial (hint.stet).
 - **Taking the hints' steps always ends in a flawless seam.** In an unfinished job, that seam finishes
   it, whichever scrap was chosen. Elsewhere it's on the chosen scrap (hint.stet).
 - **The debrief gives a cause for every flaw,** and lists no flaw that isn't there. The cause really
