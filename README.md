@@ -7,46 +7,70 @@ stitches look wrong.
 It's written in Stet, and runs in the browser with no server. Stet's pages are experimental, and
 this one has been tried only in Chromium.
 
-## Open questions for the owner
-
-- **Should the hint for a missing needle suit the job's fabric?** It comes before the hint about the
-  scrap, and names a needle for the chosen one. In From the spool with voile chosen, she fits a
-  Fine 70, is sent back to tweed, and then fits another.
-- **Should a finger get the needles' and fabrics' tooltips?** A tap on one of those buttons makes the
-  choice, and doesn't show words such as "A rounded point for knits".
-
 ## Using it
 
-1. **Pick a job.** Eight machines come in with a story. Mystery has faults chosen at random, and in
+1. **Pick a job.** Nine machines come in with a story. Mystery has faults chosen at random, and in
    Free play you make the trouble yourself.
 2. **Read the seam.** Its top, cross section and underside line up stitch by stitch. Press a stitch
    to learn where its threads lock, or watch it being made in slow motion. Press a lens on the
    machine to be told what it shows.
-3. **Say what's to blame.** The debrief then pins each loop, knot, pucker and skipped stitch to its
-   cause.
-4. **Put it right.** Drag the thread through its guides, or press them in order. Pressing one that's
-   threaded pulls the thread back out. Fit a needle, set the tension, and ask for a hint if you like.
-5. **Sew again.** A flawless seam on the job's own fabric finishes the job. The notebook shows what
-   each change did, or didn't do.
+3. **Pull the seam,** once, to see if it holds. The mat shows what that did.
+4. **Say what's to blame.** The debrief then pins each loop, knot, pucker and skipped stitch to its
+   cause, and explains a pull that failed.
+5. **Put it right.** Drag the thread through its guides, or press them in order. Pressing one that's
+   threaded pulls the thread back out. Fit a needle, choose the stitch and its length, set the
+   tension, and ask for a hint if you like. A tap on a needle or a fabric also shows its words.
+6. **Sew again.** A flawless seam on the job's own fabric finishes the job if it would hold, pulled or
+   not. The notebook shows what each change did, or didn't do. It says "just as before" only if the
+   stitch and its length are unchanged too.
 
 While the thread is outside the discs, a guess at the dial hears only that the dial does nothing.
 Until a job's notebook has a seam that finishes it, the hints lead back to the job's own fabric. That
 hint comes after the upper threading, a missing needle, the foot and the bobbin, and before the
-needle's other faults and the dial. In Free play and finished jobs, hints suit the chosen scrap.
+needle's other faults, straight or zigzag, the length and the dial, which come in that order. A
+missing needle's hint suits the fabric that the hints lead to. In Free play and finished jobs, hints
+suit the chosen scrap.
+
+### The stitch and the pull
+
+The stitch is straight or zigzag, and from 1 to 4 mm long, by halves. Jersey needs zigzag, and the
+others straight. Lengths that suit are 1.5–2.5 for voile, 2–3 for jersey and cotton, and 2.5–3.5 for
+tweed and denim, and a hint gives the middle one. Every machine comes straight, at 2.5, except that
+Cushion and some mysteries have a wrong length.
+
+The stitch alters no lock or skip. On voile, with both threads gripped, too long a stitch puckers
+stitches 1, 5, 9 and 13. Otherwise only a pull shows it up. The first row that fits gives the result:
+
+| Sewn with | Result | Cause |
+|-|-|-|
+| Either thread not gripped | The thread pulls out | That of its loops |
+| Skipped stitches | It gapes | Those of its skips |
+| Straight on jersey | The thread snaps | Straight stitch on a knit |
+| Zigzag on another fabric | It grins open | Zigzag on woven cloth |
+| Too long a stitch | It grins open | Stitch too long |
+| Too short a stitch | The cloth tears | Stitch too short |
+| Loops underneath | The thread pulls out | Upper tension too low |
+| Anything else | It holds | |
+
+A guess is judged on all that the seam has shown, so a later pull can make it right. Until it's
+pulled, a flawless seam that would fail says "It looks right, but will it hold?", and never that
+nothing was wrong. Once pulled, it's debriefed like any flawed seam.
 
 ### Your work is kept
 
 - A reload brings back the open job and its seam on the mat, and every job's tick, machine, notebook,
-  guesses and changes not yet sewn. A mystery stays the same machine, and a seam that was under way
-  counts as finished.
+  guesses, pulls and changes not yet sewn. A mystery stays the same machine, and a seam that was under
+  way counts as finished.
+- Work that was saved before there was a stitch to choose loads straight, at 2.5, and unpulled. Its
+  ticks stay, even where the seam that earned one wouldn't hold.
 - If a job's saved work is unreadable, or the rules couldn't have produced it, that job alone starts
   afresh. With storage full, the page still works, and says that it couldn't save.
 - **With two browser tabs open, the last change to a job wins.** A tab doesn't see the other's changes
   until it opens that job again or reloads, and if it changes the job first, they're lost. Work in
   one job never wipes another's.
 - After "Start over", "Another machine", or "Next job" from a mystery, "Undo" brings the wiped work
-  back whole. It lasts until you adjust, sew, guess, change job or reload. Wiping again meanwhile
-  keeps the first Undo.
+  back whole. It lasts until you adjust, sew, pull, guess, change job or reload. Wiping again
+  meanwhile keeps the first Undo.
 
 ## The rules, and what's proved
 
