@@ -88,20 +88,25 @@ pub fn hint_for(machine: Machine, wanted: Fabric) -> Hint? {
     machine.needle is none or machine.fabric == wanted
   }
 
+  // A needle that it asks for suits the fabric that's wanted, so she never has to fit a second.
+  claim if result is some(hint) and hint.step is :fit_needle(_) {
+    Part.needle.is_right_on(machine.after([hint.step]).after([:take_scrap(wanted)]))
+  }
+
   first = Fault.all.first_where(fault => fault.affects(machine))
   if machine.fabric != wanted and not (first is some(urgent) and comes_before_the_scrap(urgent)) {
     return Hint { topic: :wrong_scrap, step: :take_scrap(wanted) }
   }
 
   fault = try first
-  Hint { topic: :fault(fault), step: next_step(fault, machine) }
+  Hint { topic: :fault(fault), step: next_step(fault, machine, wanted) }
 }
 
 fn comes_before_the_scrap(fault: Fault) -> Bool {
   fault == :no_needle or fault.part is :upper_threading | :foot | :bobbin
 }
 
-fn next_step(fault: Fault, machine: Machine) -> Step {
+fn next_step(fault: Fault, machine: Machine, wanted: Fabric) -> Step {
   match fault {
     :missed_discs => :pull_out_of(:discs)
     :off_take_up => :pull_out_of(:take_up)
@@ -111,8 +116,8 @@ fn next_step(fault: Fault, machine: Machine) -> Step {
     :foot_raised => :move_foot(:lowered)
     :needle_backward => :turn_needle
     :no_needle | :needle_too_fine | :needle_too_thick | :needs_ballpoint | :needle_blunt =>
-      :fit_needle(machine.fabric.best_needle())
-    :tension_low | :tension_high => :turn_dial(machine.fabric.best_dial())
+      :fit_needle(wanted.best_needle())
+    :tension_low | :tension_high => :turn_dial(wanted.best_dial())
   }
 }
 
@@ -142,9 +147,11 @@ pub proof fn no_hint_is_about_the_bobbin_while_it_loops_underneath(
 }
 
 // Mending a fault can mean pulling the thread out and moving the foot, so it counts for more than
-// all of that. Another scrap can bring new faults, so it counts for more than all of those.
+// all of that. Another scrap can bring new faults, so it counts for more than all of those. So does
+// a first needle, which may not suit the scrap that's there for now.
 spec fn work_left(machine: Machine, wanted: Fabric) -> Int {
   scraps = if machine.fabric == wanted { 0 } else { 1 }
+  needles = if machine.needle is none { 1 } else { 0 }
   repairs =
     Fault.all.count(fault => fault is not :unthreaded | :foot_raised and fault.affects(machine))
   foot_moves = if machine.foot == :raised {
@@ -155,7 +162,7 @@ spec fn work_left(machine: Machine, wanted: Fabric) -> Int {
     2
   }
 
-  100 * scraps + 8 * repairs + (guide_count - machine.threading.visited) + foot_moves
+  100 * (scraps + needles) + 8 * repairs + (guide_count - machine.threading.visited) + foot_moves
 }
 
 // Each hint leaves less to do, so the hints run out. The machine then sews a flawless seam, on the

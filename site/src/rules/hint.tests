@@ -44,8 +44,9 @@ test "the scrap comes after the threading, the foot and the bobbin, and before t
   ]
 }
 
-test "a missing needle comes before the scrap" {
-  expect hint_for(Machine.bare(:denim), :tweed)?.topic == :fault(:no_needle)
+test "a missing needle comes before the scrap, and suits the fabric that's wanted" {
+  expect hint_for(Machine.bare(:denim), :tweed)
+    == Hint { topic: :fault(:no_needle), step: :fit_needle(:universal) }
 }
 
 test "doing what the hints say, and sewing, finishes any job on any scrap" (

@@ -175,3 +175,9 @@ test "in free play, the hints suit the chosen scrap" {
   click_each(tab, ["Free play", "Denim", "Hint", "Hint"])
   expect hint_text(tab) == "Fit a new Jeans 100 needle."
 }
+
+test "the hint for a missing needle suits the job's fabric, whichever scrap is chosen" {
+  tab = open_tab("/")
+  click_each(tab, ["From the spool", "Voile", "Hint", "Hint"])
+  expect hint_text(tab) == "Fit a new Universal 80 needle."
+}
