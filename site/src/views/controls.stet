@@ -6,6 +6,7 @@ import ../rules/needle { NeedleKind }
 import ../rules/threading { Guide }
 import ../words/looking
 import ./clicks { is_first_click }
+import ./pressed_words { PressedWords }
 
 pub view Controls() {
   <div class="controls">
@@ -120,16 +121,16 @@ view TensionDial() {
 
 view NeedleChoice() {
   <Group title="Fit a new needle">
-    <div class="choices">
+    <div class="choices" id="needles">
       for kind in NeedleKind.all {
-        <button
-          class="small"
+        <Choice
+          about={looking.about_needle(kind)}
+          row="#needles"
           aria-pressed={bench.machine.needle?.kind == kind}
-          data-tip={looking.about_needle(kind)}
           on.click={bench.adjust(:fit_needle(kind))}
         >
           {kind.label}
-        </button>
+        </Choice>
       }
       <button class="small link" on.click={if is_first_click(event) { bench.adjust(:turn_needle) }}>
         "Turn needle round"
@@ -140,18 +141,30 @@ view NeedleChoice() {
 
 view ScrapChoice() {
   <Group title="Next scrap">
-    <div class="choices">
+    <div class="choices" id="scraps">
       for fabric in Fabric.all {
-        <button
-          class="small"
+        <Choice
+          about={looking.about_fabric(fabric)}
+          row="#scraps"
           aria-pressed={bench.machine.fabric == fabric}
-          data-tip={looking.about_fabric(fabric)}
           on.click={bench.adjust(:take_scrap(fabric))}
         >
           <span class="swatch cloth-{fabric.name}"></span>
           {fabric.label}
-        </button>
+        </Choice>
       }
     </div>
   </Group>
+}
+
+// A tap shows its words above the whole row, where they cover nothing that she may want next.
+view Choice(about: Str, row: Str, children: view(), ...button) {
+  var was_tapped = false
+
+  <button class="small" data-tip={about} on.pointerup={@was_tapped = event.touch} ...>
+    children()
+  </button>
+  if @was_tapped {
+    <PressedWords words={about} anchor={row} side={:top} on.close={@was_tapped = false}/>
+  }
 }

@@ -1,6 +1,5 @@
 // The picture of the machine, on which it can be threaded.
 import icons { Icon }
-import widgets/floating
 import ../bench
 import ../pictures/body { Body }
 import ../pictures/close_ups { CloseUp, Lens }
@@ -11,6 +10,7 @@ import ../rules/machine { Dial }
 import ../rules/threading { Guide }
 import ../words/looking
 import ./clicks { is_first_click }
+import ./pressed_words { PressedWords }
 
 // Where the thread's end is, for as long as it's being dragged.
 var held_end: Point? = none
@@ -80,26 +80,15 @@ pub view MachinePicture() {
         />
       }
     </svg>
-    if @pressed_lens is some(lens) { <LensWords lens={lens} on.close={@pressed_lens = none}/> }
+    if @pressed_lens is some(lens) {
+      <PressedWords
+        words={lens.description(bench.machine)}
+        anchor=".lens-{lens.name}"
+        on.close={@pressed_lens = none}
+      />
+    }
     if @loose_end is some(end) { <Handle end={end}/> }
   </div>
-}
-
-// A finger can't rest on a lens to get its tooltip, so a press shows the same words.
-view LensWords(lens: Lens, on.close) {
-  // If a press on the words closed them, its click would go to the control that they cover.
-  task close_at_press_outside {
-    await Window.wait_for_press_outside("#lens-words")
-    await on.close()
-  }
-
-  <floating.Panel
-    id="lens-words"
-    anchor={:element(".lens-{lens.name}")}
-    placement={floating.Placement { align: :center }}
-  >
-    <div role="tooltip">{lens.description(bench.machine)}</div>
-  </floating.Panel>
 }
 
 // This lies over the picture, so that a finger can drag it and still scroll by all the rest.
