@@ -132,7 +132,9 @@ test "scrolling the page changes nothing on it, whatever the finger starts on" {
     ".lens-discs",
     "#hint-button",
     ".guides > :first-child",
-    ".slider input",
+    "input[aria-label='Upper tension']",
+    "input[aria-label='Stitch length']",
+    ".stitch-setting button:last-child",
     "button:has(.cloth-denim)",
   ] {
     (start, before) = (css(selector), tab.screen())

@@ -82,7 +82,7 @@ test "after each kind of thing that she can do, a reload and an Undo each bring 
   tab.set_frame_rate(4)
   for button in [
     "Upper threading", "Foot up", "Sew a test seam", "Seam 1", "Tension discs", "Tension discs",
-    "Foot down", "Jeans 100", "Denim", "From the spool", "Mystery",
+    "Foot down", "Jeans 100", "Zigzag", "Denim", "From the spool", "Mystery",
   ] {
     tab.click(button)
     wait(2s)

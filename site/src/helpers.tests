@@ -69,7 +69,7 @@ pub fn work_as_shown(tab: BrowserTab) -> List<Text> {
     )
   )
     + [1, 2, 3].map(number => tab.name_of(css(":nth-child({number} of .lens)")))
-    + [tab.name_of(css(".stage > svg")), tab.value("Upper tension")]
+    + [tab.name_of(css(".stage > svg")), tab.value("Upper tension"), tab.value("Stitch length")]
 }
 
 // Opens Free play, and brings its machine to this setup by the page's own controls.
@@ -85,6 +85,8 @@ pub fn set_up(tab: BrowserTab, setup: Setup) {
   if setup.bobbin == :loose { make_trouble(tab, "Unhook the bobbin thread") }
   if setup.foot == :raised { tab.click("Foot up") }
   tab.type("Upper tension", "{setup.dial}")
+  tab.click(setup.pattern.label)
+  tab.type("Stitch length", "{F64(setup.length) / 2.0}")
 }
 
 fn make_trouble(tab: BrowserTab, trouble: Str) { click_each(tab, ["Make trouble", trouble]) }

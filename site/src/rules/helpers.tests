@@ -2,6 +2,7 @@ import ./fabric { Fabric }
 import ./fault { Fault }
 import ./machine { Bobbin, Dial, Machine }
 import ./needle { Needle }
+import ./setting { Length, Pattern }
 import ./threading { Foot, OpenGuide }
 
 // Each machine that can sew is described by one of these, so a test can have them generated.
@@ -13,6 +14,8 @@ pub data Setup {
   slipped: OpenGuide? = none,
   bobbin: Bobbin = :under_spring,
   foot: Foot = :lowered,
+  pattern: Pattern = :straight,
+  length: Length = 5,
 }
 
 pub fn Setup.machine(self) -> Machine {
@@ -21,7 +24,12 @@ pub fn Setup.machine(self) -> Machine {
   if @needle.is_backward { _ = machine.apply(:turn_needle) }
   machine = machine.rethreaded(@foot_for_threading)
   if @slipped is some(open) { _ = machine.apply(:slip(open)) }
-  machine.after([:thread_bobbin(@bobbin), :move_foot(@foot)])
+  machine.after([
+    :thread_bobbin(@bobbin),
+    :move_foot(@foot),
+    :choose_pattern(@pattern),
+    :set_length(@length),
+  ])
 }
 
 // A machine that has come by this fault as it would in use. It has no other, except that one with

@@ -1,6 +1,7 @@
 // The sewing machine, and all that someone can do to it.
 import ./fabric { Fabric }
 import ./needle { Needle, NeedleKind }
+import ./setting { Length, Pattern }
 import ./threading { Foot, Guide, OpenGuide, Threading }
 
 pub const max_dial = 9
@@ -17,6 +18,8 @@ pub type Machine {
   pub readonly dial: Dial = 0,
   pub readonly needle: Needle? = none,
   pub readonly bobbin: Bobbin = :under_spring,
+  pub readonly pattern: Pattern = :straight,
+  pub readonly length: Length = 5,
   pub readonly fabric: Fabric,
 }
   claim if @threading.is_complete() { @needle is not none }
@@ -39,6 +42,8 @@ pub type Step =
   | blunt_needle
   | thread_bobbin(Bobbin)
   | take_scrap(Fabric)
+  | choose_pattern(Pattern)
+  | set_length(Length)
 
 pub type Refusal = out_of_order | no_needle
 
@@ -95,6 +100,8 @@ pub fn Machine.apply(edit self, step: Step) -> Refusal? {
   claim @dial == if step is :turn_dial(turned) { turned } else { old @dial }
   claim @bobbin == if step is :thread_bobbin(threaded) { threaded } else { old @bobbin }
   claim @fabric == if step is :take_scrap(taken) { taken } else { old @fabric }
+  claim @pattern == if step is :choose_pattern(chosen) { chosen } else { old @pattern }
+  claim @length == if step is :set_length(set) { set } else { old @length }
   claim step is :fit_needle(_) | :turn_needle | :blunt_needle or @needle == old @needle
 
   // A new needle is sound, and of the kind that was asked for. Turning or blunting does nothing
@@ -124,6 +131,8 @@ pub fn Machine.apply(edit self, step: Step) -> Refusal? {
     }
     :thread_bobbin(bobbin) => @bobbin = bobbin
     :take_scrap(fabric) => @fabric = fabric
+    :choose_pattern(pattern) => @pattern = pattern
+    :set_length(length) => @length = length
   }
 
   none

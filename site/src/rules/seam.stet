@@ -29,6 +29,11 @@ pub fn Seam.is_sound(self) -> Bool {
 
 pub fn Seam.count(self, flaw: Flaw) -> Int { @stitches().count(stitch => stitch.shows(flaw)) }
 
+pub fn Seam.looks_like(self, other: Seam) -> Bool {
+  (@machine.pattern, @machine.length) == (other.machine.pattern, other.machine.length)
+    and @stitches() == other.stitches()
+}
+
 // A manual's troubleshooting chart. A slack thread shows on the far side of the cloth, a skip comes
 // from the needle or its guide, and a pucker from too hard a pull or too big a hole.
 spec fn can_make(cause: Fault, flaw: Flaw) -> Bool {

@@ -38,6 +38,7 @@ test "saved steps are taken by the rules, so closed discs stay empty" {
 
 test "work that the rules couldn't have produced isn't read" {
   expect nest_after(`{"turn_dial":10}`, "") is none
+  expect nest_after(each(`{"set_length":1}`, `{"set_length":9}`, `{"set_length":2.5}`), "") is none
   expect nest_after(`{"take_scrap":"silk"}`, "") is none
   expect nest_after(`{"pull_out_of":"eye"}`, "") is none
   expect nest_after(`{"lead":"discs"}`, "") is none

@@ -3,6 +3,8 @@
 .whole-row { flex-basis: 100%; }
 .grow { flex: 1 1 10rem; }
 
+.stitch-setting { display: flex; flex: 100%; flex-wrap: wrap; gap: inherit; }
+
 .slider { display: flex; gap: 0.5rem; align-items: center; }
 .slider input { flex: 1; width: 4rem; min-width: 0; }
 

@@ -1,8 +1,9 @@
 // The controls for all that can be done to the machine.
 import ../bench
 import ../rules/fabric { Fabric }
-import ../rules/machine { Dial, max_dial }
+import ../rules/machine { max_dial }
 import ../rules/needle { NeedleKind }
+import ../rules/setting { Pattern, longest, millimeters, shortest }
 import ../rules/threading { Guide }
 import ../words/looking
 import ./clicks { is_first_click }
@@ -19,6 +20,10 @@ pub view Controls() {
       </button>
     </Group>
     <NeedleChoice/>
+    <div class="stitch-setting">
+      <PatternSwitch/>
+      <LengthSlider/>
+    </div>
     <ScrapChoice/>
   </div>
 }
@@ -74,24 +79,75 @@ view FootSwitch() {
   </Group>
 }
 
-// The slider jumps to a finger as it lands, but that may be the start of a scroll. So the dial
-// waits for the finger to lift or to slide along, and stays as it was if the browser takes over.
 view TensionDial() {
-  var is_finger_landing = false
-  var landed_on: Dial? = none
-  live thumb: Dial = @landed_on else bench.machine.dial
+  <Group title="Upper tension: {bench.machine.dial}" class="grow">
+    <div class="slider">
+      <small>"Loose"</small>
+      <Slider
+        aria-label="Upper tension"
+        min="0"
+        max={max_dial}
+        setting={bench.machine.dial}
+        on.set={bench.adjust(:turn_dial(value))}
+      />
+      <small>"Tight"</small>
+    </div>
+  </Group>
+}
 
-  fn slide_to(dial: Dial) {
+view PatternSwitch() {
+  <Group title="Stitch">
+    <div class="segmented">
+      for pattern in Pattern.all {
+        <button
+          class="small"
+          aria-pressed={bench.machine.pattern == pattern}
+          on.click={bench.adjust(:choose_pattern(pattern))}
+        >
+          {pattern.label}
+        </button>
+      }
+    </div>
+  </Group>
+}
+
+view LengthSlider() {
+  <Group title="Stitch length: {millimeters(bench.machine.length)} mm" class="grow">
+    <div class="slider">
+      <small>"Short"</small>
+      <Slider
+        aria-label="Stitch length"
+        min={millimeters(shortest)}
+        max={millimeters(longest)}
+        notches_per_unit={2}
+        setting={bench.machine.length}
+        on.set={bench.adjust(:set_length(value))}
+      />
+      <small>"Long"</small>
+    </div>
+  </Group>
+}
+
+// A slider jumps to a finger as it lands, but that may be the start of a scroll. So its setting
+// waits for the finger to lift or to slide along, and stays as it was if the browser takes over.
+view Slider(setting: Int, notches_per_unit: Int = 1, on.set: Int, ...input) {
+  var is_finger_landing = false
+  var landed_on: Int? = none
+  live thumb = F64(@landed_on else setting) / F64(notches_per_unit)
+
+  fn slide_to(place: F64) {
+    notch =
+      (place * F64(notches_per_unit)).round().to_int() else panic("the thumb is off the slider")
     if @is_finger_landing and @landed_on is none {
-      @landed_on = dial
+      @landed_on = notch
     } else {
       forget_finger()
-      bench.adjust(:turn_dial(dial))
+      on.set(notch)
     }
   }
 
   fn lift_finger() {
-    if @landed_on is some(dial) { bench.adjust(:turn_dial(dial)) }
+    if @landed_on is some(notch) { on.set(notch) }
     forget_finger()
   }
 
@@ -100,23 +156,16 @@ view TensionDial() {
     @landed_on = none
   }
 
-  <Group title="Upper tension: {bench.machine.dial}" class="grow">
-    <div class="slider">
-      <small>"Loose"</small>
-      <input
-        type="range"
-        aria-label="Upper tension"
-        min="0"
-        max={max_dial}
-        value={@thumb}
-        on.input={slide_to(value)}
-        on.pointerdown={@is_finger_landing = event.touch}
-        on.pointerup={lift_finger()}
-        on.pointercancel={forget_finger()}
-      />
-      <small>"Tight"</small>
-    </div>
-  </Group>
+  <input
+    type="range"
+    step={1.0 / F64(notches_per_unit)}
+    ...
+    value={@thumb}
+    on.input={slide_to(value)}
+    on.pointerdown={@is_finger_landing = event.touch}
+    on.pointerup={lift_finger()}
+    on.pointercancel={forget_finger()}
+  />
 }
 
 view NeedleChoice() {

@@ -1,4 +1,4 @@
-import test_tabs { BoundingBox, css, open_tab, wait }
+import test_tabs { BoundingBox, BrowserTab, css, open_tab, wait }
 import ../helpers { is_on_phone_screen, notice, open_phone }
 
 with test_tabs
@@ -46,4 +46,37 @@ test "a mouse's click leaves no words behind once it has moved away" {
   tab.hover("Hint")
   wait(1s)
   expect tab.count(css(tip)) == 0
+}
+
+// Where the slider's thumb is, and what its title says that the machine is set to.
+fn length_shown(tab: BrowserTab) -> (Text, Text) {
+  (tab.value("Stitch length"), tab.name_of(css(".stitch-setting .grow")))
+}
+
+test "the length goes from 1 to 4 by halves, and a reload keeps it" {
+  tab = open_tab("/")
+  expect length_shown(tab) == ("2.5", "Stitch length: 2.5 mm")
+  tab.press_in("Stitch length", "home")
+  for length in ["1", "1.5", "2", "2.5", "3", "3.5", "4", "4"] {
+    tab.reload()
+    expect length_shown(tab) == (length, "Stitch length: {length} mm")
+    tab.press_in("Stitch length", "right")
+  }
+}
+
+test "a finger sets the length by a tap or a slide, and not by a scroll" {
+  tab = open_phone()
+  width = tab.bounding_box("Stitch length").width
+  tab.finger_down("Stitch length", width - 5.0, 10.0)
+  tab.finger_move("Stitch length", width - 5.0, -60.0)
+  tab.finger_up()
+  wait(1s)
+  expect length_shown(tab) == ("2.5", "Stitch length: 2.5 mm")
+  tab.finger_down("Stitch length", width - 5.0, 10.0)
+  tab.finger_up()
+  expect length_shown(tab) == ("4", "Stitch length: 4 mm")
+  tab.finger_down("Stitch length", width - 5.0, 10.0)
+  tab.finger_move("Stitch length", 0.0, 10.0)
+  tab.finger_up()
+  expect length_shown(tab) == ("1", "Stitch length: 1 mm")
 }

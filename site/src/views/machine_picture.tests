@@ -137,10 +137,10 @@ fn pressed_controls(tab: BrowserTab) -> List<Text> {
 
 test "the controls and the picture show how the machine is set" {
   tab = open_tab("/")
-  expect pressed_controls(tab) == ["Foot down", "Universal 80", "Cotton"]
+  expect pressed_controls(tab) == ["Foot down", "Universal 80", "Straight", "Cotton"]
   expect tab.texts(css(".foot-lever text")) == ["foot is down"]
-  click_each(tab, ["Foot up", "Jeans 100", "Denim"])
-  expect pressed_controls(tab) == ["Foot up", "Jeans 100", "Denim"]
+  click_each(tab, ["Foot up", "Jeans 100", "Zigzag", "Denim"])
+  expect pressed_controls(tab) == ["Foot up", "Jeans 100", "Zigzag", "Denim"]
   expect tab.texts(css(".foot-lever text")) == ["foot is up"]
   expect tab.count(css(".stage .cloth-denim")) == 1
   expect tab.texts(css(".stage .next text, .guides .next b")) == ["6", "6"]
@@ -169,7 +169,7 @@ test "each control of the machine does the same for a double click as for one" {
     for tab in [once, twice] { tab.click("Start over") }
   }
 
-  expect controls.size == 26
+  expect controls.size == 28
   expect differing == []
 }
 
@@ -222,7 +222,7 @@ test "a tap on a lens's words doesn't reach the machine behind them, and a tap e
 
 test "a finger sets the tension by a tap or a slide, and not by a scroll" {
   tab = open_phone()
-  slider = css(".slider input")
+  slider = css("input[aria-label='Upper tension']")
   width = tab.bounding_box(slider).width
   tab.finger_down(slider, width - 5.0, 10.0)
   tab.finger_move(slider, width - 5.0, -60.0)

@@ -20,7 +20,7 @@ const columns: List<data_table.Column> = [
 fn entry_at(index: Int) -> Entry {
   trial = bench.session.trials[index]
   previous = bench.session.trials.get(index - 1)?.seam
-  is_unchanged = previous is some(seam) and seam.stitches() == trial.seam.stitches()
+  is_unchanged = previous is some(seam) and seam.looks_like(trial.seam)
   Entry {
     number: index + 1,
     fabric: trial.seam.machine.fabric.label,

@@ -67,3 +67,15 @@ test "choosing a seam on a phone brings it into view" {
   wait(1s)
   expect 0.0 <= tab.bounding_box(css(".mat")).y < 400.0
 }
+
+test "a seam is just as before only if its stitch and length are too" {
+  tab = open_tab("/")
+  tab.click("Zigzag")
+  sew(tab)
+  tab.type("Stitch length", "3")
+  sew(tab)
+  sew(tab)
+  expect column(tab, 3) == ["Nothing", "Changed to zigzag", "Length 2.5 → 3", "Nothing"]
+  expect column(tab, 4)
+    == List<Text>.filled(3, "14 loops underneath") + ["14 loops underneath, just as before"]
+}

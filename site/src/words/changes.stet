@@ -2,6 +2,7 @@
 // worth seeing that it didn't.
 import ../rules/machine { Machine, Step }
 import ../rules/session { Trial }
+import ../rules/setting { millimeters }
 import ../rules/threading { Guide }
 
 pub fn summary(before: Machine, trial: Trial) -> Text {
@@ -31,6 +32,9 @@ fn note(step: Step, before: Machine, trial: Trial) -> Text? {
     :move_foot(_) if after.foot != before.foot => "Foot {after.foot.name}"
     :turn_dial(_) if after.dial != before.dial => "Dial {before.dial} → {after.dial}"
     :take_scrap(_) if after.fabric != before.fabric => "Changed to {after.fabric.name}"
+    :choose_pattern(_) if after.pattern != before.pattern => "Changed to {after.pattern.name}"
+    :set_length(_) if after.length != before.length =>
+      "Length {millimeters(before.length)} → {millimeters(after.length)}"
     :fit_needle(kind) if after.needle?.kind == kind => "New {kind.label}"
     :turn_needle => "Turned the needle"
     :blunt_needle => "Blunted the needle"

@@ -29,11 +29,16 @@ test "the notebook lists the other changes in the order that they were made" {
   ]) == "New Jeans 100 · Turned the needle · Threaded the eye · Changed to denim"
   expect noted([:slip(:take_up), :blunt_needle, :thread_bobbin(:loose)])
     == "Thread out of the take-up lever · Blunted the needle · Bobbin thread loose"
+  expect noted([:set_length(2), :choose_pattern(:zigzag), :set_length(6)])
+    == "Changed to zigzag · Length 2.5 → 3"
 }
 
 test "a step that was refused isn't noted, and nor is a setting that was put back" {
   expect noted([
     :lead(:discs), :turn_dial(9), :turn_dial(4), :take_scrap(:voile), :take_scrap(:cotton),
+  ]) == "Nothing"
+  expect noted([
+    :choose_pattern(:zigzag), :set_length(8), :choose_pattern(:straight), :set_length(5),
   ]) == "Nothing"
 }
 
@@ -62,6 +67,8 @@ fn read_note(words: Str, edit setup: Setup) {
     "Blunted the needle" => setup.needle.is_blunt = true
     "Bobbin thread loose" => setup.bobbin = :loose
     "Rethreaded the bobbin" => setup.bobbin = :under_spring
+    "Changed to straight" => setup.pattern = :straight
+    "Changed to zigzag" => setup.pattern = :zigzag
     else => {}
   }
 
@@ -80,6 +87,10 @@ fn read_note(words: Str, edit setup: Setup) {
 
   for dial in 0..=9 {
     if words == "Dial {setup.dial} → {dial}" { setup.dial = dial }
+  }
+
+  for halves in 2..=8 {
+    if words == "Length {F64(setup.length) / 2.0} → {F64(halves) / 2.0}" { setup.length = halves }
   }
 }
 

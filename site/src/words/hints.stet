@@ -4,6 +4,7 @@ import ../rules/fault { Fault, Part }
 import ../rules/hint { Hint, Topic, hint_for }
 import ../rules/machine { Machine, Step }
 import ../rules/needle { NeedleKind }
+import ../rules/setting { millimeters }
 import ../rules/threading { Guide }
 
 pub fn nudge(topic: Topic, scrap: Fabric, wanted: Fabric) -> Text {
@@ -42,6 +43,8 @@ pub fn instruction(step: Step) -> Text {
     :turn_needle => "Turn the needle round."
     :thread_bobbin(:under_spring) => "Rethread the bobbin."
     :take_scrap(fabric) => "Choose a {fabric.name} scrap."
+    :choose_pattern(pattern) => "Choose the {pattern.name} stitch."
+    :set_length(length) => "Set the stitch length to {millimeters(length)}."
     :slip(_) | :blunt_needle | :thread_bobbin(:loose) => panic("this step mends nothing")
   }
 }

@@ -49,11 +49,13 @@ test instruction_for {
 }
 
 test instruction {
-  :lead(:top_guide)    => "Lead the thread to the top guide, number 1."
-  :lead(:check_spring) => "Lead the thread to the check spring, number 3."
-  :turn_dial(2)        => "Set the upper tension to 2."
-  :turn_dial(6)        => "Set the upper tension to 6."
-  :take_scrap(:tweed)  => "Choose a tweed scrap."
+  :lead(:top_guide)        => "Lead the thread to the top guide, number 1."
+  :lead(:check_spring)     => "Lead the thread to the check spring, number 3."
+  :turn_dial(2)            => "Set the upper tension to 2."
+  :turn_dial(6)            => "Set the upper tension to 6."
+  :take_scrap(:tweed)      => "Choose a tweed scrap."
+  :choose_pattern(:zigzag) => "Choose the zigzag stitch."
+  :set_length(4)           => "Set the stitch length to 2."
 }
 
 test "the check that the proof rests on does hear talk of tension" {

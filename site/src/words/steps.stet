@@ -1,5 +1,6 @@
 // What the page says about the things that are done to the machine.
 import ../rules/machine { Machine, Refusal, Step }
+import ../rules/setting { millimeters }
 
 // Says what a step did, given the machine as it left it.
 pub fn report(step: Step, machine: Machine) -> Text {
@@ -16,6 +17,8 @@ pub fn report(step: Step, machine: Machine) -> Text {
     :thread_bobbin(:under_spring) => "You rethreaded the bobbin, under its spring."
     :thread_bobbin(:loose) => "The bobbin thread has come out from under its spring."
     :take_scrap(fabric) => "The next scrap is {fabric.name}."
+    :choose_pattern(pattern) => "You chose the {pattern.name} stitch."
+    :set_length(length) => "The stitch length is {millimeters(length)} mm."
   }
 
   "{done} {what_is_next(machine)}".trim()

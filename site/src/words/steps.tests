@@ -14,6 +14,8 @@ test report_of {
   :thread_bobbin(:under_spring) => "You rethreaded the bobbin, under its spring."
   :thread_bobbin(:loose)        => "The bobbin thread has come out from under its spring."
   :take_scrap(:denim)           => "The next scrap is denim."
+  :choose_pattern(:zigzag)      => "You chose the zigzag stitch."
+  :set_length(7)                => "The stitch length is 3.5 mm."
 }
 
 expect what_is_next(Machine.bare(:cotton)) == "Next, thread the top guide."
