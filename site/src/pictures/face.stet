@@ -1,5 +1,6 @@
 // One face of a scrap, drawn around a seam that runs along y = 0.
 import ../rules/fabric { Fabric }
+import ../rules/setting { Pattern }
 import ../rules/stitch { Flaw, Stitch }
 import ./geometry { Point, polygon, scatter }
 import ./materials { Cloth, Strand, Thread }
@@ -13,27 +14,36 @@ pub table Side | strand: Strand | knot: Flaw  | loop_here: Flaw | loop_behind: F
 
 const half_height = 42.0
 
-pub view Face(side: Side, fabric: Fabric, stitches: [Stitch]) {
+// A zigzag's needle goes in this far to each side of the seam in turn.
+const swing = 15.0
+
+fn hole_at(position: Int, pattern: Pattern) -> Point {
+  across = if pattern == :straight { 0.0 } else if position % 2 == 0 { -swing } else { swing }
+  Point(scrap.hole_x(position), across)
+}
+
+pub view Face(side: Side, fabric: Fabric, pattern: Pattern, stitches: [Stitch]) {
   <g class="face-{side.name}">
     <Cloth fabric={fabric} outline={pinked_outline(stitches)}/>
     for position, stitch in stitches key position {
       <g transform="translate({scrap.hole_x(position)} 0)">
         if stitch.shows(:pucker) { <Fold strength={stitch.pucker} seed={position}/> }
-        <ellipse class="hole" class.skipped={stitch.shows(:skipped)} rx="3" ry="3.5"/>
+        <ellipse class="hole" class.skipped={stitch.shows(:skipped)} cy={hole_at(position, pattern).y} rx="3" ry="3.5"/>
       </g>
     }
     <g class="spans">
-      for i, span in spans(side, stitches) key i { <Thread strand={side.strand} path={span}/> }
+      for i, span in spans(side, pattern, stitches) key i { <Thread strand={side.strand} path={span}/> }
     </g>
     for position, stitch in stitches key position {
-      <g transform="translate({scrap.hole_x(position)} 0)">
+      hole = hole_at(position, pattern)
+      <g transform="translate({hole.svg()})">
         if stitch.shows(side.knot) {
           <g class="knot">
             <Thread strand={side.strand.other()} path="M -1.5 -5 Q -5 5 0 5 Q 5 5 1.5 -5 Z"/>
           </g>
         }
         if stitch.shows(side.loop_here) {
-          <g class="loop" transform="rotate({loop_angle(position)})">
+          <g class="loop" transform="rotate({loop_angle(position, hole)})">
             <Thread strand={side.strand.other()} path={loop_path(stitch.overhang(), position)}/>
           </g>
         }
@@ -68,12 +78,12 @@ fn pinked_outline(stitches: [Stitch]) -> Text {
 }
 
 // The face's own thread runs from each lock to the next, and so floats past a skipped stitch.
-fn spans(side: Side, stitches: [Stitch]) -> List<Text> {
-  var paths = List<Text>(), from = scrap.left - 14.0
+fn spans(side: Side, pattern: Pattern, stitches: [Stitch]) -> List<Text> {
+  var paths = List<Text>(), from = Point(scrap.left - 14.0, 0.0)
   for position, stitch in stitches {
     if stitch.shows(:skipped) { continue }
-    to = scrap.hole_x(position)
-    bow = if to - from > 1.5 * scrap.pitch {
+    to = hole_at(position, pattern)
+    bow = if to.x - from.x > 1.5 * scrap.pitch {
       -22.0
     } else if stitch.shows(side.loop_behind) {
       11.0 * scatter(position)
@@ -85,20 +95,21 @@ fn spans(side: Side, stitches: [Stitch]) -> List<Text> {
     dip = if stitch.shows(side.knot) or stitch.shows(side.loop_here) {
       Point {}
     } else {
-      Point(4.0, 1.0)
+      Point(4.0, 1.0 + 4.0 * (to.y - from.y) / (to.x - from.x))
     }
 
-    middle = Point((from + to) / 2.0, bow)
-    paths.push("M {(Point(from, 0.0) + dip).svg()} Q {middle.svg()} {(Point(to, 0.0) - dip).svg()}")
+    middle = from.toward(to, 0.5) + Point(0.0, bow)
+    paths.push("M {(from + dip).svg()} Q {middle.svg()} {(to - dip).svg()}")
     from = to
   }
 
   paths
 }
 
-// Loops flop to either side of the seam.
-fn loop_angle(position: Int) -> F64 {
-  (55.0 * scatter(position * 3)).round() + if scatter(position) < 0.0 { 180.0 } else { 0.0 }
+// Loops flop to either side of the seam. A zigzag's flop inward, which keeps them on the scrap.
+fn loop_angle(position: Int, hole: Point) -> F64 {
+  flops_up = if hole.y == 0.0 { scatter(position) < 0.0 } else { hole.y > 0.0 }
+  (55.0 * scatter(position * 3)).round() + if flops_up { 180.0 } else { 0.0 }
 }
 
 // A long loop twists over itself, as a slack thread does.

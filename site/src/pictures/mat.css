@@ -10,6 +10,7 @@
 
 text { fill: var(--mat-text); font-size: 12px; }
 .caption { font-weight: 700; letter-spacing: 0.12em; text-transform: uppercase; }
+.setting { text-anchor: end; }
 
 .column { cursor: pointer; text-anchor: middle; }
 .column rect { fill: transparent; }

@@ -1,30 +1,39 @@
 // A seam's top, cross section and underside, laid out one above another on a cutting mat.
-import ../rules/fabric { Fabric }
+import ../rules/machine { Machine }
 import ../rules/seam { Finding }
+import ../rules/setting { millimeters }
 import ../rules/sewing { Position, stitch_count }
 import ../rules/stitch { Stitch }
 import ./face { Face }
 import ./materials { Thread }
+import ./rule { Rule }
 import ./scrap
 import ./section { Section }
 
-const height = 456
+const height = 488
 
-pub view Mat(fabric: Fabric, stitches: [Stitch], findings: [Finding], edit inspected: Position) {
+pub view Mat(machine: Machine, stitches: [Stitch], findings: [Finding], edit inspected: Position) {
+  (fabric, pattern) = (machine.fabric, machine.pattern)
+  setting = "{pattern.label}, {millimeters(machine.length)} mm"
+
   <svg
     class="mat"
     viewBox="0 0 {scrap.width} {height}"
     role="img"
-    aria-label="The seam’s top, cross section and underside"
+    aria-label="The seam’s top, cross section and underside. {setting}."
   >
     <Legend/>
     <text class="caption" x={scrap.left} y="28">"Top"</text>
-    <g transform="translate(0 82)"><Face side={:top} fabric={fabric} stitches={stitches}/></g>
-    <text class="caption" x={scrap.left} y="146">"Cross section"</text>
-    <g transform="translate(0 214)"><Section fabric={fabric} stitches={stitches}/></g>
-    <text class="caption" x={scrap.left} y="312">"Underside"</text>
-    <g transform="translate(0 362)">
-      <Face side={:underside} fabric={fabric} stitches={stitches}/>
+    <g transform="translate(0 82)">
+      <Face side={:top} fabric={fabric} pattern={pattern} stitches={stitches}/>
+    </g>
+    <g transform="translate(0 127)"><Rule length={machine.length}/></g>
+    <text class="setting" x={scrap.right} y="178">{setting}</text>
+    <text class="caption" x={scrap.left} y="178">"Cross section"</text>
+    <g transform="translate(0 246)"><Section fabric={fabric} stitches={stitches}/></g>
+    <text class="caption" x={scrap.left} y="344">"Underside"</text>
+    <g transform="translate(0 394)">
+      <Face side={:underside} fabric={fabric} pattern={pattern} stitches={stitches}/>
     </g>
     for position in 0..stitch_count {
       <Column
@@ -54,14 +63,14 @@ view Column(position: Position, findings: [Finding], is_inspected: Bool, on.pick
     on.click={on.pick()}
   >
     <rect x={-scrap.pitch / 2.0} y="36" width={scrap.pitch} height={height - 39} rx="8"/>
-    <text y="425">"{position + 1}"</text>
+    <text y="457">"{position + 1}"</text>
     <Pins letters={letters_at(position, findings)}/>
   </g>
 }
 
 view Pins(letters: [Text]) {
   for i, letter in letters key i {
-    <g class="pin" transform="translate({20 * i - 10 * (letters.size - 1)} 440)">
+    <g class="pin" transform="translate({20 * i - 10 * (letters.size - 1)} 472)">
       <circle r="9.5"/>
       <text y="4.5">{letter}</text>
     </g>

@@ -1,7 +1,7 @@
 // Reads the mat as a learner would, by where things are on the screen: under which caption, and
 // over which stitch's number.
 import test_tabs { BoundingBox, BrowserTab, css, open_tab }
-import ../helpers { set_up, sew }
+import ../helpers { open_phone, set_up, sew }
 import ../rules/helpers as machines { Setup }
 import ../rules/job { Job, machine_for }
 import ../rules/needle { Needle }
@@ -9,7 +9,7 @@ import ../rules/seam { Seam }
 import ../rules/stitch { Flaw }
 import ../words/stories
 import ./geometry { Point }
-import ./helpers as drawings { DrawnSection }
+import ./helpers as drawings { DrawnSection, points_on }
 
 with test_tabs
 
@@ -101,15 +101,59 @@ fn expect_true_section(tab: BrowserTab, mat: Landmarks, seam: Seam) {
   drawn.expect_to_show(seam.stitches())
 }
 
+// Which way each piece of a face's own thread slopes, going by its two ends.
+fn slopes(tab: BrowserTab, face: Str) -> List<Text> {
+  List.filled_by(tab.count(css(".face-{face} .spans > *")), i => {
+    path = tab.attribute(css(".face-{face} .spans > :nth-child({i + 1}) > :first-child"), "d")
+    points = points_on(path else panic("it has no path"))
+    drop = points[points.size - 1].y - points[0].y
+    if drop > 8.0 { "down" } else if drop < -8.0 { "up" } else { "level" }
+  })
+}
+
+// A zigzag starts in the middle, and has its odd stitches on one side and its even on the other.
+fn expect_true_pattern(tab: BrowserTab, seam: Seam) {
+  sides = [0] + numbers_where(seam, stitch => stitch.depth is not none).map(n => 1 - 2 * (n % 2))
+  expected: List<Text> = List.filled_by(sides.size - 1, i => {
+    drop = if seam.machine.pattern == :zigzag { sides[i + 1] - sides[i] } else { 0 }
+    if drop > 0 { "down" } else if drop < 0 { "up" } else { "level" }
+  })
+
+  expect slopes(tab, "top") == expected and slopes(tab, "underside") == expected
+}
+
+// Each hole is over its own number on both faces, and the rule reads as many lengths as it's along.
+fn expect_true_length(tab: BrowserTab, mat: Landmarks, seam: Seam) {
+  figures = tab.texts(css(".mat .rule .figure"))
+  expect figures == List.filled_by(figures.size, i => "{5 * i}")
+  ticks = boxes(tab, ".rule .whole").map(box => middle(box).x)
+  for i, figure in boxes(tab, ".rule .figure") {
+    expect middle(figure).x.is_near(ticks[5 * i], 0.5)
+  }
+
+  millimeter = (ticks[10] - ticks[0]) / 10.0
+  for face in ["top", "underside"] {
+    holes = boxes(tab, ".face-{face} .hole").map(box => middle(box).x)
+    expect holes.size == 14
+    for position, x in holes {
+      expect x.is_near(middle(mat.numbers[position]).x, 0.5)
+      expect ((x - ticks[0]) / millimeter).is_near(F64(position * seam.machine.length) / 2.0, 0.05)
+    }
+  }
+}
+
 fn expect_true_mat(tab: BrowserTab, seam: Seam) {
   mat = landmarks(tab)
   expect boxes(tab, ".cloth-{seam.machine.fabric.name}").map(box => mat.caption_over(box))
     == ["top", "cross section", "cross section", "underside"]
   expect_true_faces(tab, mat, seam)
   expect_true_section(tab, mat, seam)
+  expect_true_pattern(tab, seam)
+  expect_true_length(tab, mat, seam)
 }
 
 test "the seam that comes with each job is drawn as it was sewn" {
+  set_time_limit(120s)
   tab = open_tab("/")
   for job in [Job.nest, :curtain, :t_shirt, :jeans, :jam, :coat, :attic, :free_play] {
     tab.click(stories.title(job))
@@ -136,6 +180,29 @@ test "a mixture of flaws is drawn as it was sewn" {
   set_up(tab, setup)
   sew(tab)
   expect_true_mat(tab, Seam { machine: setup.machine() })
+}
+
+test "zigzag and the length are drawn as they were sewn, and the views line up on a phone too" {
+  set_time_limit(120s)
+  (tab, screen) = (open_phone(), each((390, 800), (1280, 800)))
+  tab.resize(screen.0, screen.1)
+  for setup in [
+    Setup { fabric: :jersey, needle: Needle { kind: :ballpoint }, dial: 3, pattern: :zigzag },
+    Setup { ..mixtures[0], pattern: :zigzag, length: 2 },
+    Setup { ..mixtures[2], pattern: :zigzag, length: 7 },
+    Setup { ..mixtures[3], length: 8 },
+  ] {
+    set_up(tab, setup)
+    sew(tab)
+
+    // The mat goes by the machine that sewed the seam.
+    tab.click(if setup.pattern == :zigzag { "Straight" } else { "Zigzag" })
+    tab.type("Stitch length", "2")
+    expect_true_mat(tab, Seam { machine: setup.machine() })
+    expect tab.texts(css(".mat .setting"))
+      == ["{setup.pattern.label}, {F64(setup.length) / 2.0} mm"]
+    tab.click("Start over")
+  }
 }
 
 test "a thread lies straight between good stitches, and bows out over a skipped one" {

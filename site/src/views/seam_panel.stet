@@ -14,7 +14,7 @@ pub view SeamPanel() {
   <section class="panel" id="seam" aria-label="The test seam">
     <Zoomable label="The test seam, to zoom in on" class="magnifier">
       <Mat
-        fabric={bench.trial?.seam.machine.fabric else bench.machine.fabric}
+        machine={bench.trial?.seam.machine else bench.machine}
         stitches={bench.stitches}
         findings={bench.findings}
         inspected={edit @inspected}
