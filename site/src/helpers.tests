@@ -43,7 +43,8 @@ pub fn rethread_properly(tab: BrowserTab) {
 pub fn finish_mystery(tab: BrowserTab) {
   goal = tab.texts(css(".goal"))[0]
   cloth = Fabric.all.first_where(it => goal.contains(it.name)) else panic("it names no fabric")
-  click_each(tab, [cloth.best_needle().label, "Rethread bobbin"])
+  click_each(tab, [cloth.best_needle().label, cloth.best_pattern().label, "Rethread bobbin"])
+  tab.type("Stitch length", "2.5")
   rethread_properly(tab)
   tab.type("Upper tension", "{cloth.best_dial()}")
   sew(tab)

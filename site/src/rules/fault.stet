@@ -10,6 +10,7 @@ pub table Part    | label: Str        | noun: Str {
   dial            | "Tension dial"    | "the tension dial"
   needle          | "Needle"          | "the needle"
   foot            | "Presser foot"    | "the presser foot"
+  stitch          | "Stitch setting"  | "the stitch setting"
 }
 
 // The faults are listed in the order in which they should be put right.
@@ -26,6 +27,10 @@ pub table Fault    | part: Part       | label: Str {
   needle_too_thick | :needle          | "Needle too thick"
   needs_ballpoint  | :needle          | "Wrong point for a knit"
   needle_blunt     | :needle          | "Blunt needle"
+  needs_zigzag     | :stitch          | "Straight stitch on a knit"
+  needs_straight   | :stitch          | "Zigzag on woven cloth"
+  stitch_too_long  | :stitch          | "Stitch too long"
+  stitch_too_short | :stitch          | "Stitch too short"
   tension_low      | :dial            | "Upper tension too low"
   tension_high     | :dial            | "Upper tension too high"
 }
@@ -46,6 +51,10 @@ pub fn Fault.affects(self, machine: Machine) -> Bool {
     :needs_ballpoint =>
       cloth.is_knit() and machine.needle is some(needle) and needle.kind != :ballpoint
     :needle_blunt => machine.needle is some(needle) and needle.is_blunt
+    :needs_zigzag => cloth.is_knit() and machine.pattern == :straight
+    :needs_straight => not cloth.is_knit() and machine.pattern == :zigzag
+    :stitch_too_long => machine.length > cloth.max_length
+    :stitch_too_short => machine.length < cloth.min_length
     :tension_low => machine.dial < cloth.min_dial
     :tension_high => machine.dial > cloth.max_dial
   }
@@ -70,6 +79,8 @@ pub spec fn Part.is_right_on(self, machine: Machine) -> Bool {
       and not fitted.is_blunt
       and not fitted.is_backward
     :foot => machine.foot == :lowered
+    :stitch => (machine.pattern == :zigzag) == (machine.fabric == :jersey)
+      and length_suits(machine.length, machine.fabric)
   }
 }
 
@@ -80,6 +91,15 @@ spec fn dial_suits(dial: Int, cloth: Fabric) -> Bool {
     :cotton => dial is 3..=5
     :tweed => dial is 3..=7
     :denim => dial is 5..=7
+  }
+}
+
+// The manual gives these in tenths of a millimeter.
+pub spec fn length_suits(length: Int, cloth: Fabric) -> Bool {
+  match cloth {
+    :voile => 15 <= 5 * length <= 25
+    :jersey | :cotton => 20 <= 5 * length <= 30
+    :tweed | :denim => 25 <= 5 * length <= 35
   }
 }
 
@@ -99,8 +119,16 @@ pub proof fn a_part_is_right_just_when_it_has_no_fault(part: Part, machine: Mach
 }
 
 // "Too low", "too fine" and the others point the right way: toward every setting that would suit.
-pub proof fn a_fault_says_which_way_to_go(machine: Machine, dial: Int, kind: NeedleKind) {
+pub proof fn a_fault_says_which_way_to_go(
+  machine: Machine,
+  dial: Int,
+  kind: NeedleKind,
+  length: Int,
+) {
   require dial_suits(dial, machine.fabric) and needle_suits(kind, machine.fabric)
+  require length_suits(length, machine.fabric)
+  claim if Fault.stitch_too_short.affects(machine) { machine.length < length }
+  claim if Fault.stitch_too_long.affects(machine) { machine.length > length }
   claim if Fault.tension_low.affects(machine) { machine.dial < dial }
   claim if Fault.tension_high.affects(machine) { machine.dial > dial }
   claim if Fault.needle_too_fine.affects(machine) {
@@ -116,4 +144,4 @@ expect faults_of(Machine.ready(:denim, :jeans, 6)).is_empty()
 expect faults_of(Machine.bare(:cotton)) == [:no_needle, :unthreaded, :tension_low]
 
 expect faults_of(Machine.ready(:jersey, :jeans, 9).rethreaded(:lowered))
-  == [:missed_discs, :needle_too_thick, :needs_ballpoint, :tension_high]
+  == [:missed_discs, :needle_too_thick, :needs_ballpoint, :needs_zigzag, :tension_high]

@@ -20,7 +20,8 @@ test "a machine's faults follow from what was done to it, whatever else was" (se
 
 fn needle_faults(cloth: Fabric) -> List<List<Fault>> {
   [NeedleKind.fine, :universal, :ballpoint, :jeans].map(
-    kind => faults_of(Machine.ready(cloth, kind, cloth.best_dial()))
+    kind => faults_of(Machine.ready(cloth, kind, cloth.best_dial())
+      .after([:choose_pattern(cloth.best_pattern())]))
   )
 }
 
@@ -32,4 +33,28 @@ test "each needle has the faults that the chart gives it on each fabric" {
   expect needle_faults(:cotton) == [[], [], [], [:needle_too_thick]]
   expect needle_faults(:tweed) == [[:needle_too_fine], [], [], []]
   expect needle_faults(:denim) == [[:needle_too_fine], [:needle_too_fine], [:needle_too_fine], []]
+}
+
+// What's wrong with each length, from 1 mm to 4 by halves.
+fn length_faults(cloth: Fabric) -> Text {
+  List
+    .filled_by(7, i => {
+      faults = faults_of(Machine.bare(cloth).after([:set_length(i + 2)]))
+      if faults.has(:stitch_too_short) {
+        "short"
+      } else if faults.has(:stitch_too_long) {
+        "long"
+      } else {
+        "ok"
+      }
+    })
+    .join(" ")
+}
+
+test length_faults {
+  :voile  => "short ok ok ok long long long"
+  :jersey => "short short ok ok ok long long"
+  :cotton => "short short ok ok ok long long"
+  :tweed  => "short short short ok ok ok long"
+  :denim  => "short short short ok ok ok long"
 }

@@ -47,8 +47,12 @@ pub fn machine_with(wanted: Fault) -> Machine {
     :needle_backward => good.after([:turn_needle, :lead(:eye)])
     :needle_too_fine => Machine.ready(:denim, :universal, 6)
     :needle_too_thick => Machine.ready(:voile, :universal, 2)
-    :needs_ballpoint => Machine.ready(:jersey, :universal, 3)
+    :needs_ballpoint => Machine.ready(:jersey, :universal, 3).after([:choose_pattern(:zigzag)])
     :needle_blunt => good.after([:blunt_needle])
+    :needs_zigzag => Machine.ready(:jersey, :ballpoint, 3)
+    :needs_straight => good.after([:choose_pattern(:zigzag)])
+    :stitch_too_long => Machine.ready(:voile, :fine, 2).after([:set_length(6)])
+    :stitch_too_short => Machine.ready(:denim, :jeans, 6).after([:set_length(4)])
     :tension_low => good.after([:turn_dial(2)])
     :tension_high => good.after([:turn_dial(6)])
   }

@@ -1,6 +1,6 @@
 // Chooses what to suggest next.
 import ./fabric { Fabric }
-import ./fault { Fault, Part }
+import ./fault { Fault, Part, length_suits }
 import ./job { Job }
 import ./machine { Machine, Step }
 import ./seam { Seam }
@@ -80,6 +80,21 @@ pub fn hint_for(machine: Machine, wanted: Fabric) -> Hint? {
     every part: Part { part.is_right_on(machine) == (part != :dial) }
   }
 
+  // The stitch waits for all but the dial, and its length for straight or zigzag.
+  claim if result is some(hint)
+      and (hint.is_about(:stitch) or hint.step is :choose_pattern(_) | :set_length(_)) {
+    machine.fabric == wanted and every part: Part {
+      part == :dial or part.is_right_on(machine) == (part != :stitch)
+    }
+  }
+
+  // The length that it gives is the middle one of the three that suit.
+  claim if result is some(hint) and hint.step is :set_length(length) {
+    (machine.pattern == :zigzag) == (wanted == :jersey)
+      and length_suits(length - 1, wanted)
+      and length_suits(length + 1, wanted)
+  }
+
   // A hint never leads someone into the mistake of threading closed discs.
   claim if result is some(hint) and hint.step == :lead(:discs) { machine.foot == :raised }
 
@@ -117,6 +132,8 @@ fn next_step(fault: Fault, machine: Machine, wanted: Fabric) -> Step {
     :needle_backward => :turn_needle
     :no_needle | :needle_too_fine | :needle_too_thick | :needs_ballpoint | :needle_blunt =>
       :fit_needle(wanted.best_needle())
+    :needs_zigzag | :needs_straight => :choose_pattern(wanted.best_pattern())
+    :stitch_too_long | :stitch_too_short => :set_length(wanted.best_length())
     :tension_low | :tension_high => :turn_dial(wanted.best_dial())
   }
 }

@@ -8,7 +8,7 @@ fn follow_hints(edit machine: Machine, wanted: Fabric) -> List<Step> {
   while hint_for(machine, wanted) is some(hint) {
     expect machine.apply(hint.step) is none
     steps.push(hint.step)
-    expect steps.size <= 14
+    expect steps.size <= 16
   }
 
   steps
@@ -41,6 +41,13 @@ test "the scrap comes after the threading, the foot and the bobbin, and before t
   expect follow_hints(edit machine, :voile) == [
     :lead(:eye), :move_foot(:lowered), :thread_bobbin(:under_spring), :take_scrap(:voile),
     :turn_needle, :lead(:eye), :turn_dial(2),
+  ]
+}
+
+test "straight or zigzag comes after the needle, then the length, and then the dial" {
+  var machine = Machine.ready(:jersey, :jeans, 9).after([:set_length(2)])
+  expect follow_hints(edit machine, :jersey) == [
+    :fit_needle(:ballpoint), :lead(:eye), :choose_pattern(:zigzag), :set_length(5), :turn_dial(3),
   ]
 }
 

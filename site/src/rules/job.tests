@@ -5,7 +5,7 @@ test "each job has the faults that its story is about" {
   expect faults_of(machine_for(:nest)) == [:missed_discs]
   expect faults_of(machine_for(:spool)) == [:no_needle, :unthreaded, :tension_low]
   expect faults_of(machine_for(:curtain)) == [:tension_high]
-  expect faults_of(machine_for(:t_shirt)) == [:needs_ballpoint]
+  expect faults_of(machine_for(:t_shirt)) == [:needs_ballpoint, :needs_zigzag]
   expect faults_of(machine_for(:jeans)) == [:needle_too_fine, :tension_low]
   expect faults_of(machine_for(:jam)) == [:off_take_up, :needle_blunt]
   expect faults_of(machine_for(:coat)) == [:loose_bobbin]

@@ -1,7 +1,7 @@
 // A test seam, and the debrief that connects each of its flaws to a cause.
 import ./fault { Fault, Part }
 import ./machine { Machine }
-import ./sewing { Position, stitch_at, stitch_count }
+import ./sewing { Position, can_go_unseen, stitch_at, stitch_count }
 import ./stitch { Flaw, Stitch }
 
 // A seam keeps the machine as it was when it sewed, since all the rest follows from that.
@@ -21,7 +21,9 @@ pub fn Seam.stitches(self) -> List<Stitch> {
 
 pub fn Seam.is_sound(self) -> Bool {
   claim if @machine.can_sew() {
-    result == every found: Fault { not found.affects(@machine) }
+    result == every found: Fault {
+      not found.affects(@machine) or can_go_unseen(found, @machine.fabric)
+    }
   }
 
   @stitches().all(stitch => stitch.is_sound())
@@ -35,7 +37,8 @@ pub fn Seam.looks_like(self, other: Seam) -> Bool {
 }
 
 // A manual's troubleshooting chart. A slack thread shows on the far side of the cloth, a skip comes
-// from the needle or its guide, and a pucker from too hard a pull or too big a hole.
+// from the needle or its guide, and a pucker from too hard a pull, too big a hole or too long a
+// stitch.
 spec fn can_make(cause: Fault, flaw: Flaw) -> Bool {
   match flaw {
     :loop_below => cause is :missed_discs | :off_take_up | :foot_raised | :tension_low
@@ -44,7 +47,7 @@ spec fn can_make(cause: Fault, flaw: Flaw) -> Bool {
     :knot_above => cause == :tension_high
     :skipped => cause is :off_bar_guide | :needle_backward | :needle_too_fine | :needs_ballpoint
       | :needle_blunt
-    :pucker => cause is :tension_high | :needle_too_thick
+    :pucker => cause is :tension_high | :needle_too_thick | :stitch_too_long
   }
 }
 
@@ -79,6 +82,8 @@ pub fn Seam.cause_of(self, flaw: Flaw, position: Position) -> Fault? {
     :skipped => sewing.skip_cause(@machine, position)
     :pucker => if sewing.gathering(@machine, position) > 0 {
       :tension_high
+    } else if sewing.buckling(@machine, position) > 0 {
+      :stitch_too_long
     } else {
       :needle_too_thick
     }

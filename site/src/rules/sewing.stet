@@ -44,7 +44,10 @@ pub fn stitch_at(machine: Machine, position: Position) -> Stitch {
   is_skipped = skip_cause(machine, position) is not none
   Stitch {
     depth: if is_skipped { none } else { lock_depth(machine, position) },
-    pucker: max(gathering(machine, position), crowding(machine, position)),
+    pucker: max(
+      gathering(machine, position),
+      max(crowding(machine, position), buckling(machine, position)),
+    ),
   }
 }
 
@@ -84,6 +87,12 @@ pub fn gathering(machine: Machine, position: Position) -> Int {
 // A thick needle shoves the yarns aside, until every few stitches they have nowhere to go but up.
 fn crowding(machine: Machine, position: Position) -> Int {
   if position % 4 == 2 and Fault.needle_too_thick.affects(machine) { 1 } else { 0 }
+}
+
+// Voile is too limp to stay flat under a long stitch, if both threads are taut.
+pub fn buckling(machine: Machine, position: Position) -> Int {
+  if position % 4 != 0 or upper_pull(machine) == 0 or lower_pull(machine) == 0 { return 0 }
+  if machine.fabric == :voile and Fault.stitch_too_long.affects(machine) { 1 } else { 0 }
 }
 
 // What makes the hook miss the needle's thread at this stitch, if anything does. Each fault has its
@@ -134,9 +143,44 @@ pub proof fn the_dial_works_inside_the_discs(
   }
 }
 
-// The forces here agree with the manual's chart: a seam is sound just when nothing is wrong.
+pub spec fn grips_both_threads(machine: Machine) -> Bool {
+  machine.threading.is_in_discs
+    and machine.threading.is_held_by(:take_up)
+    and machine.foot == :lowered
+    and machine.bobbin == :under_spring
+}
+
+// The stitch setting alters no lock or skip, and makes only one flaw of its own.
+pub proof fn the_stitch_setting_only_puckers_voile(
+  usual: Machine,
+  set: Machine,
+  position: Position,
+) {
+  require usual.can_sew() and usual.pattern == :straight and usual.length == 5
+  require (usual.threading, usual.foot, usual.dial, usual.needle, usual.bobbin, usual.fabric)
+    == (set.threading, set.foot, set.dial, set.needle, set.bobbin, set.fabric)
+  claim stitch_at(set, position).depth == stitch_at(usual, position).depth
+  claim if set.fabric == :voile
+      and set.length > 5
+      and grips_both_threads(set)
+      and position is 0 | 4 | 8 | 12 {
+    stitch_at(set, position).shows(:pucker) and not stitch_at(usual, position).shows(:pucker)
+  } else {
+    stitch_at(set, position) == stitch_at(usual, position)
+  }
+}
+
+// A seam can look flawless in spite of such a fault.
+pub spec fn can_go_unseen(fault: Fault, cloth: Fabric) -> Bool {
+  fault.part == :stitch and not (fault == :stitch_too_long and cloth == :voile)
+}
+
+// The forces here agree with the manual's chart: a seam is sound just when nothing is wrong, other
+// than what only a pull shows up.
 pub proof fn only_a_faultless_machine_sews_well(machine: Machine) {
   require machine.can_sew()
   claim (every position in 0..stitch_count { stitch_at(machine, position).is_sound() })
-    == (every fault: Fault { not fault.affects(machine) })
+    == (every fault: Fault {
+      not fault.affects(machine) or can_go_unseen(fault, machine.fabric)
+    })
 }

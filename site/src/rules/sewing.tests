@@ -1,3 +1,4 @@
+import ./machine { Step }
 import ./stitch { Flaw }
 
 fn positions_with(flaw: Flaw, machine: Machine) -> List<Int> {
@@ -43,6 +44,17 @@ test "the tension that suits denim puckers voile" {
 
 test "a thick needle puckers fine cloth, even at the right tension" {
   expect positions_with(:pucker, Machine.ready(:voile, :universal, 2)) == [2, 6, 10]
+}
+
+test "too long a stitch puckers voile, and only while both threads are gripped" {
+  long = Machine.ready(:voile, :fine, 2).after([:set_length(each(6, 7, 8))])
+  expect positions_with(:pucker, long) == [0, 4, 8, 12]
+  for step in [
+    Step.set_length(5), :move_foot(:raised), :slip(:take_up), :thread_bobbin(:loose),
+    :take_scrap(:cotton),
+  ] {
+    expect positions_with(:pucker, long.after([step])).is_empty()
+  }
 }
 
 test "jersey skips unless the needle is a ballpoint" {

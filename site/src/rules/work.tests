@@ -53,6 +53,6 @@ test "a seed goes on giving the same mystery" {
   expect machines.map(it => (it.fabric, faults_of(it))) == [
     (:tweed, [:needle_blunt, :tension_low]),
     (:tweed, [:missed_discs, :tension_high]),
-    (:jersey, [:missed_discs, :off_take_up, :needle_blunt]),
+    (:jersey, [:missed_discs, :off_take_up, :needle_blunt, :needs_zigzag]),
   ]
 }

@@ -43,6 +43,8 @@ fn obey(tab: BrowserTab, words: Str) {
     tab.click(css(".guides b", text: rest.first_bytes(1)))
   } else if words.strip_prefix("Set the upper tension to ") is some(setting) {
     tab.type("Upper tension", setting.replace(".", ""))
+  } else if words.strip_prefix("Set the stitch length to ") is some(length) {
+    tab.type("Stitch length", length[..length.size - 1])
   } else if words.strip_prefix("Fit a new ") is some(kind) {
     tab.click(kind.replace(" needle.", ""))
   } else if words.strip_prefix("Choose a ") is some(scrap) {
@@ -54,10 +56,12 @@ fn obey(tab: BrowserTab, words: Str) {
 
 table button_for(words: Str) -> Str {
   "Raise the presser foot, to part the tension discs." => "Foot up"
-  "Lower the presser foot." => "Foot down"
-  "Turn the needle round."  => "Turn needle round"
-  "Rethread the bobbin."    => "Rethread bobbin"
-  else                      => panic("no button does that")
+  "Lower the presser foot."     => "Foot down"
+  "Turn the needle round."      => "Turn needle round"
+  "Rethread the bobbin."        => "Rethread bobbin"
+  "Choose the straight stitch." => "Straight"
+  "Choose the zigzag stitch."   => "Zigzag"
+  else                          => panic("no button does that")
 }
 
 fn finish_by_the_hints(tab: BrowserTab) {

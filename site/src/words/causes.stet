@@ -19,6 +19,9 @@ pub fn explanation(finding: Finding) -> Str {
       "A thick needle shoves fine yarns aside, until the cloth has nowhere to go but up."
     :needs_ballpoint => "A sharp point snags a knit, which rides up with the needle, so no loop forms for the hook to catch."
     :needle_blunt => "A blunt point punches the cloth down before it goes through, which spoils the loop that the hook has to catch."
+    :stitch_too_long =>
+      "Such limp cloth can’t stay flat under a long stitch, so it buckles between the holes."
+    :needs_zigzag | :needs_straight | :stitch_too_short => "Only a pull shows this up."
     :tension_low => "The upper thread loses its tug of war with the bobbin thread, so the lock is never drawn up into the cloth."
     :tension_high if finding.flaw == :pucker => "The thread is pulled harder than this cloth can resist, so it gathers the seam like a drawstring."
     :tension_high =>

@@ -19,6 +19,7 @@ test debrief_for {
   :needle_too_thick => ["Needle too thick: puckers", "A thick needle shoves fine yarns aside, until the cloth has nowhere to go but up."]
   :needs_ballpoint  => ["Wrong point for a knit: skipped stitches", "A sharp point snags a knit, which rides up with the needle, so no loop forms for the hook to catch."]
   :needle_blunt     => ["Blunt needle: skipped stitches", "A blunt point punches the cloth down before it goes through, which spoils the loop that the hook has to catch."]
+  :stitch_too_long  => ["Stitch too long: puckers", "Such limp cloth can’t stay flat under a long stitch, so it buckles between the holes."]
   :tension_low      => ["Upper tension too low: knots underneath", "The upper thread loses its tug of war with the bobbin thread, so the lock is never drawn up into the cloth."]
   :tension_high     => ["Upper tension too high: knots on top", "The upper thread wins its tug of war by too much, and drags the bobbin thread to the top."]
 }
@@ -46,6 +47,7 @@ test "each guess about a thread that missed the discs gets its own reply" {
     "Tension dial? The dial does nothing while the thread is outside the discs. Put the threading right first.",
     "Needle? No, it wasn’t the needle.",
     "Presser foot? Close. The foot was right for sewing, but not while the machine was being threaded.",
+    "Stitch setting? No, it wasn’t the stitch setting.",
   ]
 }
 
@@ -56,6 +58,7 @@ test "a reply doesn't speak of loops or of the discs when they aren't the troubl
     "Tension dial? No, it wasn’t the tension dial.",
     "Needle? Yes, the needle left its mark on this seam.",
     "Presser foot? No, it wasn’t the presser foot.",
+    "Stitch setting? No, it wasn’t the stitch setting.",
   ]
 }
 

@@ -27,6 +27,10 @@ table nudge_toward(fault: Fault) -> Str {
   :needle_too_thick => "Think about the size of the hole that this needle makes in such light cloth."
   :needs_ballpoint  => "Jersey is knitted, and needs a point that slides between its yarns."
   :needle_blunt     => "Look closely at the needle’s point."
+  :needs_zigzag     => "Jersey stretches. Can this stitch stretch with it?"
+  :needs_straight   => "Woven cloth doesn’t stretch. Which stitch holds its layers closest together?"
+  :stitch_too_long  => "Look at the stitch length. Are the locks close enough together to hold this cloth?"
+  :stitch_too_short => "Look at the stitch length. How much cloth does it leave between one hole and the next?"
   :tension_low      => "The threading is right, but the upper thread isn’t pulling hard enough to lift the lock into this cloth."
   :tension_high     => "The threading is right, but the upper thread is pulling too hard for this cloth."
 }
@@ -65,7 +69,8 @@ const safe_to_nudge: List<Fault> =
 const safe_to_spell_out: List<Step> =
   repairs().filter(step => not speaks_of_tension(instruction(step)))
 
-// Every step that a hint may ask for, other than turning the dial or changing the scrap.
+// Every step that a hint may ask for, other than setting the dial or the stitch, or changing the
+// scrap.
 fn repairs() -> List<Step> {
   Guide.all.map(guide => Step.lead(guide))
     + Guide.all.map(guide => Step.pull_out_of(guide))

@@ -25,6 +25,10 @@ test nudge_for {
   :needle_too_thick => "Think about the size of the hole that this needle makes in such light cloth."
   :needs_ballpoint  => "Jersey is knitted, and needs a point that slides between its yarns."
   :needle_blunt     => "Look closely at the needle’s point."
+  :needs_zigzag     => "Jersey stretches. Can this stitch stretch with it?"
+  :needs_straight   => "Woven cloth doesn’t stretch. Which stitch holds its layers closest together?"
+  :stitch_too_long  => "Look at the stitch length. Are the locks close enough together to hold this cloth?"
+  :stitch_too_short => "Look at the stitch length. How much cloth does it leave between one hole and the next?"
   :tension_low      => "The threading is right, but the upper thread isn’t pulling hard enough to lift the lock into this cloth."
   :tension_high     => "The threading is right, but the upper thread is pulling too hard for this cloth."
 }
@@ -44,6 +48,10 @@ test instruction_for {
   :needle_too_thick => "Fit a new Fine 70 needle."
   :needs_ballpoint  => "Fit a new Ballpoint 80 needle."
   :needle_blunt     => "Fit a new Universal 80 needle."
+  :needs_zigzag     => "Choose the zigzag stitch."
+  :needs_straight   => "Choose the straight stitch."
+  :stitch_too_long  => "Set the stitch length to 2."
+  :stitch_too_short => "Set the stitch length to 3."
   :tension_low      => "Set the upper tension to 4."
   :tension_high     => "Set the upper tension to 4."
 }
