@@ -1,7 +1,7 @@
 // A test seam, and the debrief that connects each of its flaws to a cause.
 import ./fault { Fault, Part }
 import ./machine { Machine }
-import ./sewing { Position, can_go_unseen, stitch_at, stitch_count }
+import ./sewing { Position, can_go_unseen, positions, stitch_at, stitch_count }
 import ./stitch { Flaw, Stitch }
 
 // A seam keeps the machine as it was when it sewed, since all the rest follows from that.
@@ -9,8 +9,6 @@ pub data Seam { machine: Machine }
 
 // The stitches that show one flaw for one reason.
 pub data Finding { flaw: Flaw, cause: Fault, positions: List<Position> }
-
-const positions: List<Position> = List.filled_by(stitch_count, position => position)
 
 pub fn Seam.stitches(self) -> List<Stitch> {
   claim result.size == stitch_count
@@ -73,7 +71,7 @@ pub fn Seam.cause_of(self, flaw: Flaw, position: Position) -> Fault? {
 
   if not stitch_at(@machine, position).shows(flaw) { return none }
   match flaw {
-    :loop_below | :knot_below => cause_of_slack(@machine)
+    :loop_below | :knot_below => sewing.cause_of_slack(@machine)
     :loop_above | :knot_above => if @machine.bobbin == :loose {
       :loose_bobbin
     } else {
@@ -88,12 +86,6 @@ pub fn Seam.cause_of(self, flaw: Flaw, position: Position) -> Fault? {
       :needle_too_thick
     }
   }
-}
-
-fn cause_of_slack(machine: Machine) -> Fault {
-  if not machine.threading.is_in_discs { return :missed_discs }
-  if machine.threading.slipped == :take_up { return :off_take_up }
-  if machine.foot == :raised { :foot_raised } else { :tension_low }
 }
 
 // The cause is enough by itself. Whatever else is put right, that stitch keeps its flaw.

@@ -13,6 +13,8 @@ pub const stitch_count = 14
 // A stitch's place along the seam.
 pub type Position = Int where 0 <= it < stitch_count
 
+pub const positions: List<Position> = List.filled_by(stitch_count, position => position)
+
 const pull_at_dial_zero = 3
 const bobbin_spring_pull = 5
 const middle = 50
@@ -60,6 +62,12 @@ pub fn upper_pull(machine: Machine) -> Int {
   thread = machine.threading
   is_gripped = thread.is_in_discs and machine.foot == :lowered and thread.slipped != :take_up
   if is_gripped { pull_at_dial_zero + machine.dial } else { 0 }
+}
+
+pub fn cause_of_slack(machine: Machine) -> Fault {
+  if not machine.threading.is_in_discs { return :missed_discs }
+  if machine.threading.slipped == :take_up { return :off_take_up }
+  if machine.foot == :raised { :foot_raised } else { :tension_low }
 }
 
 pub fn lower_pull(machine: Machine) -> Int {
