@@ -108,7 +108,7 @@ test "each button that goes away when it's pressed leaves the focus in its own p
   tab.press_in("Undo", "enter")
   expect tab.is_focused(css(".brief"))
 
-  for button in ["Just tell me", "Tension dial", "Close", "Next job"] {
+  for button in ["Pull the seam", "Just tell me", "Tension dial", "Close", "Next job"] {
     if button == "Close" { click_each(tab, ["Rethread bobbin", "Slow motion"]) }
     tab.press_in(button, "enter")
     expect tab.count(css("#seam :focus")) == 1
@@ -125,6 +125,7 @@ test "scrolling the page changes nothing on it, whatever the finger starts on" {
     ".brief .ghost",
     ".column-2 rect",
     ".inspector > :last-child",
+    ".pull-test button",
     ".suspects > :first-child",
     ".marker-discs .halo",
     ".foot-lever .halo",

@@ -134,6 +134,10 @@ pub fn give_answer(answer: Answer) {
   keep_change()
 }
 
+pub fn pull() {
+  if @work.pull(@shown) { keep_change() }
+}
+
 pub fn show_seam(index: Int) {
   finish_sewing()
   put_on_mat(index)

@@ -38,10 +38,12 @@ test "Undo brings back a mystery after Another machine, and after Next job" {
   expect work_as_shown(tab) == finished and tab.is_visible("Job done")
 }
 
-test "Undo lasts until she adjusts, sews, guesses, changes job or reloads" {
+test "Undo lasts until she adjusts, sews, pulls, guesses, changes job or reloads" {
   set_time_limit(120s)
   tab = open_tab("/")
-  for button in ["Foot up", "Sew a test seam", "Tension dial", "Just tell me", "Coat"] {
+  for button in [
+    "Foot up", "Sew a test seam", "Pull the seam", "Tension dial", "Just tell me", "Coat",
+  ] {
     tab.click("Start over")
     expect tab.is_visible("Undo")
     tab.click(button)
@@ -81,8 +83,8 @@ test "after each kind of thing that she can do, a reload and an Undo each bring 
   tab = open_tab("/")
   tab.set_frame_rate(4)
   for button in [
-    "Upper threading", "Foot up", "Sew a test seam", "Seam 1", "Tension discs", "Tension discs",
-    "Foot down", "Jeans 100", "Zigzag", "Denim", "From the spool", "Mystery",
+    "Upper threading", "Foot up", "Sew a test seam", "Seam 1", "Pull the seam", "Tension discs",
+    "Tension discs", "Foot down", "Jeans 100", "Zigzag", "Denim", "From the spool", "Mystery",
   ] {
     tab.click(button)
     wait(2s)

@@ -50,6 +50,13 @@ pub fn finish_mystery(tab: BrowserTab) {
   sew(tab)
 }
 
+// Pulls the seam on the mat, and returns what the debrief says came of it.
+pub fn pull(tab: BrowserTab) -> Text {
+  expect tab.count(css(".pull-result")) == 0
+  tab.click("Pull the seam")
+  tab.texts(css(".pull-result")).join("")
+}
+
 pub fn notice(tab: BrowserTab) -> Text { tab.texts(css(".notice")).join("") }
 
 pub fn loops_underneath(tab: BrowserTab) -> Int {

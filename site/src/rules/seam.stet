@@ -1,11 +1,12 @@
 // A test seam, and the debrief that connects each of its flaws to a cause.
 import ./fault { Fault, Part }
 import ./machine { Machine }
+import ./pull { Pull, pull_on }
 import ./sewing { Position, can_go_unseen, positions, stitch_at, stitch_count }
 import ./stitch { Flaw, Stitch }
 
 // A seam keeps the machine as it was when it sewed, since all the rest follows from that.
-pub data Seam { machine: Machine }
+pub data Seam { machine: Machine, is_pulled: Bool = false }
 
 // The stitches that show one flaw for one reason.
 pub data Finding { flaw: Flaw, cause: Fault, positions: List<Position> }
@@ -28,6 +29,11 @@ pub fn Seam.is_sound(self) -> Bool {
 }
 
 pub fn Seam.count(self, flaw: Flaw) -> Int { @stitches().count(stitch => stitch.shows(flaw)) }
+
+// What its pull showed, or none if it hasn't had one.
+pub fn Seam.pull_shown(self) -> Pull? {
+  if @is_pulled { pull_on(@machine) } else { none }
+}
 
 pub fn Seam.looks_like(self, other: Seam) -> Bool {
   (@machine.pattern, @machine.length) == (other.machine.pattern, other.machine.length)

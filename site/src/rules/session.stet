@@ -86,6 +86,20 @@ pub fn Session.give_answer(edit self, index: Int, answer: Answer) {
   @trials[index].answer = answer
 }
 
+// Returns false if that seam has been pulled already.
+pub fn Session.pull(edit self, index: Int) -> Bool {
+  claim result == not old @trials[index].seam.is_pulled
+
+  // Pulling alters no machine, and so no stitch either.
+  claim @machine == old @machine and @as_found == old @as_found
+  claim @trials.size == old @trials.size
+  claim every at, trial in old @trials {
+    @trials[at] == if at == index { Trial { ..trial, seam: Seam { ..trial.seam, is_pulled: true } } } else { trial }
+  }
+
+  not replace(edit @trials[index].seam.is_pulled, true)
+}
+
 // The work is done by a sound seam on the fabric that the machine came with.
 pub fn Session.is_done_by(self, trial: Trial) -> Bool {
   spec sewn_by = trial.seam.machine
@@ -102,11 +116,15 @@ pub fn Session.is_done(self) -> Bool { @trials.any(trial => @is_done_by(trial)) 
 // All that was done in a session. It holds no machine, so none can be read from it but by the
 // rules.
 pub data History { seams: List<SeamHistory>, untested_steps: List<Step> }
-pub data SeamHistory { steps: List<Step>, answer: Answer }
+pub data SeamHistory { steps: List<Step>, answer: Answer, is_pulled: Bool = false }
+
+fn Trial.history(self) -> SeamHistory {
+  SeamHistory { steps: @steps, answer: @answer, is_pulled: @seam.is_pulled }
+}
 
 pub fn Session.history(self) -> History {
   History {
-    seams: @trials.map(trial => SeamHistory { steps: trial.steps, answer: trial.answer }),
+    seams: @trials.map(trial => trial.history()),
     untested_steps: @untested_steps,
   }
 }
@@ -128,7 +146,7 @@ pub fn History.replay(self, as_found: Machine) -> Session? {
   for done, sewn in @seams {
     invariant trials.size == done and machine == machine_before(as_found, trials, done)
     invariant every index, trial in trials {
-      SeamHistory { steps: trial.steps, answer: trial.answer } == @seams[index]
+      trial.history() == @seams[index]
     }
 
     invariant every original: Session {
@@ -137,7 +155,8 @@ pub fn History.replay(self, as_found: Machine) -> Session? {
 
     machine = try take_all(machine, sewn.steps)
     if not machine.can_sew() { return none }
-    trials.push(Trial { steps: sewn.steps, seam: Seam { machine }, answer: sewn.answer })
+    seam = Seam { machine, is_pulled: sewn.is_pulled }
+    trials.push(Trial { steps: sewn.steps, seam, answer: sewn.answer })
   }
 
   machine = try take_all(machine, @untested_steps)

@@ -16,6 +16,8 @@ pub fn Work.adjust(edit self, step: Step) -> Refusal? { @session.adjust(step) }
 
 pub fn Work.sew(edit self) -> Bool { @session.sew() }
 
+pub fn Work.pull(edit self, index: Int) -> Bool { @session.pull(index) }
+
 pub fn Work.give_answer(edit self, index: Int, answer: Answer) {
   @session.give_answer(index, answer)
 }

@@ -1,7 +1,7 @@
 import ./fault { faults_of }
 import ./threading { Guide }
 
-type Move = adjust(Step) | rethread | sew | answer(Answer)
+type Move = adjust(Step) | rethread | sew | pull | answer(Answer)
 
 test "any work reads back as it was" (chosen: Job, seed: u64, moves: List<Move>) {
   var work = Work(chosen, seed)
@@ -10,6 +10,7 @@ test "any work reads back as it was" (chosen: Job, seed: u64, moves: List<Move>)
       :adjust(step) => _ = work.adjust(step)
       :rethread => for guide in Guide.all { _ = work.adjust(:lead(guide)) }
       :sew => _ = work.sew()
+      :pull => if not work.session.trials.is_empty() { _ = work.pull(work.session.trials.size / 2) }
       :answer(answer) => if not work.session.trials.is_empty() {
         work.give_answer(work.session.trials.size - 1, answer)
       }

@@ -4,6 +4,11 @@ h2 { font-size: 1.3rem; }
 h3 { font: 700 0.95rem/1.5rem var(--font-sans); }
 p { font-size: 0.9rem; }
 
+/* The result takes the button's room, so that nothing else comes under the pointer. */
+.pull-test { display: flex; gap: 0.6rem; align-items: center; min-height: 2.4rem; }
+.pull-result { color: var(--flawed); font: 700 1.1rem var(--font-heading); }
+.pull-result.held { color: var(--primary-text); }
+
 .suspects { display: flex; flex-wrap: wrap; gap: 0.35rem; align-items: center; }
 .suspects .link { margin-inline-start: 0.4rem; }
 

@@ -1,8 +1,9 @@
 // Asks what's to blame for a seam, and then connects each of its flaws to a cause.
+import icons { Icon }
 import ../bench
 import ../pictures/mat { pin_letter }
 import ../rules/fault { Part }
-import ../rules/seam { Finding }
+import ../rules/seam { Finding, Seam }
 import ../rules/session { Trial }
 import ../words/causes
 import ../words/seams
@@ -28,6 +29,7 @@ view Report(trial: Trial) {
     "Debrief · seam {bench.shown + 1} · {machine.fabric.label} · dial at {machine.dial}"
   </span>
   <h2 class="symptoms">{seams.symptoms(trial.seam)}</h2>
+  <PullTest seam={trial.seam}/>
   if trial.seam.is_sound() {
     <p>"Every lock is hidden inside the cloth, and the seam lies flat."</p>
     if bench.job.has_goal() { <Outcome trial={trial}/> }
@@ -41,6 +43,19 @@ view Report(trial: Trial) {
       "The machine has changed since this seam. Sew another to see what it does now."
     </p>
   }
+}
+
+view PullTest(seam: Seam) {
+  <div class="pull-test">
+    if seam.pull_shown() is some(pull) {
+      <span class="eyebrow">"When pulled"</span>
+      <strong class="pull-result" class.held={pull.outcome == :holds}>{pull.outcome.label}</strong>
+    } else {
+      <button class="small" on.click={bench.pull()}>
+        <Icon name={icons.unfold_vertical}/>"Pull the seam"
+      </button>
+    }
+  </div>
 }
 
 view Question() {

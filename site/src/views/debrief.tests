@@ -1,5 +1,5 @@
-import test_tabs { BrowserTab, css, open_tab, role }
-import ../helpers { click_each, guides, rethread_properly, sew }
+import test_tabs { BrowserTab, css, open_tab, role, wait }
+import ../helpers { click_each, column, guides, open_phone, pull, rethread_properly, sew }
 
 with test_tabs
 
@@ -132,4 +132,28 @@ test "each seam's whole debrief reads the same when she comes back to it" {
     tab.click("Seam {index + 1}")
     expect report(tab) == first_reading
   }
+}
+
+test "a pull tests the finished seam on the mat, once, whatever the machine is set to by then" {
+  tab = open_tab("/")
+  rethread_properly(tab)
+  tab.click("Sew a test seam")
+  wait(500ms)
+  expect not tab.is_visible("Pull the seam")
+  wait(2s)
+  expect column(tab, 5) == ["Not pulled", "Not pulled"]
+  tab.click("Seam 1")
+  expect pull(tab) == "The thread pulls out" and not tab.is_visible("Pull the seam")
+  expect column(tab, 5) == ["The thread pulls out", "Not pulled"]
+  click_each(tab, ["Seam 2", "Zigzag"])
+  expect pull(tab) == "It holds"
+  expect column(tab, 4) == ["14 loops underneath", "No flaws"]
+  expect column(tab, 5) == ["The thread pulls out", "It holds"]
+}
+
+test "a double click on Pull the seam doesn't go on to guess" {
+  tab = if each(true, false) { open_phone() } else { open_tab("/") }
+  row = tab.bounding_box(css(".pull-test"))
+  tab.double_click("Pull the seam")
+  expect tab.bounding_box(css(".pull-test")) == row and tab.is_visible("Just tell me")
 }

@@ -13,7 +13,7 @@ test "a job is done once its seam is finished, which explains the earlier ones a
   expect done_jobs(tab).is_empty()
   wait(2s)
   expect tab.is_visible("Job done")
-  expect tab.texts(css(".notebook td:nth-child(5)"))
+  expect tab.texts(css(".notebook td:nth-child(6)"))
     == ["Thread not in the tension discs", "Nothing was wrong"]
   tab.reload()
   expect done_jobs(tab) == ["Bird’s nest"]

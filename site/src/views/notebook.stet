@@ -6,7 +6,7 @@ import ../rules/seam { Seam }
 import ../words/changes
 import ../words/seams
 
-data Entry { number: Int, fabric: Text, change: Text, outcome: Text, causes: Text }
+data Entry { number: Int, fabric: Text, change: Text, outcome: Text, pull: Text, causes: Text }
 pub Entry is fields.Fields
 
 const columns: List<data_table.Column> = [
@@ -14,6 +14,7 @@ const columns: List<data_table.Column> = [
   data_table.column("fabric", "Scrap", sortable: false, width: 140),
   data_table.column("change", "What was changed", sortable: false, cell_class: "wrap"),
   data_table.column("outcome", "What it showed", sortable: false, cell_class: "wrap"),
+  data_table.column("pull", "When pulled", sortable: false, cell_class: "wrap"),
   data_table.column("causes", "Why", sortable: false, cell_class: "wrap"),
 ]
 
@@ -26,6 +27,7 @@ fn entry_at(index: Int) -> Entry {
     fabric: trial.seam.machine.fabric.label,
     change: changes.summary(previous?.machine else bench.session.as_found, trial),
     outcome: seams.symptoms(trial.seam) + if is_unchanged { ", just as before" } else { "" },
+    pull: trial.seam.pull_shown()?.outcome.label else "Not pulled",
     causes: if trial.seam.is_sound() or bench.is_explained(trial) {
       causes_of(trial.seam)
     } else {

@@ -14,7 +14,7 @@ test "the notebook shows which changes made a difference" {
     == ["Nothing", "Rethreaded the bobbin · Dial 4 → 9", "Threaded with the foot up"]
   expect column(tab, 4)
     == ["14 loops underneath", "14 loops underneath, just as before", "14 knots on top, 7 puckers"]
-  expect column(tab, 5)
+  expect column(tab, 6)
     == ["Thread not in the tension discs", "Not worked out yet", "Not worked out yet"]
 }
 
@@ -26,7 +26,7 @@ test "an earlier seam can be read again, even while the next is being sewn" {
   expect column(tab, 2) == ["Cotton"]
   click_each(tab, ["Seam 1", "Just tell me"])
   expect loops_underneath(tab) == 14 and tab.count(css(".mat .cloth-cotton")) == 4
-  expect column(tab, 5) == ["Thread not in the tension discs", "Not worked out yet"]
+  expect column(tab, 6) == ["Thread not in the tension discs", "Not worked out yet"]
 }
 
 test "pressing Sew twice sews one seam" {
