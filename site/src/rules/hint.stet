@@ -5,7 +5,7 @@ import ./job { Job }
 import ./machine { Machine, Step }
 import ./seam { Seam }
 import ./session { Session, Trial }
-import ./sewing { Position, stitch_at }
+import ./sewing { Position, can_go_unseen, stitch_at }
 import ./threading { Guide, guide_count }
 
 pub type Topic = fault(Fault) | wrong_scrap
@@ -146,10 +146,10 @@ fn next_threading_step(machine: Machine) -> Step {
   :lead(machine.threading.next_guide() else panic("the machine is already threaded"))
 }
 
-// The hint and the debrief tell the same story.
+// The hint and the debrief tell the same story, though it may take a pull to bring it out.
 pub proof fn the_debrief_names_the_hinted_fault(seam: Seam, wanted: Fabric, fault: Fault) {
   require seam.machine.can_sew() and hint_for(seam.machine, wanted)?.topic == :fault(fault)
-  claim seam.is_marked_by(fault)
+  claim if seam.is_pulled or not can_go_unseen(fault, seam.machine.fabric) { seam.is_marked_by(fault) }
 }
 
 // A beginner blames the bobbin for loops underneath, and no hint may seem to agree with her.

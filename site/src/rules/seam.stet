@@ -140,17 +140,25 @@ pub fn Seam.findings(self) -> List<Finding> {
   found.filter(finding => not finding.positions.is_empty())
 }
 
-pub spec fn Seam.is_marked_by(self, cause: Fault) -> Bool {
+spec fn Seam.is_flawed_by(self, cause: Fault) -> Bool {
   any position in 0..stitch_count {
     any flaw: Flaw { @cause_of(flaw, position) == cause }
   }
+}
+
+// This goes by all that the seam has shown so far.
+pub spec fn Seam.is_marked_by(self, cause: Fault) -> Bool {
+  @is_flawed_by(cause) or (@is_pulled and pull_on(@machine).causes.has(cause))
 }
 
 pub fn Seam.causes(self) -> List<Fault> {
   claim every cause: Fault { result.has(cause) == @is_marked_by(cause) }
 
   findings = @findings()
-  Fault.all.filter(cause => findings.any(finding => finding.cause == cause))
+  weaknesses = @pull_shown()?.causes else []
+  Fault.all.filter(
+    cause => findings.any(finding => finding.cause == cause) or weaknesses.has(cause)
+  )
 }
 
 fn Seam.finding(self, flaw: Flaw, cause: Fault) -> Finding {
@@ -169,7 +177,7 @@ fn Seam.finding(self, flaw: Flaw, cause: Fault) -> Finding {
   }
 }
 
-// A guess is `hidden` if the part is at fault, but another fault keeps that from showing. It's
+// A guess is `hidden` if the part is at fault, but the seam hasn't shown that. It's
 // `too_early` if it's at a dial that was doing nothing, whose setting is then best left unjudged.
 pub type Verdict = right | hidden | wrong | too_early
 

@@ -2,7 +2,7 @@
 import icons { Icon }
 import ../bench
 import ../pictures/mat { pin_letter }
-import ../rules/fault { Part }
+import ../rules/fault { Fault, Part }
 import ../rules/seam { Finding, Seam }
 import ../rules/session { Trial }
 import ../words/causes
@@ -75,11 +75,21 @@ view Causes(trial: Trial) {
     </p>
   }
   <ol class="findings">
-    for i, finding in bench.findings key i { <Cause finding={finding} letter={pin_letter(i)}/> }
+    for cause in trial.seam.causes() {
+      // A pull is explained once, along with its cause's first flaw if there is one.
+      first = bench.findings.find_where(finding => finding.cause == cause)
+      for i, finding in bench.findings key i {
+        if finding.cause != cause { continue }
+        <FlawCause finding={finding} letter={pin_letter(i)}>
+          if i == first { <PullEvidence seam={trial.seam} cause={cause}/> }
+        </FlawCause>
+      }
+      if first is none { <PullCause seam={trial.seam} cause={cause}/> }
+    }
   </ol>
 }
 
-view Cause(finding: Finding, letter: Str) {
+view FlawCause(finding: Finding, letter: Str, children: view()) {
   <li>
     <span class="pin">{letter}</span>
     <div>
@@ -88,6 +98,25 @@ view Cause(finding: Finding, letter: Str) {
         "{seams.tally(finding.flaw, finding.positions.size)}, at {causes.stitch_numbers(finding.positions)}"
       </p>
       <p>{causes.explanation(finding)}</p>
+      children()
     </div>
   </li>
+}
+
+// This has no letter, since there's no one stitch to pin it to.
+view PullCause(seam: Seam, cause: Fault) {
+  <li>
+    <span class="pin"><Icon name={icons.unfold_vertical}/></span>
+    <div>
+      <h3>{cause.label}</h3>
+      <PullEvidence seam={seam} cause={cause}/>
+    </div>
+  </li>
+}
+
+view PullEvidence(seam: Seam, cause: Fault) {
+  if seam.pull_shown() is some(pull) and pull.causes.has(cause) {
+    <p class="evidence">"{pull.outcome.label} when it’s pulled"</p>
+    <p>{causes.pull_explanation(cause)}</p>
+  }
 }

@@ -1,5 +1,7 @@
 import test_tabs { BrowserTab, css, open_tab, role, wait }
-import ../helpers { click_each, column, guides, open_phone, pull, rethread_properly, sew }
+import ../helpers {
+  click_each, column, done_jobs, guides, open_phone, pull, rethread_properly, sew,
+}
 
 with test_tabs
 
@@ -156,4 +158,68 @@ test "a double click on Pull the seam doesn't go on to guess" {
   row = tab.bounding_box(css(".pull-test"))
   tab.double_click("Pull the seam")
   expect tab.bounding_box(css(".pull-test")) == row and tab.is_visible("Just tell me")
+}
+
+fn causes_named(tab: BrowserTab) -> List<Text> { tab.texts(css(".findings h3")) }
+
+test "a guess is judged on all that the seam has shown, so a later pull can make it right" {
+  set_time_limit(120s)
+  tab = open_tab("/")
+  click_each(tab, ["Jeans", "Jeans 100", "Needle’s eye"])
+  sew(tab)
+  expect pull(tab) == "The thread pulls out"
+  expect tab.texts(css(".symptoms")) == ["14 loops underneath"]
+  tab.click("Just tell me")
+  expect causes_named(tab) == ["Upper tension too low"]
+  expect tab.texts(css(".evidence"))
+    == ["14 loops underneath, at stitches 1–14", "The thread pulls out when it’s pulled"]
+
+  tab.type("Stitch length", "2")
+  sew(tab)
+  tab.click("Stitch setting")
+  expect tab.texts(css(".reply"))[0].starts_with("Something is wrong with the stitch setting too")
+  expect causes_named(tab) == ["Upper tension too low"]
+  expect pull(tab) == "The cloth tears"
+  expect causes_named(tab) == ["Stitch too short", "Upper tension too low"]
+  expect tab.texts(css(".evidence"))
+    == ["The cloth tears when it’s pulled", "14 loops underneath, at stitches 1–14"]
+  expect tab.has_text(css(".findings"), "like a postage stamp")
+  expect tab.texts(css(".reply.right")) == ["Yes, the stitch setting left its mark on this seam."]
+  expect column(tab, 6)[2] == "Stitch too short · Upper tension too low"
+}
+
+test "a pull is explained once under each of its causes, and under no other" {
+  tab = open_tab("/")
+  click_each(tab, ["Jeans", "Turn needle round", "Needle’s eye"])
+  sew(tab)
+  tab.click("Just tell me")
+  expect pull(tab) == "It gapes"
+  expect causes_named(tab) == ["Needle in backward", "Needle too fine", "Upper tension too low"]
+  expect tab.texts(css(".findings .evidence:not(:first-of-type)"))
+    == List<Text>.filled(2, "It gapes when it’s pulled")
+  tab.click("Jeans 100")
+  tab.click("Needle’s eye")
+  tab.type("Upper tension", "3")
+  sew(tab)
+  click_each(tab, ["Pull the seam", "Just tell me"])
+  expect tab.texts(css(".evidence")).map(words => "{words.cut(',').0}")
+    == ["4 loops underneath", "The thread pulls out when it’s pulled", "10 knots underneath"]
+}
+
+test "a flawed seam can hold, and too long a stitch puckers voile while both threads are gripped" {
+  set_time_limit(120s)
+  tab = open_tab("/")
+  tab.click("Curtain")
+  expect pull(tab) == "It holds" and tab.texts(css(".symptoms")) == ["14 knots on top, 7 puckers"]
+  expect not tab.is_visible("Job done") and done_jobs(tab).is_empty()
+  tab.type("Stitch length", "3")
+  sew(tab)
+  expect tab.texts(css(".symptoms")) == ["14 knots on top, 11 puckers"]
+  click_each(tab, ["Just tell me", "Hint", "Hint"])
+  expect tab.texts(css(".findings li:first-child :is(h3, .evidence)"))
+    == ["Stitch too long", "4 puckers, at stitches 1, 5, 9, 13"]
+  expect tab.texts(css(".hint p")) == ["Set the stitch length to 2."]
+  tab.click("Foot up")
+  sew(tab)
+  expect tab.texts(css(".symptoms")) == ["14 loops underneath"]
 }

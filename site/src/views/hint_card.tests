@@ -1,5 +1,5 @@
 import test_tabs { BrowserTab, css, open_tab }
-import ../helpers { click_each, guides, rethread_properly, sew }
+import ../helpers { click_each, guides, pull, rethread_properly, sew }
 
 with test_tabs
 
@@ -184,4 +184,30 @@ test "the hint for a missing needle suits the job's fabric, whichever scrap is c
   tab = open_tab("/")
   click_each(tab, ["From the spool", "Voile", "Hint", "Hint"])
   expect hint_text(tab) == "Fit a new Universal 80 needle."
+}
+
+test "with the stitch and the dial wrong too, the hints rethread, then set the stitch, then the dial" {
+  set_time_limit(120s)
+  tab = open_tab("/")
+  tab.click("Zigzag")
+  tab.type("Stitch length", "4")
+  tab.type("Upper tension", "9")
+  sew(tab)
+  expect pull(tab) == "The thread pulls out"
+    and tab.texts(css(".symptoms")) == ["14 loops underneath"]
+  click_each(tab, ["Stitch setting", "Hint"])
+  expect tab.texts(css(".reply")) == [
+    "Something is wrong with the stitch setting too, but it isn’t what you’re seeing here. Mend what’s listed here first.",
+  ]
+  expect hint_text(tab).starts_with("Look closely at the tension discs.")
+  rethread_properly(tab)
+  for words in [
+    "Choose the straight stitch.",
+    "Set the stitch length to 2.5.",
+    "Set the upper tension to 4.",
+  ] {
+    click_each(tab, ["Hint", "Hint"])
+    expect hint_text(tab) == words
+    obey(tab, words)
+  }
 }

@@ -30,6 +30,21 @@ pub fn explanation(finding: Finding) -> Str {
   }
 }
 
+// Says how the cause made the seam give way when it was pulled.
+pub fn pull_explanation(cause: Fault) -> Str {
+  match cause {
+    :missed_discs | :off_take_up | :foot_raised | :loose_bobbin | :tension_low =>
+      "A slack loop grips nothing, so the thread slides out under strain."
+    :off_bar_guide | :needle_backward | :needle_too_fine | :needs_ballpoint | :needle_blunt =>
+      "Nothing joins the layers at a skipped stitch, so they part there."
+    :needs_zigzag => "A knit stretches, and a straight line of thread can’t. A zigzag opens out like a spring, and gives with the cloth."
+    :needs_straight => "A zigzag has slack from side to side. Woven cloth has no stretch to take that up, so the layers part and the thread shows between them."
+    :stitch_too_long => "The locks are too far apart to hold the layers together, so the seam opens between them. That’s fine for basting, which is meant to come out."
+    :stitch_too_short => "The holes are so close together that they perforate the cloth, and it tears along them like a postage stamp."
+    :no_needle | :unthreaded | :needle_too_thick | :tension_high => panic("no pull fails for that")
+  }
+}
+
 // Any mention of the bobbin counts, apart from two phrases in which it's only a bystander.
 fn points_at_the_bobbin(words: Str) -> Bool {
   rest = words.lower_ascii()

@@ -1,5 +1,6 @@
 import ../rules/helpers { Setup, machine_with }
 import ../rules/machine { Dial, Machine }
+import ../rules/pull { pull_on }
 
 // Each finding as the debrief gives it. Before you change any of the words below, check that
 // they're still true of the machine in `machine_with`.
@@ -29,6 +30,26 @@ test "a pucker from too much tension has an explanation of its own" {
   expect finding.flaw == :pucker
   expect explanation(finding)
     == "The thread is pulled harder than this cloth can resist, so it gathers the seam like a drawstring."
+}
+
+test pull_explanation {
+  :missed_discs     => "A slack loop grips nothing, so the thread slides out under strain."
+  :needle_blunt     => "Nothing joins the layers at a skipped stitch, so they part there."
+  :needs_zigzag     => "A knit stretches, and a straight line of thread can’t. A zigzag opens out like a spring, and gives with the cloth."
+  :needs_straight   => "A zigzag has slack from side to side. Woven cloth has no stretch to take that up, so the layers part and the thread shows between them."
+  :stitch_too_long  => "The locks are too far apart to hold the layers together, so the seam opens between them. That’s fine for basting, which is meant to come out."
+  :stitch_too_short => "The holes are so close together that they perforate the cloth, and it tears along them like a postage stamp."
+}
+
+test "each cause of a pull is explained by what it did to the seam, and never by the bobbin" (
+  setup: Setup,
+) {
+  pulled = pull_on(setup.machine())
+  for words in pulled.causes.map(cause => "{pull_explanation(cause)}") {
+    expect words.contains("slack loop") == (pulled.outcome == :pulls_out)
+    expect words.contains("skipped stitch") == (pulled.outcome == :gapes)
+    expect not points_at_the_bobbin(words)
+  }
 }
 
 test "the check that the proof rests on does hear the bobbin being blamed" {
@@ -79,10 +100,12 @@ test "with the thread outside the discs, no reply gives away how the dial is set
 test "a reply says yes just when the debrief goes on to name that part" (
   setup: Setup,
   guess: Part,
+  is_pulled: Bool,
 ) {
-  seam = Seam { machine: setup.machine() }
+  seam = Seam { machine: setup.machine(), is_pulled }
   expect reply(seam, guess).starts_with("Yes")
-    == seam.findings().any(finding => finding.cause.part == guess)
+    == (seam.findings().any(finding => finding.cause.part == guess)
+      or (is_pulled and pull_on(seam.machine).causes.any(cause => cause.part == guess)))
 }
 
 test "the numbers of any stitches read back as those stitches" (picked: List<Position>) {
