@@ -126,3 +126,33 @@ test "in two tabs the last change to a job wins, and looking at it or leaving it
   other.reload()
   expect work_as_shown(one) == latest and work_as_shown(other) == latest
 }
+
+// The page wrote these before there was a stitch to choose.
+const earlier_storage: List<(Text, Text)> = [
+  (
+    "work/t_shirt",
+    `{"seed":639468,"history":{"seams":[{"steps":[],"answer":"pending"},{"steps":[{"fit_needle":"ballpoint"},{"lead":"eye"}],"answer":"pending"}],"untested_steps":[]}}`,
+  ),
+  (
+    "work/mystery",
+    `{"seed":761589,"history":{"seams":[{"steps":[],"answer":"pending"}],"untested_steps":[]}}`,
+  ),
+  ("progress", `{"jobs_done":["t_shirt"]}`),
+  ("place", `{"job":"mystery","seam":0}`),
+]
+
+test "work from before there was a stitch to choose loads straight at 2.5, and keeps its ticks" {
+  tab = open_blank_tab()
+  for (name, text) in earlier_storage { tab.store(:local, name, text) }
+  tab.visit("/")
+  expect tab.texts(css(".debrief > .eyebrow"))[0].lower_ascii()
+    == "debrief · seam 1 · cotton · dial at 4"
+  expect tab.texts(css(".mat .setting, .symptoms"))
+    == ["Straight, 2.5 mm", "4 loops on top, 10 skipped stitches"]
+  expect done_jobs(tab) == ["T-shirt"]
+  tab.click(css("[role=tab]:has(.done)"))
+  expect column(tab, 4) == ["4 skipped stitches", "No flaws"]
+    and column(tab, 5) == ["Not pulled", "Not pulled"]
+  expect tab.is_visible("It looks right, but will it hold?") and not tab.is_visible("Job done")
+  expect done_jobs(tab) == ["T-shirt"]
+}

@@ -149,7 +149,9 @@ fn next_threading_step(machine: Machine) -> Step {
 // The hint and the debrief tell the same story, though it may take a pull to bring it out.
 pub proof fn the_debrief_names_the_hinted_fault(seam: Seam, wanted: Fabric, fault: Fault) {
   require seam.machine.can_sew() and hint_for(seam.machine, wanted)?.topic == :fault(fault)
-  claim if seam.is_pulled or not can_go_unseen(fault, seam.machine.fabric) { seam.is_marked_by(fault) }
+  claim if seam.is_pulled or not can_go_unseen(fault, seam.machine.fabric) {
+    seam.is_marked_by(fault)
+  }
 }
 
 // A beginner blames the bobbin for loops underneath, and no hint may seem to agree with her.
@@ -182,8 +184,8 @@ spec fn work_left(machine: Machine, wanted: Fabric) -> Int {
   100 * (scraps + needles) + 8 * repairs + (guide_count - machine.threading.visited) + foot_moves
 }
 
-// Each hint leaves less to do, so the hints run out. The machine then sews a flawless seam, on the
-// fabric that's wanted, and no hint leads away from that.
+// Each hint leaves less to do, so the hints run out. The machine then sews a flawless seam that
+// would hold, on the fabric that's wanted, and no hint leads away from that.
 pub proof fn the_hints_end_in_a_flawless_seam(machine: Machine, wanted: Fabric) {
   claim match hint_for(machine, wanted) {
     some(hint) => {
@@ -191,7 +193,7 @@ pub proof fn the_hints_end_in_a_flawless_seam(machine: Machine, wanted: Fabric) 
       0 <= work_left(next, wanted) < work_left(machine, wanted)
         and (next.fabric == machine.fabric or next.fabric == wanted)
     }
-    none => machine.can_sew() and Seam { machine }.is_sound() and machine.fabric == wanted
+    none => machine.can_sew() and Seam { machine }.standing() == :good and machine.fabric == wanted
   }
 }
 

@@ -25,14 +25,14 @@ test "with the dial turned right up in vain, the hints rethread first and turn i
 test "the hints lead from a bare machine to a sound seam" (fabric: Fabric) {
   var machine = Machine.bare(fabric)
   _ = follow_hints(edit machine, fabric)
-  expect machine.can_sew() and Seam { machine }.is_sound()
+  expect machine.can_sew() and Seam { machine }.standing() == :good
 }
 
 test "the hints lead out of any muddle to a sound seam" (setup: Setup, meddling: List<Step>) {
   var machine = setup.machine().after(meddling)
   scrap = machine.fabric
   _ = follow_hints(edit machine, scrap)
-  expect machine.can_sew() and Seam { machine }.is_sound()
+  expect machine.can_sew() and Seam { machine }.standing() == :good
 }
 
 test "the scrap comes after the threading, the foot and the bobbin, and before the needle and the dial" {

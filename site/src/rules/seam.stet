@@ -28,6 +28,25 @@ pub fn Seam.is_sound(self) -> Bool {
   @stitches().all(stitch => stitch.is_sound())
 }
 
+// A seam is `doubtful` if it has no flaw but would fail a pull, and hasn't had one yet.
+pub type Standing = good | doubtful | faulty
+
+pub fn Seam.standing(self) -> Standing {
+  claim (result == :good) == (@is_sound() and pull_on(@machine).outcome == :holds)
+
+  // Nobody is told that nothing was wrong when something was.
+  claim if @machine.can_sew() {
+    (result == :good) == every found: Fault { not found.affects(@machine) }
+  }
+
+  // She's asked what's to blame just when the debrief has a cause to give her.
+  claim (result == :faulty) == any cause: Fault { @is_marked_by(cause) }
+
+  if not @is_sound() { return :faulty }
+  if pull_on(@machine).outcome == :holds { return :good }
+  if @is_pulled { :faulty } else { :doubtful }
+}
+
 pub fn Seam.count(self, flaw: Flaw) -> Int { @stitches().count(stitch => stitch.shows(flaw)) }
 
 // What its pull showed, or none if it hasn't had one.

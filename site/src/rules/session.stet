@@ -100,7 +100,7 @@ pub fn Session.pull(edit self, index: Int) -> Bool {
   not replace(edit @trials[index].seam.is_pulled, true)
 }
 
-// The work is done by a sound seam on the fabric that the machine came with.
+// The work is done by a sound seam on the fabric that the machine came with, if it would hold.
 pub fn Session.is_done_by(self, trial: Trial) -> Bool {
   spec sewn_by = trial.seam.machine
   claim if sewn_by.can_sew() {
@@ -108,7 +108,7 @@ pub fn Session.is_done_by(self, trial: Trial) -> Bool {
       == (sewn_by.fabric == @as_found.fabric and every part: Part { part.is_right_on(sewn_by) })
   }
 
-  trial.seam.machine.fabric == @as_found.fabric and trial.seam.is_sound()
+  trial.seam.machine.fabric == @as_found.fabric and trial.seam.standing() == :good
 }
 
 pub fn Session.is_done(self) -> Bool { @trials.any(trial => @is_done_by(trial)) }

@@ -30,13 +30,14 @@ view Report(trial: Trial) {
   </span>
   <h2 class="symptoms">{seams.symptoms(trial.seam)}</h2>
   <PullTest seam={trial.seam}/>
-  if trial.seam.is_sound() {
-    <p>"Every lock is hidden inside the cloth, and the seam lies flat."</p>
-    if bench.job.has_goal() { <Outcome trial={trial}/> }
-  } else if bench.is_explained(trial) {
-    <Causes trial={trial}/>
-  } else {
-    <Question/>
+  match trial.seam.standing() {
+    :good => {
+      <p>"Every lock is hidden inside the cloth, and the seam lies flat."</p>
+      if bench.job.has_goal() { <Outcome trial={trial}/> }
+    }
+    :doubtful => <p>"It looks right, but will it hold?"</p>
+    :faulty if bench.is_explained(trial) => <Causes trial={trial}/>
+    :faulty => <Question/>
   }
   if machine != bench.machine {
     <p class="outdated">

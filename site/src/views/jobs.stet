@@ -68,7 +68,8 @@ pub view Brief() {
       <p class="story">{stories.story(bench.job)}</p>
       <p class="goal">
         if bench.job.has_goal() {
-          "Your job: sew a flawless test seam on {bench.session.as_found.fabric.name}."
+          <span>"Your job: sew a flawless test seam on {bench.session.as_found.fabric.name}."</span>
+          " It has to hold, too."
         } else {
           "Try any needle on any fabric, at any tension."
         }
@@ -116,7 +117,7 @@ view TroubleMenu() {
   </menus.Menu>
 }
 
-// This follows a seam that has no flaws.
+// This follows a seam that has no flaws, and would hold.
 pub view Outcome(trial: Trial) {
   if not bench.session.is_done_by(trial) {
     (fabric, wanted) = (trial.seam.machine.fabric, bench.session.as_found.fabric)

@@ -1,7 +1,7 @@
 import test_tabs { BrowserTab, css, open_tab, role, wait }
 import ../helpers {
-  click_each, done_jobs, finish_mystery, guides, is_on_phone_screen, loops_underneath, notice,
-  open_phone, rethread_properly, sew,
+  click_each, column, done_jobs, finish_mystery, guides, is_on_phone_screen, loops_underneath,
+  notice, open_phone, pull, rethread_properly, sew,
 }
 
 with test_tabs
@@ -26,6 +26,46 @@ test "a flawless seam on another fabric doesn't finish the job" {
   sew(tab)
   expect tab.is_visible("That suits tweed, but this job is on cotton.")
   expect not tab.is_visible("Job done") and done_jobs(tab).is_empty()
+}
+
+const doubt = "It looks right, but will it hold?"
+
+test "a straight stitch on the T-shirt looks right and snaps, and a zigzag finishes it unpulled" {
+  set_time_limit(120s)
+  tab = open_tab("/")
+  tab.click("T-shirt")
+  expect pull(tab) == "It gapes"
+  click_each(tab, ["Ballpoint 80", "Needle’s eye"])
+  sew(tab)
+  expect tab.texts(css(".symptoms")) == ["No flaws"] and tab.is_visible(doubt)
+  expect not tab.is_visible("Job done") and done_jobs(tab).is_empty()
+  expect not tab.is_visible("Just tell me")
+  expect pull(tab) == "The thread snaps" and not tab.is_visible(doubt)
+  tab.click("Stitch setting")
+  expect tab.texts(css(".reply")) == ["Yes, the stitch setting left its mark on this seam."]
+  expect tab.texts(css(".findings h3")) == ["Straight stitch on a knit"]
+  tab.click("Zigzag")
+  sew(tab)
+  expect tab.is_visible("Job done") and done_jobs(tab) == ["T-shirt"]
+  expect tab.has_text(css(".outcome"), "zigzag")
+  expect [3, 4, 5, 6].map(number => column(tab, number)[2])
+    == ["Changed to zigzag", "No flaws", "Not pulled", "Nothing was wrong"]
+  expect pull(tab) == "It holds" and tab.is_visible("Job done")
+}
+
+test "a flawless seam that would fail stays in doubt until it's pulled, where others are explained" {
+  set_time_limit(120s)
+  tab = open_tab("/")
+  click_each(tab, [each("Free play", "Coat"), "Rethread bobbin"])
+  sew(tab)
+  click_each(tab, ["Cotton", "Zigzag"])
+  tab.type("Upper tension", "4")
+  sew(tab)
+  expect tab.is_visible(doubt) and tab.count(css(".reminder, .outcome, .findings")) == 0
+  expect column(tab, 6)[1..] == ["Nothing was wrong", "Not worked out yet"]
+  expect pull(tab) == "It grins open"
+  expect tab.texts(css(".findings h3")) == ["Zigzag on woven cloth"]
+  expect column(tab, 6)[2] == "Zigzag on woven cloth"
 }
 
 test "a bare machine is set up from the spool" {
@@ -94,7 +134,7 @@ test "in free play, trouble is made on purpose and explained at once" {
 test "two tabs that finish jobs at the same time both keep the credit" {
   (one, other) = (open_tab("/"), open_tab("/"))
   click_each(one, ["Coat", "Rethread bobbin"])
-  click_each(other, ["T-shirt", "Ballpoint 80", "Needle’s eye"])
+  click_each(other, ["T-shirt", "Ballpoint 80", "Needle’s eye", "Zigzag"])
   one.click("Sew a test seam")
   sew(other)
   expect done_jobs(one) == ["T-shirt", "Coat"] and done_jobs(other) == ["T-shirt", "Coat"]

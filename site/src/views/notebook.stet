@@ -2,7 +2,7 @@
 import fields
 import extra/data_table
 import ../bench
-import ../rules/seam { Seam }
+import ../rules/session { Trial }
 import ../words/changes
 import ../words/seams
 
@@ -28,19 +28,16 @@ fn entry_at(index: Int) -> Entry {
     change: changes.summary(previous?.machine else bench.session.as_found, trial),
     outcome: seams.symptoms(trial.seam) + if is_unchanged { ", just as before" } else { "" },
     pull: trial.seam.pull_shown()?.outcome.label else "Not pulled",
-    causes: if trial.seam.is_sound() or bench.is_explained(trial) {
-      causes_of(trial.seam)
-    } else {
-      "Not worked out yet"
-    },
+    causes: causes_of(trial),
   }
 }
 
-fn causes_of(seam: Seam) -> Text {
-  if seam.is_sound() {
-    "Nothing was wrong"
-  } else {
-    seam.causes().map(cause => cause.label).join(" · ")
+fn causes_of(trial: Trial) -> Text {
+  match trial.seam.standing() {
+    :good => "Nothing was wrong"
+    :faulty if bench.is_explained(trial) =>
+      trial.seam.causes().map(cause => cause.label).join(" · ")
+    :faulty | :doubtful => "Not worked out yet"
   }
 }
 

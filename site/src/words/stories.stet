@@ -31,7 +31,7 @@ pub table moral(job: Job) -> Str {
   :nest                  => "Loops underneath are made of upper thread, so look above. Rethread with the foot up before you touch the bobbin or the dial."
   :spool                 => "Foot up to thread, every guide in its turn, and foot down to sew. Then try a scrap before the real thing."
   :curtain               => "Light cloth can’t resist a tight thread. When it gathers, and bobbin thread shows on top, ease the tension."
-  :t_shirt               => "Skipped stitches are rarely about tension. Look at the needle, and give a knit a ballpoint."
+  :t_shirt               => "Skipped stitches are rarely about tension. Look at the needle, and give a knit a ballpoint. Then sew it with a zigzag, which stretches where a straight stitch would snap."
   :jeans                 => "A new fabric can need a new needle and a new tension. Heavy cloth takes a stout needle and a firmer pull."
   :jam                   => "After a jolt, check the whole path of the thread. If the needle hit something, replace it."
   :coat                  => "Sometimes it is the bobbin. A loop shows on the side opposite to the thread that’s slack."

@@ -5,6 +5,7 @@ test "each moral teaches the cure for its own job" {
   expect moral(:spool).contains("Foot up to thread, every guide in its turn, and foot down to sew")
   expect moral(:curtain).contains("bobbin thread shows on top, ease the tension")
   expect moral(:t_shirt).contains("give a knit a ballpoint")
+  expect moral(:t_shirt).contains("sew it with a zigzag")
   expect moral(:jeans).contains("a stout needle and a firmer pull")
   expect moral(:jam).contains("check the whole path of the thread")
   expect moral(:coat).contains("on the side opposite to the thread that’s slack")
