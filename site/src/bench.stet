@@ -2,7 +2,7 @@
 import ./progress
 import ./saving { Place }
 import ./rules/hint { hint_for, wanted_fabric }
-import ./rules/job { Job }
+import ./rules/job { Job, seed_count }
 import ./rules/machine { Step }
 import ./rules/seam { Finding }
 import ./rules/session { Answer, Trial }
@@ -109,7 +109,7 @@ pub fn undo() {
 
 fn resume(chosen: Job) -> Work { saving.load(chosen) else new_work(chosen) }
 
-fn new_work(chosen: Job) -> Work { Work(chosen, u64(Random.below(1_000_000))) }
+fn new_work(chosen: Job) -> Work { Work(chosen, u64(Random.below(seed_count))) }
 
 fn latest_seam(opened: Work) -> Int { max(0, opened.session.trials.size - 1) }
 
@@ -134,7 +134,7 @@ pub fn give_answer(answer: Answer) {
   keep_change()
 }
 
-pub fn pull() {
+pub fn pull_seam() {
   if @work.pull(@shown) { keep_change() }
 }
 

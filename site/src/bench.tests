@@ -1,5 +1,5 @@
 import test_tabs { css, open_tab, wait }
-import ./helpers { click_each, column, finish_mystery, rethread_properly, sew, work_as_shown }
+import ./helpers { click_each, column, finish_mystery, pull, rethread_properly, sew, work_as_shown }
 
 with test_tabs
 
@@ -54,6 +54,25 @@ test "Undo lasts until she adjusts, sews, pulls, guesses, changes job or reloads
   fresh = work_as_shown(tab)
   tab.reload()
   expect not tab.is_visible("Undo") and work_as_shown(tab) == fresh
+}
+
+test "a pull and the stitch's settings survive a reload and Undo, and a pull ends Undo" {
+  tab = open_tab("/")
+  tab.click("Cushion")
+  expect pull(tab) == "It grins open"
+  tab.click("Zigzag")
+  tab.type("Stitch length", "2")
+  before = work_as_shown(tab)
+  tab.reload()
+  expect tab.attribute("Zigzag", "aria-pressed") == "true" and tab.value("Stitch length") == "2"
+  expect column(tab, 5) == ["It grins open"]
+  tab.click("Start over")
+  expect column(tab, 5) == ["Not pulled"] and tab.value("Stitch length") == "4"
+  tab.click("Undo")
+  expect work_as_shown(tab) == before
+  tab.click("Start over")
+  expect tab.is_visible("Undo")
+  expect pull(tab) == "It grins open" and not tab.is_visible("Undo")
 }
 
 test "Undo outlasts whatever leaves the new work untouched" {

@@ -155,7 +155,7 @@ fn expect_true_mat(tab: BrowserTab, seam: Seam) {
 test "the seam that comes with each job is drawn as it was sewn" {
   set_time_limit(120s)
   tab = open_tab("/")
-  for job in [Job.nest, :curtain, :t_shirt, :jeans, :jam, :coat, :attic, :free_play] {
+  for job in [Job.nest, :curtain, :t_shirt, :jeans, :jam, :coat, :attic, :cushion, :free_play] {
     tab.click(stories.title(job))
     expect_true_mat(tab, Seam { machine: machine_for(job) })
   }

@@ -2,9 +2,21 @@
 import random
 import ./fabric { Fabric }
 import ./machine { Machine, Step }
+import ./setting { lengths }
 import ./threading { Foot }
 
-pub type Job = nest | spool | curtain | t_shirt | jeans | jam | coat | attic | mystery | free_play
+pub type Job =
+  | nest
+  | spool
+  | curtain
+  | t_shirt
+  | jeans
+  | jam
+  | coat
+  | attic
+  | cushion
+  | mystery
+  | free_play
 
 // The seed decides what's wrong with a mystery machine. The others are always the same.
 pub fn machine_for(job: Job, seed: u64 = 0) -> Machine {
@@ -17,6 +29,7 @@ pub fn machine_for(job: Job, seed: u64 = 0) -> Machine {
     :jam => well_set(:cotton).after([:slip(:take_up), :blunt_needle])
     :coat => well_set(:tweed).after([:thread_bobbin(:loose)])
     :attic => Machine.ready(:cotton, :universal, 9).after([:turn_needle]).rethreaded(:lowered)
+    :cushion => well_set(:cotton).after([:set_length(8)])
     :mystery => mystery_machine(seed)
     :free_play => well_set(:cotton)
   }
@@ -28,14 +41,25 @@ const mishaps: List<List<Step>> = [
   [:turn_needle, :lead(:eye)], [:move_foot(:raised)], [:turn_dial(0)], [:turn_dial(8)],
 ]
 
+// A mystery is saved as its seed, and seeds below a million were in use before a stitch had a
+// length to get wrong. So those keep the machines that they had, and only the rest have a wrong
+// length.
+const first_seed_with_wrong_length = 1_000_000
+pub const seed_count = 1_500_000
+
 fn mystery_machine(seed: u64) -> Machine {
   var chance = random.new(seed), shuffled = copy mishaps
   fabric = Fabric.all[chance.below(Fabric.all.size)]
   foot: Foot = if chance.below(5) == 0 { :lowered } else { :raised }
   chance.shuffle(edit shuffled)
-  well_set(fabric).rethreaded(foot).after(shuffled[0]).after(shuffled[1])
+  machine = well_set(fabric).rethreaded(foot).after(shuffled[0]).after(shuffled[1])
+  if seed < first_seed_with_wrong_length { return machine }
+
+  wrong = lengths.filter(length => length < fabric.min_length or length > fabric.max_length)
+  machine.after([:set_length(wrong[chance.below(wrong.size)])])
 }
 
+// Its stitch is left straight, as every job's is, even on jersey.
 fn well_set(fabric: Fabric) -> Machine {
   Machine.ready(fabric, fabric.best_needle(), fabric.best_dial())
 }

@@ -50,10 +50,14 @@ test "work that the rules couldn't have produced isn't read" {
 
 // Only the seed is saved, so a change to how mysteries are drawn would swap those that people have.
 test "a seed goes on giving the same mystery" {
-  machines = [u64(1), 20, 999_999].map(seed => Work(:mystery, seed).session.machine)
+  machines =
+    [u64(1), 20, 999_999, 1_000_000, 1_499_999].map(seed => Work(:mystery, seed).session.machine)
   expect machines.map(it => (it.fabric, faults_of(it))) == [
     (:tweed, [:needle_blunt, :tension_low]),
     (:tweed, [:missed_discs, :tension_high]),
     (:jersey, [:missed_discs, :off_take_up, :needle_blunt, :needs_zigzag]),
+    (:denim, [:missed_discs, :off_take_up, :foot_raised, :stitch_too_short]),
+    (:cotton, [:loose_bobbin, :needle_blunt, :stitch_too_short]),
   ]
+  expect machines.map(it => it.length) == [5, 5, 5, 2, 2]
 }

@@ -52,7 +52,7 @@ view PullTest(seam: Seam) {
       <span class="eyebrow">"When pulled"</span>
       <strong class="pull-result" class.held={pull.outcome == :holds}>{pull.outcome.label}</strong>
     } else {
-      <button class="small" on.click={bench.pull()}>
+      <button class="small" on.click={bench.pull_seam()}>
         <Icon name={icons.unfold_vertical}/>"Pull the seam"
       </button>
     }

@@ -93,6 +93,7 @@ test "someone who does just what the hints say finishes each job, and touches th
       "Clunk",
       "Coat",
       "Attic find",
+      "Cushion",
       "Mystery",
     )
   )

@@ -68,6 +68,43 @@ test "a flawless seam that would fail stays in doubt until it's pulled, where ot
   expect column(tab, 6)[2] == "Zigzag on woven cloth"
 }
 
+test "the cushion's seam is flawless at any length, and holds only at one that suits" {
+  set_time_limit(120s)
+  tab = open_tab("/")
+  tab.click("Cushion")
+  expect tab.is_visible(
+    "“I basted the zip, and went on to the sides. It looked perfect until I stuffed it.”"
+  )
+  expect (tab.value("Upper tension"), tab.value("Stitch length")) == ("4", "4")
+  expect column(tab, 4) == ["No flaws"] and column(tab, 6) == ["Not worked out yet"]
+  tab.type("Stitch length", "3")
+  expect pull(tab) == "It grins open"
+  tab.click("Tension dial")
+  expect tab.texts(css(".reply, .findings h3"))
+    == ["No, it wasn’t the tension dial.", "Stitch too long"]
+  for (length, outcome) in [("1.5", "The cloth tears"), ("3.5", "It grins open")] {
+    tab.type("Stitch length", length)
+    sew(tab)
+    expect pull(tab) == outcome and done_jobs(tab).is_empty()
+  }
+
+  tab.type("Stitch length", "3")
+  sew(tab)
+  expect tab.is_visible("Job done") and column(tab, 3)[3] == "Length 3.5 → 3"
+  tab.click("Next job")
+  expect tab.texts(css(open_job)) == ["Mystery"]
+}
+
+test "the next job after Attic find is Cushion" {
+  tab = open_tab("/")
+  click_each(tab, ["Attic find", "Turn needle round"])
+  rethread_properly(tab)
+  tab.type("Upper tension", "4")
+  sew(tab)
+  tab.click("Next job")
+  expect tab.texts(css(open_job)) == ["Cushion"]
+}
+
 test "a bare machine is set up from the spool" {
   tab = open_tab("/")
   click_each(tab, ["From the spool", "Foot up"])

@@ -10,6 +10,7 @@ pub table title(job: Job) -> Str {
   :jam       => "Clunk"
   :coat      => "Coat"
   :attic     => "Attic find"
+  :cushion   => "Cushion"
   :mystery   => "Mystery"
   :free_play => "Free play"
 }
@@ -23,6 +24,7 @@ pub table story(job: Job) -> Str {
   :jam       => "“It was sewing perfectly. Then I ran over a pin, there was a clunk, and now look.”"
   :coat      => "“Loops again, right after I stopped for more thread. But it’s never the bobbin, is it?”"
   :attic     => "“Grandma fought with it all one afternoon in 1987, and it’s been in the attic ever since.”"
+  :cushion   => "“I basted the zip, and went on to the sides. It looked perfect until I stuffed it.”"
   :mystery   => "This one was left on the doorstep, with a scrap under its foot and no note."
   :free_play => "This machine is yours, and it came in perfect order. See what it takes to spoil a seam."
 }
@@ -36,5 +38,6 @@ pub table moral(job: Job) -> Str {
   :jam                   => "After a jolt, check the whole path of the thread. If the needle hit something, replace it."
   :coat                  => "Sometimes it is the bobbin. A loop shows on the side opposite to the thread that’s slack."
   :attic                 => "One fault can hide another. The dial was turned right up while it did nothing, which is why threading comes first."
+  :cushion               => "A seam can look perfect and still not hold. After basting, shorten the stitch again, and pull a test seam."
   :mystery or :free_play => "Threading first, then the needle, and the dial last of all. That order works on any machine."
 }

@@ -10,5 +10,6 @@ test "each moral teaches the cure for its own job" {
   expect moral(:jam).contains("check the whole path of the thread")
   expect moral(:coat).contains("on the side opposite to the thread that’s slack")
   expect moral(:attic).contains("threading comes first")
+  expect moral(:cushion).contains("shorten the stitch again, and pull a test seam")
   expect moral(:mystery).contains("Threading first, then the needle, and the dial last of all")
 }
