@@ -46,4 +46,5 @@ html, body { background: light-dark(#f5efe3, #171513); }
 .cloth-tweed { --dye: #ab977b; --weave: url(#weave-tweed); }
 .cloth-denim { --dye: #3b4a82; --weave: url(#weave-denim); }
 .cloth-dye { fill: var(--dye); stroke: #0003; }
+.parting, .tear { fill: var(--mat); stroke: #fffc; stroke-width: 1; }
 .cloth-weave { fill: var(--weave); }

@@ -1,8 +1,10 @@
 // One face of a scrap, drawn around a seam that runs along y = 0.
 import ../rules/fabric { Fabric }
+import ../rules/pull { PullResult }
 import ../rules/setting { Pattern }
 import ../rules/stitch { Flaw, Stitch }
-import ./geometry { Point, polygon, scatter }
+import ./damage
+import ./geometry { Point, curve, polygon, scatter }
 import ./materials { Cloth, Strand, Thread }
 import ./scrap
 
@@ -22,18 +24,41 @@ fn hole_at(position: Int, pattern: Pattern) -> Point {
   Point(scrap.hole_x(position), across)
 }
 
-pub view Face(side: Side, fabric: Fabric, pattern: Pattern, stitches: [Stitch]) {
+pub view Face(
+  side: Side,
+  fabric: Fabric,
+  pattern: Pattern,
+  stitches: [Stitch],
+  pulled: PullResult?,
+) {
   <g class="face-{side.name}">
     <Cloth fabric={fabric} outline={pinked_outline(stitches)}/>
+    for i, outline in damage.partings(pulled, stitches, 15.0) key i {
+      <path class="parting" d={polygon(outline)}/>
+    }
+    if pulled == :tears { <path class="tear" d={polygon(damage.tear_on_face())}/> }
     for position, stitch in stitches key position {
       <g transform="translate({scrap.hole_x(position)} 0)">
         if stitch.shows(:pucker) { <Fold strength={stitch.pucker} seed={position}/> }
-        <ellipse class="hole" class.skipped={stitch.shows(:skipped)} cy={hole_at(position, pattern).y} rx="3" ry="3.5"/>
+        <ellipse
+          class="hole"
+          class.skipped={stitch.shows(:skipped)}
+          cy={hole_at(position, pattern).y}
+          rx="3"
+          ry="3.5"
+        />
       </g>
     }
     <g class="spans">
-      for i, span in spans(side, pattern, stitches) key i { <Thread strand={side.strand} path={span}/> }
+      for i, span in spans(side, pattern, stitches, pulled) key i {
+        <Thread strand={side.strand} path={span}/>
+      }
     </g>
+    if pulled == :pulls_out and side.strand == damage.slack_strand(stitches) {
+      outward = if pattern == :zigzag { 0.65 } else { -1.0 }
+      tail = damage.drawn_out(hole_at(stitches.size - 1, pattern).y, outward)
+      <g class="drawn-out"><Thread strand={side.strand} path={curve(tail)}/></g>
+    }
     for position, stitch in stitches key position {
       hole = hole_at(position, pattern)
       <g transform="translate({hole.svg()})">
@@ -78,7 +103,7 @@ fn pinked_outline(stitches: [Stitch]) -> Text {
 }
 
 // The face's own thread runs from each lock to the next, and so floats past a skipped stitch.
-fn spans(side: Side, pattern: Pattern, stitches: [Stitch]) -> List<Text> {
+fn spans(side: Side, pattern: Pattern, stitches: [Stitch], pulled: PullResult?) -> List<Text> {
   var paths = List<Text>(), from = Point(scrap.left - 14.0, 0.0)
   for position, stitch in stitches {
     if stitch.shows(:skipped) { continue }
@@ -99,7 +124,14 @@ fn spans(side: Side, pattern: Pattern, stitches: [Stitch]) -> List<Text> {
     }
 
     middle = from.toward(to, 0.5) + Point(0.0, bow)
-    paths.push("M {(from + dip).svg()} Q {middle.svg()} {(to - dip).svg()}")
+    if pulled == :snaps and position == damage.snapped_at {
+      before = [from] + damage.curl(from, 1.0, -1.0)
+      after = damage.curl(to, -1.0, 1.0).reversed() + [to]
+      paths.push("{curve(before)} {curve(after)}")
+    } else {
+      paths.push("M {(from + dip).svg()} Q {middle.svg()} {(to - dip).svg()}")
+    }
+
     from = to
   }
 

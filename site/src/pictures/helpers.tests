@@ -59,14 +59,17 @@ fn depths_near(x: F64, thread: [Point], cloth: [Point]) -> List<F64> {
 
 pub fn DrawnSection.expect_to_show(self, stitches: [Stitch]) {
   (cloth, upper, lower) = (points_on(@top_layer), points_on(@upper), points_on(@lower))
-  thickness = most(points_on(@bottom_layer).map(point => point.y)) - cloth[0].y
+
+  // A fold at the first stitch lifts the cloth's end, so flat cloth is found by its middle, at y = 0.
+  bottom = points_on(@bottom_layer)
+  thickness = bottom[bottom.size - 1].y - cloth[0].y
   for position, stitch in stitches {
     x = 51.0 + 46.0 * F64(position)
     (upper_reach, lower_reach) =
       (most(depths_near(x, upper, cloth)), least(depths_near(x, lower, cloth)))
 
     // The cloth rises by 7 units for each step of pucker.
-    expect (cloth[0].y - edge_at(cloth, x)).is_near(7.0 * F64(stitch.pucker), 0.5)
+    expect (-thickness / 2.0 - edge_at(cloth, x)).is_near(7.0 * F64(stitch.pucker), 0.5)
 
     depth = stitch.depth else {
       // In a skipped stitch, neither thread enters the cloth.

@@ -10,7 +10,8 @@
 
 text { fill: var(--mat-text); font-size: 12px; }
 .caption { font-weight: 700; letter-spacing: 0.12em; text-transform: uppercase; }
-.setting { text-anchor: end; }
+.setting, .pulled { text-anchor: end; }
+.pulled { fill: var(--chalk); font-weight: 700; }
 
 .column { cursor: pointer; text-anchor: middle; }
 .column rect { fill: transparent; }

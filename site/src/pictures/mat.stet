@@ -1,5 +1,6 @@
 // A seam's top, cross section and underside, laid out one above another on a cutting mat.
 import ../rules/machine { Machine }
+import ../rules/pull { PullResult }
 import ../rules/seam { Finding }
 import ../rules/setting { millimeters }
 import ../rules/sewing { Position, stitch_count }
@@ -12,7 +13,13 @@ import ./section { Section }
 
 const height = 488
 
-pub view Mat(machine: Machine, stitches: [Stitch], findings: [Finding], edit inspected: Position) {
+pub view Mat(
+  machine: Machine,
+  stitches: [Stitch],
+  pulled: PullResult?,
+  findings: [Finding],
+  edit inspected: Position,
+) {
   (fabric, pattern) = (machine.fabric, machine.pattern)
   setting = "{pattern.label}, {millimeters(machine.length)} mm"
 
@@ -25,15 +32,26 @@ pub view Mat(machine: Machine, stitches: [Stitch], findings: [Finding], edit ins
     <Legend/>
     <text class="caption" x={scrap.left} y="28">"Top"</text>
     <g transform="translate(0 82)">
-      <Face side={:top} fabric={fabric} pattern={pattern} stitches={stitches}/>
+      <Face side={:top} fabric={fabric} pattern={pattern} stitches={stitches} pulled={pulled}/>
     </g>
     <g transform="translate(0 127)"><Rule length={machine.length}/></g>
     <text class="setting" x={scrap.right} y="178">{setting}</text>
     <text class="caption" x={scrap.left} y="178">"Cross section"</text>
-    <g transform="translate(0 246)"><Section fabric={fabric} stitches={stitches}/></g>
+    <g transform="translate(0 246)">
+      <Section fabric={fabric} stitches={stitches} pulled={pulled}/>
+    </g>
     <text class="caption" x={scrap.left} y="344">"Underside"</text>
+    if pulled is some(outcome) {
+      <text class="pulled" x={scrap.right} y="344">{outcome.label}</text>
+    }
     <g transform="translate(0 394)">
-      <Face side={:underside} fabric={fabric} pattern={pattern} stitches={stitches}/>
+      <Face
+        side={:underside}
+        fabric={fabric}
+        pattern={pattern}
+        stitches={stitches}
+        pulled={pulled}
+      />
     </g>
     for position in 0..stitch_count {
       <Column

@@ -1,7 +1,7 @@
 // Reads the mat as a learner would, by where things are on the screen: under which caption, and
 // over which stitch's number.
 import test_tabs { BoundingBox, BrowserTab, css, open_tab }
-import ../helpers { open_phone, set_up, sew }
+import ../helpers { click_each, open_phone, pull, set_up, sew }
 import ../rules/helpers as machines { Setup }
 import ../rules/job { Job, machine_for }
 import ../rules/needle { Needle }
@@ -203,6 +203,104 @@ test "zigzag and the length are drawn as they were sewn, and the views line up o
       == ["{setup.pattern.label}, {F64(setup.length) / 2.0} mm"]
     tab.click("Start over")
   }
+}
+
+// Where a thread that should be in one piece is drawn in two.
+fn breaks_in(tab: BrowserTab, threads: Str) -> Int {
+  tab.count(css(".mat {threads} > .thread-core[d*=' M ']"))
+}
+
+// All that's drawn of a pull: where the layers part, where the cloth is torn, what's drawn out and
+// what has snapped.
+fn damage_shown(tab: BrowserTab) -> List<Text> {
+  mat = landmarks(tab)
+  var shown = tab.texts(css(".mat .pulled"))
+  for (name, selector) in [("parted", ".parting"), ("torn", ":not(.section) > .tear")] {
+    shown.append(mat.stretches_of(boxes(tab, selector)).map(stretch => "{name} {stretch}"))
+  }
+
+  if tab.count(css(".section .tear")) > 0 { shown.push("torn cross section") }
+  for strand in ["upper", "lower"] {
+    shown.append(
+      boxes(tab, ".drawn-out .thread-{strand}")
+        .map(box => "{strand} out of {mat.caption_over(box)}")
+    )
+    for part in ["face-top", "section", "face-underside"] {
+      if breaks_in(tab, ".{part} .thread-{strand}") > 0 { shown.push("{strand} snapped in {part}") }
+    }
+  }
+
+  shown
+}
+
+fn parted_in_each_view(stretches: [Text]) -> List<Text> {
+  captions.flat_map(caption => stretches.map(stretch => "parted {caption} {stretch}"))
+}
+
+const good_cotton = Setup { fabric: :cotton, needle: Needle { kind: :universal }, dial: 4 }
+
+const pulls: List<(Setup, List<Text>)> = [
+  (good_cotton, ["It holds"]),
+  (
+    Setup { ..good_cotton, foot: :raised },
+    ["The thread pulls out"]
+      + parted_in_each_view(["7 to 15"])
+      + ["upper out of top", "upper out of cross section"],
+  ),
+  (
+    Setup { ..good_cotton, bobbin: :loose, pattern: :zigzag },
+    ["The thread pulls out"]
+      + parted_in_each_view(["7 to 15"])
+      + ["lower out of cross section", "lower out of underside"],
+  ),
+  (
+    Setup { ..good_cotton, fabric: :jersey },
+    ["It gapes"] + parted_in_each_view(["2 to 4", "6 to 9", "12 to 14"]),
+  ),
+  (
+    Setup { ..good_cotton, fabric: :jersey, needle: Needle { kind: :ballpoint } },
+    [
+      "The thread snaps",
+      "upper snapped in face-top",
+      "upper snapped in section",
+      "lower snapped in section",
+      "lower snapped in face-underside",
+    ],
+  ),
+  (
+    Setup { ..good_cotton, fabric: :voile, length: 6 },
+    ["It grins open"] + parted_in_each_view(List.filled_by(13, i => "{i + 1} to {i + 2}")),
+  ),
+  (
+    Setup { ..good_cotton, length: 3 },
+    ["The cloth tears", "torn top 3 to 12", "torn underside 3 to 12", "torn cross section"],
+  ),
+]
+
+test "the mat shows what a pull did, only after it, and every stitch is still as it was sewn" {
+  set_time_limit(120s)
+  (tab, (setup, expected)) = (open_phone(), each(pulls))
+  set_up(tab, setup)
+  sew(tab)
+  expect damage_shown(tab) == []
+  tab.click("Pull the seam")
+  expect damage_shown(tab) == expected
+  expect_true_mat(tab, Seam { machine: setup.machine() })
+}
+
+test "a seam that snapped is still drawn straight and snapped once a zigzag has held" {
+  set_time_limit(120s)
+  tab = open_tab("/")
+  click_each(tab, ["T-shirt", "Ballpoint 80", "Needle’s eye"])
+  sew(tab)
+  expect pull(tab) == "The thread snaps"
+  snapped = damage_shown(tab)
+  tab.click("Zigzag")
+  sew(tab)
+  expect damage_shown(tab) == [] and pull(tab) == "It holds"
+  tab.click("Seam 2")
+  expect damage_shown(tab) == snapped and snapped.has("upper snapped in face-top")
+  expect slopes(tab, "top") == List<Text>.filled(14, "level")
 }
 
 test "a thread lies straight between good stitches, and bows out over a skipped one" {

@@ -1,5 +1,5 @@
-// A millimeter rule, whose edge lies along y = 0 with its zero at the first stitch. The mat enlarges
-// each seam until its stitches fill the scrap, and the rule is enlarged with it.
+// A millimeter rule, whose edge lies along y = 0 with its zero at the first stitch. The mat
+// enlarges each seam until its stitches fill the scrap, and the rule is enlarged with it.
 import ../rules/setting { Length }
 import ../rules/sewing { stitch_count }
 import ./scrap
@@ -11,7 +11,9 @@ pub view Rule(length: Length) {
     for halves in 0..=length * (stitch_count - 1) {
       x = scrap.hole_x(0) + scrap.pitch * F64(halves) / F64(length)
       <path class.whole={halves % 2 == 0} d="M {x.round_to(1)} 0 V {tick_height(halves)}"/>
-      if halves % 10 == 0 { <text class="figure" x={x.round_to(1)} y="24">"{halves / 2}"</text> }
+      if halves % 10 == 0 {
+        <text class="figure" x={x.round_to(1)} y="24">"{halves / 2}"</text>
+      }
     }
   </g>
 }

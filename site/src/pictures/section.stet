@@ -1,6 +1,8 @@
 // A scrap that has been cut along its seam, drawn around the join of its two layers at y = 0.
 import ../rules/fabric { Fabric }
+import ../rules/pull { PullResult }
 import ../rules/stitch { Stitch, underside }
+import ./damage
 import ./geometry { Point, curve, polygon, scatter }
 import ./materials { Cloth, Strand, Thread }
 import ./scrap
@@ -11,15 +13,28 @@ const hook = 5.0
 // A thread's middle lies this far off the face that it runs along.
 const thread_radius = 3.0
 
-pub view Section(fabric: Fabric, stitches: [Stitch]) {
+pub view Section(fabric: Fabric, stitches: [Stitch], pulled: PullResult? = none) {
   half = drawn_thickness(fabric) / 2.0
 
   <g class="section">
     <Cloth fabric={fabric} outline={layer(stitches, -half, -0.7)}/>
     <Cloth fabric={fabric} outline={layer(stitches, 0.7, half)}/>
+    for i, outline in damage.partings(pulled, stitches, 9.0) key i {
+      <path class="parting" d={polygon(buckled(stitches, outline))}/>
+    }
+    if pulled == :tears {
+      for i, outline in damage.tears_in_section(half) key i {
+        <path class="tear" d={polygon(buckled(stitches, outline))}/>
+      }
+    }
+    if pulled == :pulls_out {
+      slack = damage.slack_strand(stitches)
+      tail = damage.drawn_out(resting_y(slack, fabric), -0.6 * direction(slack))
+      <g class="drawn-out"><Thread strand={slack} path={curve(buckled(stitches, tail))}/></g>
+    }
     if not stitches.is_empty() {
-      <Thread strand={:upper} path={thread_path(:upper, fabric, stitches)}/>
-      <Thread strand={:lower} path={thread_path(:lower, fabric, stitches)}/>
+      <Thread strand={:upper} path={thread_path(:upper, fabric, stitches, pulled: pulled)}/>
+      <Thread strand={:lower} path={thread_path(:lower, fabric, stitches, pulled: pulled)}/>
     }
     // One leg of the upper thread is drawn again in front, which links the two like a chain.
     for position, stitch in stitches key position {
@@ -58,11 +73,24 @@ pub fn resting_y(strand: Strand, fabric: Fabric) -> F64 {
   -direction(strand) * (drawn_thickness(fabric) / 2.0 + thread_radius)
 }
 
-fn thread_path(strand: Strand, fabric: Fabric, stitches: [Stitch]) -> Text {
+fn thread_path(
+  strand: Strand,
+  fabric: Fabric,
+  stitches: [Stitch],
+  pulled: PullResult? = none,
+) -> Text {
   rest = resting_y(strand, fabric)
   var corners: List<Point> = [Point(0.0, rest), Point(scrap.left, rest)]
+  var snapped_off = ""
   for position, stitch in stitches {
     x = scrap.hole_x(position)
+    if pulled == :snaps and position == damage.snapped_at {
+      _ = corners.pop()
+      corners.append(damage.curl(Point(x - scrap.pitch + 3.0, rest), 1.0, -direction(strand)))
+      snapped_off = "{curve(buckled(stitches, corners))} "
+      corners = damage.curl(Point(x - 3.0, rest), -1.0, -direction(strand)).reversed()
+    }
+
     match stitch.depth {
       some(depth) => corners.append(bight_at(strand, fabric, position, depth))
       none => corners.push(Point(x, rest - 4.0 * direction(strand)))
@@ -70,7 +98,7 @@ fn thread_path(strand: Strand, fabric: Fabric, stitches: [Stitch]) -> Text {
   }
 
   end = Point(scrap.hole_x(stitches.size) - scrap.pitch / 2.0, rest)
-  curve(buckled(stitches, corners + [end, end]))
+  snapped_off + curve(buckled(stitches, corners + [end, end]))
 }
 
 fn bight_at(strand: Strand, fabric: Fabric, position: Int, depth: Int) -> List<Point> {

@@ -1,5 +1,6 @@
 import ../rules/helpers { Setup }
 import ../rules/machine { Machine }
+import ../rules/needle { NeedleKind }
 import ../rules/seam { Seam }
 import ./helpers as drawings { DrawnSection }
 
@@ -19,6 +20,13 @@ fn expect_true_section(machine: Machine) {
 test "the threads are drawn meeting at the lock, in each fabric at each tension" {
   fabric = each(Fabric.all)
   expect_true_section(Machine.ready(fabric, fabric.best_needle(), each(0..10)))
+}
+
+test "the cross section is true to voile that a long stitch puckers, whatever else does" {
+  expect_true_section(
+    Machine.ready(:voile, each(NeedleKind.fine, NeedleKind.jeans), each(0..10))
+      .after([:set_length(8)])
+  )
 }
 
 test "the cross section is true to any seam" (setup: Setup) { expect_true_section(setup.machine()) }

@@ -94,7 +94,12 @@ pub fn Session.pull(edit self, index: Int) -> Bool {
   claim @machine == old @machine and @as_found == old @as_found
   claim @trials.size == old @trials.size
   claim every at, trial in old @trials {
-    @trials[at] == if at == index { Trial { ..trial, seam: Seam { ..trial.seam, is_pulled: true } } } else { trial }
+    @trials[at]
+      == if at == index {
+        Trial { ..trial, seam: Seam { ..trial.seam, is_pulled: true } }
+      } else {
+        trial
+      }
   }
 
   not replace(edit @trials[index].seam.is_pulled, true)
@@ -123,10 +128,7 @@ fn Trial.history(self) -> SeamHistory {
 }
 
 pub fn Session.history(self) -> History {
-  History {
-    seams: @trials.map(trial => trial.history()),
-    untested_steps: @untested_steps,
-  }
+  History { seams: @trials.map(trial => trial.history()), untested_steps: @untested_steps }
 }
 
 spec fn History.is_of(self, session: Session, as_found: Machine) -> Bool {
@@ -145,9 +147,7 @@ pub fn History.replay(self, as_found: Machine) -> Session? {
   var machine = as_found, trials = List<Trial>()
   for done, sewn in @seams {
     invariant trials.size == done and machine == machine_before(as_found, trials, done)
-    invariant every index, trial in trials {
-      trial.history() == @seams[index]
-    }
+    invariant every index, trial in trials { trial.history() == @seams[index] }
 
     invariant every original: Session {
       if @is_of(original, as_found) { trials == original.trials[..done] }

@@ -16,6 +16,7 @@ pub view SeamPanel() {
       <Mat
         machine={bench.trial?.seam.machine else bench.machine}
         stitches={bench.stitches}
+        pulled={bench.trial?.seam.pull_shown()?.outcome}
         findings={bench.findings}
         inspected={edit @inspected}
       />
