@@ -82,47 +82,57 @@ files are in site/src/rules, unless a folder is named.
   the eye of a missing needle. Any other is refused, and a refused step changes nothing (machine.stet).
 - **The thread enters the tension discs just when it's led to them with the foot raised.** Nothing
   else puts it there, not even raising the foot afterward, and it stays until it's pulled out. The
-  foot, dial, needle, bobbin and fabric each change only by their own controls, and only a new needle
-  cures a blunt one (machine.stet).
-- **Otherwise the dial does nothing:** every stitch is the same at any setting. With both threads
-  gripped, each notch lifts each lock until it reaches the top. Tightening never moves one downward
+  foot, dial, needle, bobbin, fabric, stitch and length each change only by their own controls, and
+  only a new needle cures a blunt one (machine.stet).
+- **Otherwise the dial does nothing:** every stitch is the same at any setting, and so is a pull's
+  result. With both threads gripped, each notch lifts each lock until it reaches the top. Tightening
+  never moves one downward (sewing.stet, pull.stet).
+- **The stitch and its length alter no lock or skip,** and make no flaw but the four puckers on voile
   (sewing.stet).
+- **A pull's result and its causes are those of the table above,** for the machine as it sewed that
+  seam. Each cause really was wrong, and no seam holds whose stitch doesn't suit its cloth. A seam is
+  pulled only once, which alters no machine, stitch or guess (pull.stet, session.stet).
 - **Hints address a threading error before any change of tension.** While the upper thread is wrong,
   the hint is about that or a missing needle. A loose bobbin thread comes next, once the foot is down.
   Until both threads are right, a hint's words don't speak of the upper tension, and the dial waits
   until all else is right. A hint is always about a real fault or a wrong scrap, never says to thread
   closed discs, and suggests only a tension that suits the fabric (hint.stet, words/hints.stet).
+- **Hints take straight or zigzag, and then the length,** once all but the dial is right. The length
+  is the middle one that suits, and any needle that a hint asks for suits the fabric that the hints
+  lead to (hint.stet).
 - **A hint asks for the job's fabric** just when the job is unfinished, another scrap is chosen, and
   both threads and the foot are right. While that scrap is chosen, none swaps the needle for another
   or turns the dial (hint.stet).
-- **Taking the hints' steps always ends in a flawless seam.** In an unfinished job, that seam finishes
-  it, whichever scrap was chosen. Elsewhere it's on the chosen scrap (hint.stet).
+- **Taking the hints' steps always ends in a flawless seam that would hold.** In an unfinished job,
+  that seam finishes it, whichever scrap was chosen. Elsewhere it's on the chosen scrap (hint.stet).
 - **The debrief gives a cause for every flaw,** and lists no flaw that isn't there. The cause really
   was wrong with the machine that sewed the seam, can make that flaw, and would go on making it on
   that fabric whatever else was put right (seam.stet).
-- **It never blames the bobbin for loops underneath,** in the cause, its explanation or the verdict
-  on a guess. Of several reasons for them, it names the discs first, then the take-up lever, the foot
-  and the dial. Nor does it blame the dial while the thread is outside the discs (seam.stet,
+- **It never blames the bobbin for loops underneath,** in the cause, the loops' explanation or the
+  verdict on a guess, pulled or not. Of several reasons for them, it names the discs first, then the
+  take-up lever, the foot and the dial. Nor does it blame the dial while the thread is outside the
+  discs (seam.stet, words/causes.stet).
+- **The debrief names the fault that the hint is about,** if the machine sews as it stands. That
+  takes a pull only for a wrong stitch that leaves no flaw. No hint is about the bobbin while the
+  machine would loop underneath (hint.stet).
+- **A guess is right just when the debrief names that part,** for a flaw or for a pull that has been
+  made, and wrong just when the part has no fault. The exception is a guess at the dial with the
+  thread outside the discs, which always hears that the dial does nothing (seam.stet,
   words/causes.stet).
-- **The debrief names the fault that the hint is about,** if the machine sews as it stands. No hint
-  is about the bobbin while the machine would loop underneath (hint.stet).
-- **A guess is right just when the debrief names that part,** and wrong just when the part has no
-  fault. The exception is a guess at the dial with the thread outside the discs, which always hears
-  that the dial does nothing (seam.stet, words/causes.stet).
-- **A job's saved text reads back as exactly the work that was saved:** each machine, seam, guess and
-  step not yet sewn. Any text that's read at all gives machines that follow from the job's own by
-  steps that the rules allow (session.stet, work.stet).
-- **A seam is flawless just when the machine has no fault,** and counts for a job just when it's
-  flawless and on that job's fabric. Nothing that's done later in a job alters it, short of starting
-  over (seam.stet, session.stet).
-- **A part has no fault just when it's set as the manual says,** and "too low" or "too fine" points
-  the right way (fault.stet).
+- **A job's saved text reads back as exactly the work that was saved:** each machine, seam, pull,
+  guess and step not yet sewn. Any text that's read at all gives machines that follow from the job's
+  own by steps that the rules allow (session.stet, work.stet).
+- **A seam is flawless and would hold just when its machine had no fault,** and counts for a job just
+  when it's that and on the job's fabric, pulled or not. Nothing that's done later in a job alters its
+  machine or its stitches, short of starting over (seam.stet, session.stet).
+- **A part has no fault just when it's set as the manual says,** and "too low", "too fine" or "too
+  long" points the right way (fault.stet).
 
 ### Where the proofs stop
 
-- The manual is this page's own. Its charts of what suits each fabric (`Part.is_right_on`) and of
-  what can make each flaw (`can_make`) are written apart from the code, and the proofs show that the
-  two agree. Neither has been checked against a real machine.
+- The manual is this page's own. Its charts of what suits each fabric (`Part.is_right_on`), of
+  what can make each flaw (`can_make`) and of pulls (`first_row_that_fits`) are written apart from the
+  code, and the proofs show that the two agree. None has been checked against a real machine.
 - The two proofs about words look for listed terms, such as "dial" and "bobbin", outside a few
   phrases that are let off. They can't tell what a sentence means. So tests also hold each hint,
   explanation and reading word for word, and a new wording needs a person to read it.
@@ -134,22 +144,27 @@ files are in site/src/rules, unless a folder is named.
 ### What's only tested
 
 - Which guide comes where in the list, and that changing or turning the needle unthreads its eye.
-- How deep each lock is, at what depth it's a knot or a loop, and which stitches skip or pucker.
+- How deep each lock is, at what depth it's a knot or a loop, and which stitches skip, or pucker
+  from tension or a thick needle.
 - Which of a part's faults goes by which name, which cause is named for a skip that has two, and the
   order of the debrief's findings.
 - That each job has the faults in its story, and that a mystery machine always has one.
+- That the page keeps a pull's result back until the pull, and says "will it hold?" of the right seams.
+  That a pull's explanation leaves the bobbin out of it.
 - The rest of the words. A stitch's reading is tried at every depth, and each job is finished on the
   page by doing just what its hints say.
 - The drawings. Each loop, knot, fold, skip and lock is read back from the screen, by its caption,
-  stitch number and thread, on thirteen seams that have every flaw and fabric between them. The cross
-  section's depths and the thread's route are measured on generated machines, and the lenses and slow
-  motion on examples. No test looks at pixels: the two threads' colors are read from the style sheet,
-  and other colors and textures aren't checked.
+  stitch number and thread, on 25 seams that have every flaw, fabric and result of a pull between
+  them. So are the zigzag, each hole's place on the rule, and what a pull did. The cross section's
+  depths and the thread's route are measured on generated machines, and the lenses and slow motion on
+  examples. No test looks at pixels: the two threads' colors are read from the style sheet, and other
+  colors and textures aren't checked.
 - The notebook. On generated machines and steps, doing just what an entry says was changed gives the
   machine that sewed its seam.
-- When work is saved and loaded, two tabs, full storage, and Undo.
+- When work is saved and loaded, two tabs, full storage, and Undo. That work from before there was a
+  stitch to choose still loads, which is tried on text that the earlier page wrote.
 - That a mystery's seed, which is all that's saved of the machine as it came, goes on giving the same
-  machine in a later version of the page. Three seeds are written out.
+  machine in a later version of the page. Five seeds are written out.
 - The controls, double clicks, the keyboard's focus and dragging. Taps, scrolling and the row of tabs
   are tried on a phone that Chromium emulates.
 
@@ -167,7 +182,16 @@ files are in site/src/rules, unless a folder is named.
 - "Just tell me" counts as a guess, so it ends Undo. A step that the machine refuses doesn't.
 - Each browser tab reloads to its own job, and a new tab opens where the latest was. A reload starts
   at the top of the page, so that the job's tab is in view.
-- A scroll that starts on the tension's slider doesn't turn the dial.
+- A scroll that starts on either slider doesn't change its setting.
+- The mat enlarges each seam until its 14 stitches fill the scrap, so it's the millimeter rule that
+  grows and shrinks with the length. A pulled seam keeps each stitch as it was sewn, so that the
+  debrief can still point at it. The thread that's drawn pulling out is the slack one.
+- A pull isn't a guess, so its cause waits for one as a flaw's does. A flawless seam that would fail
+  stays "Not worked out yet" until it's pulled, even in Free play or a finished job.
+- A third of new mysteries have a wrong length, on top of their other faults. One on jersey comes
+  straight, as a saved one does, so it also needs zigzag.
+- The earlier page can't read a job that has a stitch setting or the sixth guess in it. If it's still
+  open in another tab and opens such a job, it starts that job afresh.
 
 ## The code
 
