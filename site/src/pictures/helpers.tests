@@ -60,7 +60,8 @@ fn depths_near(x: F64, thread: [Point], cloth: [Point]) -> List<F64> {
 pub fn DrawnSection.expect_to_show(self, stitches: [Stitch]) {
   (cloth, upper, lower) = (points_on(@top_layer), points_on(@upper), points_on(@lower))
 
-  // A fold at the first stitch lifts the cloth's end, so flat cloth is found by its middle, at y = 0.
+  // A fold at the first stitch lifts the cloth's end, so flat cloth is found by its middle, at y
+  // = 0.
   bottom = points_on(@bottom_layer)
   thickness = bottom[bottom.size - 1].y - cloth[0].y
   for position, stitch in stitches {

@@ -173,11 +173,27 @@ pub spec fn Seam.is_marked_by(self, cause: Fault) -> Bool {
 pub fn Seam.causes(self) -> List<Fault> {
   claim every cause: Fault { result.has(cause) == @is_marked_by(cause) }
 
-  findings = @findings()
-  weaknesses = @pull_shown()?.causes else []
-  Fault.all.filter(
-    cause => findings.any(finding => finding.cause == cause) or weaknesses.has(cause)
-  )
+  of_flaws = @causes_of_flaws()
+  of_pull = @pull_shown()?.causes else []
+  Fault.all.filter(cause => of_flaws.has(cause) or of_pull.has(cause))
+}
+
+// The notebook asks this of every seam, so it doesn't go by way of the findings, which take longer.
+fn Seam.causes_of_flaws(self) -> List<Fault?> {
+  claim every cause: Fault { result.has(cause) == @is_flawed_by(cause) }
+
+  var found = List<Fault?>()
+  for position in 0..stitch_count {
+    invariant every cause: Fault {
+      found.has(cause) == any earlier in 0..position {
+        any flaw: Flaw { @cause_of(flaw, earlier) == cause }
+      }
+    }
+
+    found.append(Flaw.all.map(flaw => @cause_of(flaw, position)))
+  }
+
+  found
 }
 
 fn Seam.finding(self, flaw: Flaw, cause: Fault) -> Finding {
