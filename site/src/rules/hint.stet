@@ -195,6 +195,12 @@ pub proof fn the_hints_end_in_a_flawless_seam(machine: Machine, wanted: Fabric) 
     }
     none => machine.can_sew() and Seam { machine }.standing() == :good and machine.fabric == wanted
   }
+
+  if hint_for(machine, wanted) is some(hint) and hint.topic is :fault(fault) {
+    prove work_left(machine.after([hint.step]), wanted) < work_left(machine, wanted) by {
+      cases fault
+    }
+  }
 }
 
 // A step leaves the notebook alone, so taking a hint doesn't change which fabric is wanted, and the
