@@ -16,7 +16,7 @@ this one has been tried only in Chromium.
    machine to be told what it shows.
 3. **Pull the seam,** once, to see if it holds. The mat shows what that did.
 4. **Say what's to blame.** The debrief then pins each loop, knot, pucker and skipped stitch to its
-   cause, and explains a pull that failed.
+   cause, and explains a pull that failed. Press "How do I mend this?" on a cause to be told.
 5. **Put it right.** Drag the thread through its guides, or press them in order. Pressing one that's
    threaded pulls the thread back out. Fit a needle, choose the stitch and its length, set the
    tension, and ask for a hint if you like. A tap on a needle or a fabric also shows its words.
@@ -30,6 +30,26 @@ hint comes after the upper threading, a missing needle, the foot and the bobbin,
 needle's other faults, straight or zigzag, the length and the dial, which come in that order. A
 missing needle's hint suits the fabric that the hints lead to. In Free play and finished jobs, hints
 suit the chosen scrap.
+
+### Asking how to mend a cause
+
+A cause in the debrief has the button "How do I mend this?" just while the machine still has that
+fault, and both the seam and the next scrap are of the fabric that the hints lead to. It brings the
+hint card on screen with the next step toward mending that cause, in the hints' words and with no
+nudge. So you can take the needle, the stitch and the dial in any order. Asking alters no machine,
+seam, guess or pull.
+
+The card goes by the machine as it stands, whichever seam is on the mat. It follows you through any
+rethreading, and closes once the cause is gone and the machine can sew. It also closes when you sew,
+change scrap or job, start over or reload. Another cause's button replaces it, and so does "Hint",
+which then begins with its nudge.
+
+The card keeps two of the hints' rules, so two causes may have to wait:
+
+- **Threading comes before any change of tension.** Asked about the dial, the card first puts right
+  the upper thread, the foot and the bobbin, in the hints' order.
+- **Loops underneath are never the bobbin's fault.** Asked about the bobbin while nothing grips the
+  upper thread, so that the machine would loop underneath, the card puts that right first.
 
 ### The stitch and the pull
 
