@@ -117,11 +117,11 @@ pub fn hint_for(machine: Machine, wanted: Fabric) -> Hint? {
   Hint { topic: :fault(fault), step: next_step(fault, machine, wanted) }
 }
 
-fn comes_before_the_scrap(fault: Fault) -> Bool {
+pub fn comes_before_the_scrap(fault: Fault) -> Bool {
   fault == :no_needle or fault.part is :upper_threading | :foot | :bobbin
 }
 
-fn next_step(fault: Fault, machine: Machine, wanted: Fabric) -> Step {
+pub fn next_step(fault: Fault, machine: Machine, wanted: Fabric) -> Step {
   match fault {
     :missed_discs => :pull_out_of(:discs)
     :off_take_up => :pull_out_of(:take_up)
