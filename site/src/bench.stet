@@ -1,9 +1,11 @@
 // The machine on the bench, and the seams that it has sewn.
 import ./progress
 import ./saving { Place }
+import ./rules/fault { Fault }
 import ./rules/hint { hint_for, wanted_fabric }
 import ./rules/job { Job, seed_count }
 import ./rules/machine { Step }
+import ./rules/repair { Repair }
 import ./rules/seam { Finding }
 import ./rules/session { Answer, Trial }
 import ./rules/sewing { stitch_count }
@@ -19,7 +21,7 @@ const greeting = Notice {
 }
 
 pub data Notice { text: Text, is_refusal: Bool = false }
-pub type Help = nothing | nudge | instruction
+pub type Help = nothing | nudge | instruction | mending(Repair)
 data Wiped { work: Work, shown: Int }
 
 var first_place = saving.load_place() else Place { job: :nest, seam: 0 }
@@ -129,6 +131,8 @@ fn keep_change() {
 
 pub fn ask_for(wanted: Help) { @help = wanted }
 
+pub fn ask_about(cause: Fault) { @help = :mending(Repair(cause, @machine)) }
+
 pub fn give_answer(answer: Answer) {
   @work.give_answer(@shown, answer)
   keep_change()
@@ -161,7 +165,9 @@ pub fn adjust(step: Step) {
 
   // A hint follows along through the rethreading that a repair needs, but doesn't give away the
   // next fault.
-  if @hint?.topic != topic_before and @hint?.topic is not some(:fault(:unthreaded | :foot_raised)) {
+  if @help is :mending(repair) {
+    @help = if repair.following(@machine) is some(rest) { :mending(rest) } else { :nothing }
+  } else if @hint?.topic != topic_before and @hint?.topic is not some(:fault(:unthreaded | :foot_raised)) {
     @help = :nothing
   }
 }

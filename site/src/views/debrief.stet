@@ -3,6 +3,7 @@ import icons { Icon }
 import ../bench
 import ../pictures/mat { pin_letter }
 import ../rules/fault { Fault, Part }
+import ../rules/repair { can_ask_about }
 import ../rules/seam { Finding, Seam }
 import ../rules/session { Trial }
 import ../words/causes
@@ -83,6 +84,7 @@ view Causes(trial: Trial) {
         if finding.cause != cause { continue }
         <FlawCause finding={finding} letter={pin_letter(i)}>
           if i == first { <PullEvidence seam={trial.seam} cause={cause}/> }
+          <MendButton seam={trial.seam} cause={cause}/>
         </FlawCause>
       }
       if first is none { <PullCause seam={trial.seam} cause={cause}/> }
@@ -111,6 +113,7 @@ view PullCause(seam: Seam, cause: Fault) {
     <div>
       <h3>{cause.label}</h3>
       <PullEvidence seam={seam} cause={cause}/>
+      <MendButton seam={seam} cause={cause}/>
     </div>
   </li>
 }
@@ -120,4 +123,19 @@ view PullEvidence(seam: Seam, cause: Fault) {
     <p class="evidence">"{pull.outcome.label} when it’s pulled"</p>
     <p>{causes.pull_explanation(cause)}</p>
   }
+}
+
+view MendButton(seam: Seam, cause: Fault) {
+  if can_ask_about(cause, seam, bench.machine, bench.hinted_fabric) {
+    <button class="small mend" on.click={ask_about(cause)}>
+      <Icon name={icons.lightbulb}/>"How do I mend this?"
+    </button>
+  }
+}
+
+// The focus goes with her, since the controls that she'll need come next after the card.
+fn ask_about(cause: Fault) {
+  bench.ask_about(cause)
+  Window.scroll_into_view("hint")
+  Window.focus("hint")
 }

@@ -108,9 +108,11 @@ test "the reply to a guess is still about that seam once a later one is sewn" {
   expect tab.texts(css(".reply.right")) == ["Yes, the upper threading left its mark on this seam."]
 }
 
-// The note that the machine has changed is left out, since it's about the present.
+// The note that the machine has changed is left out, and so are the buttons for mending, since
+// they're about the present.
 fn report(tab: BrowserTab) -> List<Text> {
   tab.texts(css(".debrief > :not(.outdated), .reply.right, .column .pin, .reading"))
+    .map(words => words.replace(" How do I mend this?", ""))
 }
 
 test "each seam's whole debrief reads the same when she comes back to it" {

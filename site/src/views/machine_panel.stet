@@ -14,7 +14,9 @@ pub view MachinePanel() {
       </p>
       <button
         id="hint-button"
-        on.click={bench.ask_for(if bench.help == :nothing { :nudge } else { :instruction })}
+        on.click={bench.ask_for(
+          if bench.help is :nudge | :instruction { :instruction } else { :nudge }
+        )}
       >
         <Icon name={icons.lightbulb}/>"Hint"
       </button>
