@@ -392,3 +392,21 @@ test "asking from the keyboard takes the focus to the card, and changes nothing 
   expect tab.is_focused(css(".hint"))
   expect before is not none and tab.stored(:local, "work/coat") == before
 }
+
+test "a double click on the button presses nothing that the scroll brings under the pointer" {
+  set_time_limit(120s)
+  tab = open_phone()
+  click_each(tab, ["Coat", "Just tell me"])
+  before = work_as_shown(tab)
+
+  // The button starts just where "Sew a test seam" will be once the card is on screen.
+  tab.click(mend)
+  landing = tab.bounding_box("Sew a test seam")
+  tab.click("Close the hint")
+  tab.scroll_by(css("html"), 0.0, tab.bounding_box(mend).y - landing.y)
+  tab.point_at(mend, landing.x + 10.0 - tab.bounding_box(mend).x, 15.0)
+  tab.double_click(mend)
+  expect hint_text(tab) == "Rethread the bobbin." and work_as_shown(tab) == before
+  tab.click("Rethread bobbin")
+  expect hint_text(tab) == ""
+}
