@@ -167,7 +167,8 @@ pub fn adjust(step: Step) {
   // next fault.
   if @help is :mending(repair) {
     @help = if repair.following(@machine) is some(rest) { :mending(rest) } else { :nothing }
-  } else if @hint?.topic != topic_before and @hint?.topic is not some(:fault(:unthreaded | :foot_raised)) {
+  } else if @hint?.topic != topic_before
+      and @hint?.topic is not some(:fault(:unthreaded | :foot_raised)) {
     @help = :nothing
   }
 }

@@ -168,7 +168,7 @@ pub proof fn no_hint_is_about_the_bobbin_while_it_loops_underneath(
 // Mending a fault can mean pulling the thread out and moving the foot, so it counts for more than
 // all of that. Another scrap can bring new faults, so it counts for more than all of those. So does
 // a first needle, which may not suit the scrap that's there for now.
-spec fn work_left(machine: Machine, wanted: Fabric) -> Int {
+pub spec fn work_left(machine: Machine, wanted: Fabric) -> Int {
   scraps = if machine.fabric == wanted { 0 } else { 1 }
   needles = if machine.needle is none { 1 } else { 0 }
   repairs =
