@@ -95,7 +95,8 @@ nothing was wrong. Once pulled, it's debriefed like any flawed seam.
 ## The rules, and what's proved
 
 These are proved for every state of the machine, or for a seam, every state in which it can sew. The
-files are in site/src/rules, unless a folder is named.
+files are in site/src/rules, unless a folder is named. "A hint" here is what "Hint" gives, and "the
+card" is what "How do I mend this?" opens.
 
 - **Guides are visited in their listed order.** The thread gets to a guide only when it has visited
   all the earlier ones, even if it had only jumped out. The next guide is never refused, unless it's
@@ -125,6 +126,13 @@ files are in site/src/rules, unless a folder is named.
   or turns the dial (hint.stet).
 - **Taking the hints' steps always ends in a flawless seam that would hold.** In an unfinished job,
   that seam finishes it, whichever scrap was chosen. Elsewhere it's on the chosen scrap (hint.stet).
+- **Doing what the card says always ends with that cause gone, and the machine able to sew.** Short of
+  a change of scrap, it doesn't close sooner, and it closes then unless it has the foot left to lower.
+  If it had the foot raised, it has it lowered again, and it adds no other fault (repair.stet).
+- **The card turns the dial only once both threads and the foot are right.** It never says to rethread
+  the bobbin while the machine would loop underneath, or to thread closed discs. Otherwise, asked
+  about the needle, the stitch or the dial, its first step cures that cause. Its needle, stitch, length
+  and tension are the ones that a hint gives for that fabric (repair.stet).
 - **The debrief gives a cause for every flaw,** and lists no flaw that isn't there. The cause really
   was wrong with the machine that sewed the seam, can make that flaw, and would go on making it on
   that fabric whatever else was put right (seam.stet).
@@ -158,8 +166,8 @@ files are in site/src/rules, unless a folder is named.
   explanation and reading word for word, and a new wording needs a person to read it.
 - No proof covers bench.stet, saving.stet or a view, so none says that a control takes the right step,
   that the page shows the right seam, hint or words, or that work is saved when it should be.
-- The proofs are about calls that return. Only choosing a hint is claimed never to panic. Elsewhere,
-  any index or sum that the compiler can't prove safe is checked at run time.
+- The proofs are about calls that return. Only choosing a hint, or the card's step, is claimed never
+  to panic. Elsewhere, any index or sum that the compiler can't prove safe is checked at run time.
 
 ### What's only tested
 
@@ -171,6 +179,8 @@ files are in site/src/rules, unless a folder is named.
 - That each job has the faults in its story, and that a mystery machine always has one.
 - That the page keeps a pull's result back until the pull, and says "will it hold?" of the right seams.
   That a pull's explanation leaves the bobbin out of it.
+- Which causes have "How do I mend this?", that asking alters nothing and brings the card on screen,
+  and what else closes or replaces the card. The order of its steps for a thread or the foot.
 - The rest of the words. A stitch's reading is tried at every depth, and each job is finished on the
   page by doing just what its hints say.
 - The drawings. Each loop, knot, fold, skip and lock is read back from the screen, by its caption,
@@ -210,6 +220,11 @@ files are in site/src/rules, unless a folder is named.
   stays "Not worked out yet" until it's pulled, even in Free play or a finished job.
 - A third of new mysteries have a wrong length, on top of their other faults. One on jersey comes
   straight, as a saved one does, so it also needs zigzag.
+- A cause is mended as soon as the machine no longer has that fault, so the card also closes if you
+  go from too low a tension straight to too high. It has you lower the foot at the end only if the
+  thread came out of the discs on the way, or you were partway through threading when you asked.
+- The card stays when you pull, guess, look at another seam, choose the same scrap again, or press
+  "Sew a test seam" on a machine that can't sew. Asking moves the keyboard's focus to it.
 - The earlier page can't read a job that has a stitch setting or the sixth guess in it. If it's still
   open in another tab and opens such a job, it starts that job afresh.
 
