@@ -94,78 +94,98 @@ nothing was wrong. Once pulled, it's debriefed like any flawed seam.
 
 ## The rules, and what's proved
 
-These are proved for every state of the machine, or for a seam, every state in which it can sew. The
-files are in site/src/rules, unless a folder is named. "A hint" here is what "Hint" gives, and "the
-card" is what "How do I mend this?" opens.
+These rules are proved for every state of the machine, and every seam that it can sew. They're about
+*steps*, such as lowering the foot or setting the dial. **That a press takes the right step and no
+other, and that the page shows the right answer, is only tested.** REVIEWS.md has a case where a
+double click takes a second, unwanted step.
 
-- **Guides are visited in their listed order.** The thread gets to a guide only when it has visited
-  all the earlier ones, even if it had only jumped out. The next guide is never refused, unless it's
-  the eye of a missing needle. Any other is refused, and a refused step changes nothing (machine.stet).
-- **The thread enters the tension discs just when it's led to them with the foot raised.** Nothing
-  else puts it there, not even raising the foot afterward, and it stays until it's pulled out. The
-  foot, dial, needle, bobbin, fabric, stitch and length each change only by their own controls, and
-  only a new needle cures a blunt one (machine.stet).
-- **Otherwise the dial does nothing:** every stitch is the same at any setting, and so is a pull's
-  result. With both threads gripped, each notch lifts each lock until it reaches the top. Tightening
-  never moves one downward (sewing.stet, pull.stet).
-- **The stitch and its length alter no lock or skip,** and make no flaw but the four puckers on voile
+"A hint" is what "Hint" gives, and "the card" is what "How do I mend this?" opens. The files are in
+site/src/rules, unless a folder is named.
+
+### The machine
+
+- **Guides are visited in their listed order.** A thread that has jumped out of one has to be led
+  back in order too. The next guide is always accepted, unless it's the eye of a missing needle. Any
+  other is refused, which changes nothing (machine.stet).
+- **The thread enters the tension discs just when it's led to them with the foot raised.** Raising the
+  foot afterward doesn't put it there. Once in, it stays until it's pulled out (machine.stet).
+- **With the thread outside the discs, the dial does nothing** to any stitch or pull. With both threads
+  gripped, each notch tighter lifts each lock, until it reaches the top. Tightening never lowers a
+  lock (sewing.stet, pull.stet).
+- **A step changes no setting but its own:** the foot, dial, needle, bobbin, fabric, stitch or length.
+  Turning a blunt needle round doesn't cure it (machine.stet).
+- **A part has no fault just when it's set as the manual says.** "Too low", "too fine" and "too long"
+  point the right way (fault.stet).
+
+### Seams and pulls
+
+- **A seam is flawless and would hold just when its machine had no fault.** It finishes a job just when
+  it's also on the job's fabric, pulled or not (seam.stet, session.stet).
+- **The stitch and its length alter no lock or skip.** Their only flaw is the four puckers on voile
   (sewing.stet).
-- **A pull's result and its causes are those of the table above,** for the machine as it sewed that
-  seam. Each cause really was wrong, and no seam holds whose stitch doesn't suit its cloth. A seam is
-  pulled only once, which alters no machine, stitch or guess (pull.stet, session.stet).
-- **Hints address a threading error before any change of tension.** While the upper thread is wrong,
-  the hint is about that or a missing needle. A loose bobbin thread comes next, once the foot is down.
-  Until both threads are right, a hint's words don't speak of the upper tension, and the dial waits
-  until all else is right. A hint is always about a real fault or a wrong scrap, never says to thread
-  closed discs, and suggests only a tension that suits the fabric (hint.stet, words/hints.stet).
-- **Hints take straight or zigzag, and then the length,** once all but the dial is right. The length
-  is the middle one that suits, and any needle that a hint asks for suits the fabric that the hints
-  lead to (hint.stet).
-- **A hint asks for the job's fabric** just when the job is unfinished, another scrap is chosen, and
-  both threads and the foot are right. While that scrap is chosen, none swaps the needle for another
-  or turns the dial (hint.stet).
+- **A pull's result and its causes are those of the table above,** for the machine that sewed the seam.
+  Each cause really was wrong, and no seam holds whose stitch doesn't suit its cloth (pull.stet).
+- **Adjusting, sewing, guessing and pulling never alter an earlier seam's stitches,** or its record of
+  the machine. A seam can be pulled only once (session.stet).
+
+### The debrief
+
+- **Every flaw gets a cause, and no finding is made up.** The cause really was wrong with the machine,
+  and can make that flaw. On that fabric, the flaw would stay whatever else was put right (seam.stet).
+- **The bobbin is never blamed for loops underneath,** in their cause, their explanation or the verdict
+  on a guess. If they have several causes, the debrief names the first of these: the discs, the take-up
+  lever, the foot and the dial (seam.stet, words/causes.stet).
+- **The dial is never blamed while the thread is outside the discs.** A guess at it then hears that the
+  dial does nothing (seam.stet, words/causes.stet).
+- **Any other guess is right just when the debrief names that part,** for a flaw or for a pull that has
+  been made. It's wrong just when the part has no fault (seam.stet).
+
+### Hints
+
+- **Hints address a threading error before any change of tension.** The upper thread, or a missing
+  needle, comes first. A loose bobbin thread is next, once the foot is down. Until both threads are
+  right, no hint speaks of the upper tension (hint.stet, words/hints.stet).
+- **An unfinished job's fabric comes next.** If another scrap is chosen, a hint asks for the job's as
+  soon as both threads and the foot are right. No hint swaps the needle while the other scrap is
+  chosen (hint.stet).
+- **Straight or zigzag, the length and the dial come last,** in that order (hint.stet).
+- **A hint is always about a real fault or a wrong scrap.** Any needle or tension that it asks for suits
+  the fabric that the hints lead to, and any length is the middle one that suits (hint.stet).
+- **No hint says to thread closed discs,** or is about the bobbin while the machine would loop
+  underneath (hint.stet).
+- **The debrief names the fault that a hint is about,** if you sew with the machine as it stands. A
+  wrong stitch that leaves no flaw needs a pull first (hint.stet).
 - **Taking the hints' steps always ends in a flawless seam that would hold.** In an unfinished job,
-  that seam finishes it, whichever scrap was chosen. Elsewhere it's on the chosen scrap (hint.stet).
-- **Doing what the card says always ends with that cause gone, and the machine able to sew.** Short of
-  a change of scrap, it doesn't close sooner, and it closes then unless it has the foot left to lower.
-  If it had the foot raised, it has it lowered again, and it adds no other fault (repair.stet).
-- **The card turns the dial only once both threads and the foot are right.** It never says to rethread
-  the bobbin while the machine would loop underneath, or to thread closed discs. Otherwise, asked
-  about the needle, the stitch or the dial, its first step cures that cause. Its needle, stitch, length
-  and tension are the ones that a hint gives for that fabric (repair.stet).
-- **The debrief gives a cause for every flaw,** and lists no flaw that isn't there. The cause really
-  was wrong with the machine that sewed the seam, can make that flaw, and would go on making it on
-  that fabric whatever else was put right (seam.stet).
-- **It never blames the bobbin for loops underneath,** in the cause, the loops' explanation or the
-  verdict on a guess, pulled or not. Of several reasons for them, it names the discs first, then the
-  take-up lever, the foot and the dial. Nor does it blame the dial while the thread is outside the
-  discs (seam.stet, words/causes.stet).
-- **The debrief names the fault that the hint is about,** if the machine sews as it stands. That
-  takes a pull only for a wrong stitch that leaves no flaw. No hint is about the bobbin while the
-  machine would loop underneath (hint.stet).
-- **A guess is right just when the debrief names that part,** for a flaw or for a pull that has been
-  made, and wrong just when the part has no fault. The exception is a guess at the dial with the
-  thread outside the discs, which always hears that the dial does nothing (seam.stet,
-  words/causes.stet).
+  that seam finishes it. Elsewhere it's on the chosen scrap (hint.stet).
+
+### The card
+
+- **Taking the card's steps always ends with that cause gone, and the machine able to sew.** They add
+  no other fault, and if they raise the foot, they lower it again. On the same scrap, they stop only
+  when all that is done (repair.stet).
+- **The card turns the dial only once both threads and the foot are right.** It never says to thread
+  closed discs, or to rethread the bobbin while the machine would loop underneath (repair.stet).
+- **Asked about the needle or the stitch, its first step cures that cause.** So does its first step for
+  the dial, if both threads and the foot are right (repair.stet).
+- **Its needle, stitch, length and tension are the ones that a hint gives** for that fabric
+  (repair.stet).
+
+### Saved work
+
 - **A job's saved text reads back as exactly the work that was saved:** each machine, seam, pull,
-  guess and step not yet sewn. Any text that's read at all gives machines that follow from the job's
-  own by steps that the rules allow (session.stet, work.stet).
-- **A seam is flawless and would hold just when its machine had no fault,** and counts for a job just
-  when it's that and on the job's fabric, pulled or not. Nothing that's done later in a job alters its
-  machine or its stitches, short of starting over (seam.stet, session.stet).
-- **A part has no fault just when it's set as the manual says,** and "too low", "too fine" or "too
-  long" points the right way (fault.stet).
+  guess and step not yet sewn. Text is accepted only if its machines follow from the job's own, by
+  steps that the rules allow (session.stet, work.stet).
 
 ### Where the proofs stop
 
-- The manual is this page's own. Its charts of what suits each fabric (`Part.is_right_on`), of
-  what can make each flaw (`can_make`) and of pulls (`first_row_that_fits`) are written apart from the
-  code, and the proofs show that the two agree. None has been checked against a real machine.
-- The two proofs about words look for listed terms, such as "dial" and "bobbin", outside a few
-  phrases that are let off. They can't tell what a sentence means. So tests also hold each hint,
-  explanation and reading word for word, and a new wording needs a person to read it.
-- No proof covers bench.stet, saving.stet or a view, so none says that a control takes the right step,
-  that the page shows the right seam, hint or words, or that work is saved when it should be.
+- The manual is this page's own, and hasn't been checked against a real machine. Its charts of what
+  suits each fabric (`Part.is_right_on`), of what can make each flaw (`can_make`) and of pulls
+  (`first_row_that_fits`) are written apart from the code, and the proofs show that the two agree.
+- The two proofs about words only look for listed terms, such as "dial" and "bobbin", outside a few
+  allowed phrases. No proof says that an instruction's words describe its step. So tests hold each
+  hint, explanation and reading word for word, and a new wording needs a person to read it.
+- No proof covers bench.stet, saving.stet, progress.stet or a view. So none says that a finished job
+  gets its tick, or that work is saved when it should be.
 - The proofs are about calls that return. Only choosing a hint, or the card's step, is claimed never
   to panic. Elsewhere, any index or sum that the compiler can't prove safe is checked at run time.
 
@@ -175,12 +195,12 @@ card" is what "How do I mend this?" opens.
 - How deep each lock is, at what depth it's a knot or a loop, and which stitches skip, or pucker
   from tension or a thick needle.
 - Which of a part's faults goes by which name, which cause is named for a skip that has two, and the
-  order of the debrief's findings.
+  order of the debrief's findings. The counts of flaws in its heading and in the notebook.
 - That each job has the faults in its story, and that a mystery machine always has one.
 - That the page keeps a pull's result back until the pull, and says "will it hold?" of the right seams.
   That a pull's explanation leaves the bobbin out of it.
 - Which causes have "How do I mend this?", that asking alters nothing and brings the card on screen,
-  and what else closes or replaces the card. The order of its steps for a thread or the foot.
+  and when the page closes or replaces it. The order of its steps for a thread or the foot.
 - The rest of the words. A stitch's reading is tried at every depth, and each job is finished on the
   page by doing just what its hints say.
 - The drawings. Each loop, knot, fold, skip and lock is read back from the screen, by its caption,
