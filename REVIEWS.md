@@ -57,3 +57,69 @@ README.md names each of these. I tried them, and each loses work.
 - A notebook of 1,000 seams, where a press takes under 0.1 s.
 
 I didn't try a real phone, another browser, or a tab of the earlier page.
+
+## 2027-01-08, a second review, at 22ef212
+
+I looked where the review above didn't, and found two more bugs, of which the second is small. I ran
+the release build in Chromium, with a mouse, the keyboard and emulated touch. The bug above is still
+there: its first case still turns the tension to 8.
+
+### Bug: a pinch or a two-finger scroll that starts on a slider changes its setting
+
+On a phone (390 by 800, with touch), in a fresh browser, open Coat and tap "Rethread bobbin". Put one
+finger on the tension's slider, near its "Tight" end, and another 40 px below it and 50 px to the left.
+Move both 150 px straight down, lift them, and sew.
+
+- Right: the page scrolls, the tension stays at 5, and the seam finishes the job. README.md says "A
+  scroll that starts on either slider doesn't change its setting." The same gesture on "Rethread
+  bobbin" does scroll, and changes nothing.
+- Seen: the page doesn't move, and **the tension goes from 5 to 9.** The seam has "14 knots on top,
+  7 puckers". The change is saved, and the notebook lists "Dial 5 → 9" as hers.
+
+A pinch to zoom in does the same, with the second finger 70 px below the first, and the two spread
+straight up and down. On the length's slider, either gesture takes the length from 2.5 to 4, so the
+seam has no flaws but doesn't finish the job. All of this is the same at 360 by 740 and 820 by 1180.
+
+### Bug: with the browser's font set large, guide 6 is cut off the row of guides
+
+Set the browser's default font size to 24 px, which is Chromium's "Very large". In a window 1280 wide,
+open T-shirt and fit the Ballpoint 80. The page says "Next, thread the needle’s eye."
+
+- Right: all six guides are in the row, as they are with that font at 1024 or 1680 wide.
+- Seen: **the row ends partway through guide 5,** and doesn't scroll. "Needle’s eye" is wholly out of
+  sight, and at 1366 wide only a tenth of it shows. She can still thread it on the picture.
+
+### For the owner to decide
+
+README.md names both of these, and I tried them. The three questions above are still open.
+
+- **Should a tab of the earlier page be able to wipe a job just by opening it?** Leave a tab of the
+  page from b436659 open. In a tab of today's page, finish T-shirt at seam 3, with a zigzag. Press
+  "T-shirt" in the old tab, and reload the new one: only seam 1 is left. If the job has a pull but no
+  stitch setting, it survives the look, but any change in the old tab makes the seam "Not pulled".
+- **Should the card close when she overshoots?** In Jeans, press "Just tell me", and ask about the
+  tension. At "Set the upper tension to 6.", click the slider at 8. The card closes as it does for 6,
+  and the next seam has 10 knots on top.
+
+### Tried, and found right
+
+- Double presses with no card open, on "Next job", "Seam 1" and the rest, "Start over", "Another
+  machine", three of the guesses, the pull, "Hint", "Slow motion" and "Sew a test seam", at six sizes
+  of screen. None saved anything that one press didn't.
+- One-finger scrolls from each slider: slanted up to 44 degrees, curved, after a long rest, and during
+  a fling.
+- The order of Tab, and holding Enter or Space on ten buttons that go away, open something or sew.
+- Slow motion, on all 14 stitches of eight jobs, right through the handwheel. It always ended with the
+  words of that stitch's reading.
+- Picking a stitch on the magnified mat, dark mode, the notebook from 600 to 1920 wide, and leaving
+  the page in the middle of a seam and coming back.
+
+### Also noticed
+
+- The test at site/src/views/controls.tests:26 failed once, in a full `stet release`: the mouse's
+  tooltip wasn't there after its wait of 1 s. It then passed three times alone. I didn't find the
+  cause, and it could turn the gate red.
+- Small phones miss some taps on the picture's numbers. At 360 wide, a tap on 6 a quarter of a second
+  after 5 does nothing. At 320, so does a tap on 3 when it's next. Neither changes anything else.
+
+I didn't try a real phone, a stylus, a screen reader or another browser.
