@@ -26,6 +26,9 @@ fn overlap(one: BoundingBox, other: BoundingBox) -> Bool {
 test "a finger gets the same words as a mouse from each needle and fabric, clear of every control" {
   set_time_limit(120s)
   (phone, desktop) = (open_phone(), open_tab("/", browser: "desktop"))
+
+  // A scroll hides a tooltip, so the mouse mustn't need one to reach the scraps.
+  desktop.resize(1280, 1000)
   for label in NeedleKind.all.map(kind => "{kind.label}")
       + Fabric.all.map(cloth => "{cloth.label}") {
     desktop.hover(label)
