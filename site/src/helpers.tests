@@ -1,4 +1,5 @@
 import test_tabs { BrowserTab, css, open_blank_tab, wait }
+import ./pictures/geometry { Point }
 import ./rules/fabric { Fabric }
 import ./rules/helpers as machines { Setup }
 
@@ -6,10 +7,10 @@ pub const guides: List<Text> = [
   "Top guide", "Tension discs", "Check spring", "Take-up lever", "Needle guide", "Needle’s eye",
 ]
 
-pub fn open_phone() -> BrowserTab {
+pub fn open_phone(width: Int = 390, height: Int = 800) -> BrowserTab {
   tab = open_blank_tab()
   tab.add_touch_screen()
-  tab.resize(390, 800)
+  tab.resize(width, height)
   tab.visit("/")
   tab
 }
@@ -21,6 +22,54 @@ pub fn is_on_phone_screen(tab: BrowserTab, target: Str) -> Bool {
 
 pub fn click_each(tab: BrowserTab, labels: [Text]) {
   for label in labels { tab.click(label) }
+}
+
+// A spot is a place in the window, where a press gets whatever is there at the time.
+pub fn middle_of(tab: BrowserTab, target: Str) -> Point {
+  box = tab.bounding_box(target)
+  Point(box.x + box.width / 2.0, box.y + box.height / 2.0)
+}
+
+// Where a slider's thumb would be, from 0 at its left end to 1 at its right.
+pub fn along(tab: BrowserTab, slider: Str, share: F64) -> Point {
+  (box, thumb) = (tab.bounding_box(slider), 16.0)
+  Point(box.x + thumb / 2.0 + share * (box.width - thumb), box.y + box.height / 2.0)
+}
+
+const page = css("html")
+
+fn on_page(tab: BrowserTab, spot: Point) -> Point { spot - Point(0.0, tab.bounding_box(page).y) }
+
+pub fn touch_at(tab: BrowserTab, spot: Point, finger: Int = 1) {
+  place = on_page(tab, spot)
+  tab.finger_down(page, place.x, place.y, finger: finger)
+}
+
+pub fn tap_at(tab: BrowserTab, spot: Point) {
+  touch_at(tab, spot)
+  tab.finger_up()
+}
+
+pub fn point_at(tab: BrowserTab, spot: Point) {
+  place = on_page(tab, spot)
+  tab.point_at(page, place.x, place.y)
+}
+
+pub fn click_at(tab: BrowserTab, spot: Point) {
+  point_at(tab, spot)
+  tab.pointer_down()
+  tab.pointer_up()
+}
+
+pub fn hint_text(tab: BrowserTab) -> Text { tab.texts(css(".hint p")).join("") }
+
+pub const mend = "How do I mend this?"
+
+// Presses the button under the cause's first listing, and returns what the card says.
+pub fn ask_about(tab: BrowserTab, cause: Str) -> Text {
+  row = tab.texts(css(".findings h3")).find(cause) else panic("the debrief doesn't name that")
+  tab.click(css(".findings li:nth-child({row + 1}) button", text: mend))
+  hint_text(tab)
 }
 
 pub fn sew(tab: BrowserTab) {

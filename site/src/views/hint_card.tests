@@ -1,11 +1,9 @@
 import test_tabs { BrowserTab, css, open_tab }
 import ../helpers {
-  click_each, guides, is_on_phone_screen, open_phone, pull, rethread_properly, sew, work_as_shown,
+  ask_about, click_each, guides, hint_text, is_on_phone_screen, mend, open_phone, pull, rethread_properly, sew, work_as_shown,
 }
 
 with test_tabs
-
-fn hint_text(tab: BrowserTab) -> Text { tab.texts(css(".hint p")).join("") }
 
 test "the hints mend the threading before they mention the tension" {
   tab = open_tab("/")
@@ -217,17 +215,8 @@ test "with the stitch and the dial wrong too, the hints rethread, then set the s
 
 // Asking how to mend a cause
 
-const mend = "How do I mend this?"
-
 fn causes_with_a_button(tab: BrowserTab) -> List<Text> {
   tab.texts(css(".findings li:has(button) h3"))
-}
-
-// Presses the button under the cause's first listing, and returns what the card says.
-fn ask_about(tab: BrowserTab, cause: Str) -> Text {
-  row = tab.texts(css(".findings h3")).find(cause) else panic("the debrief doesn't name that")
-  tab.click(css(".findings li:nth-child({row + 1}) button", text: mend))
-  hint_text(tab)
 }
 
 // Does as the card says until it closes, and returns all that it said.
