@@ -7,9 +7,12 @@ pub const guides: List<Text> = [
   "Top guide", "Tension discs", "Check spring", "Take-up lever", "Needle guide", "Needle’s eye",
 ]
 
-pub fn open_phone(width: Int = 390, height: Int = 800) -> BrowserTab {
-  tab = open_blank_tab()
-  tab.add_touch_screen()
+pub fn open_phone() -> BrowserTab { open_sized(390) }
+
+// A window that's narrow enough for the single column has a touch screen.
+pub fn open_sized(width: Int, height: Int = 800, browser: Str = "tab") -> BrowserTab {
+  tab = open_blank_tab(browser: browser)
+  if width < 900 { tab.add_touch_screen() }
   tab.resize(width, height)
   tab.visit("/")
   tab
@@ -30,13 +33,20 @@ pub fn middle_of(tab: BrowserTab, target: Str) -> Point {
   Point(box.x + box.width / 2.0, box.y + box.height / 2.0)
 }
 
-// Where a slider's thumb would be, from 0 at its left end to 1 at its right.
-pub fn along(tab: BrowserTab, slider: Str, share: F64) -> Point {
+// Where a slider's thumb would be at this setting.
+pub fn thumb_at(tab: BrowserTab, slider: Str, setting: Str) -> Point {
+  (low, high) = if slider == "Upper tension" { (0.0, 9.0) } else { (1.0, 4.0) }
+  share = ((setting.to_float() else panic("that's no setting")) - low) / (high - low)
   (box, thumb) = (tab.bounding_box(slider), 16.0)
   Point(box.x + thumb / 2.0 + share * (box.width - thumb), box.y + box.height / 2.0)
 }
 
 const page = css("html")
+
+pub fn bring_to_middle(tab: BrowserTab, target: Str) {
+  tab.scroll_by(page, 0.0, middle_of(tab, target).y - 400.0)
+  wait(1s)
+}
 
 fn on_page(tab: BrowserTab, spot: Point) -> Point { spot - Point(0.0, tab.bounding_box(page).y) }
 

@@ -1,6 +1,7 @@
 import test_tabs { BrowserTab, css, open_tab, wait }
 import ../helpers {
-  along, ask_about, click_each, column, guides, hint_text, middle_of, open_phone, sew, tap_at,
+  ask_about, bring_to_middle, thumb_at, click_each, column, guides, hint_text, middle_of,
+  open_phone, sew, tap_at,
 }
 import ../pictures/geometry { Point }
 
@@ -9,12 +10,6 @@ with test_tabs
 fn open_card(tab: BrowserTab, job: Str, cause: Str) {
   click_each(tab, [job, "Just tell me"])
   _ = ask_about(tab, cause)
-  wait(1s)
-}
-
-// Scrolls so that the card and all the controls are on screen, below the foot of the picture.
-fn show_controls(tab: BrowserTab) {
-  tab.scroll_by(css("html"), 0.0, tab.bounding_box(css(".run-bar")).y - 60.0)
   wait(1s)
 }
 
@@ -41,7 +36,7 @@ test "in Bird’s nest, a double tap on Foot down leaves the tension alone" {
   open_card(tab, "Bird’s nest", "Thread not in the tension discs")
   click_each(tab, ["Tension discs", "Foot up"] + guides[1..])
   expect hint_text(tab) == "Lower the presser foot."
-  show_controls(tab)
+  bring_to_middle(tab, "Foot down")
   double_tap_at(tab, middle_of(tab, "Foot down"), 120ms)
   expect tab.attribute("Foot down", "aria-pressed") == "true" and tab.value("Upper tension") == "4"
   sew(tab)
@@ -52,8 +47,8 @@ test "in Curtain, a double tap on the slider leaves the needle threaded" {
   set_time_limit(120s)
   tab = open_phone()
   open_card(tab, "Curtain", "Upper tension too high")
-  show_controls(tab)
-  spot = along(tab, "Upper tension", 2.0 / 9.0) + Point(0.0, each(0.0, -7.0, 7.0))
+  bring_to_middle(tab, "Foot down")
+  spot = thumb_at(tab, "Upper tension", "2") + Point(0.0, each(0.0, -7.0, 7.0))
   double_tap_at(tab, spot, each(80ms, 300ms))
   expect tab.value("Upper tension") == "2" and tab.attribute("Fine 70", "aria-pressed") == "true"
   sew(tab)
@@ -63,13 +58,13 @@ test "in Curtain, a double tap on the slider leaves the needle threaded" {
 test "quick taps on different spots all count, though one of them closes the card" {
   tab = open_phone()
   open_card(tab, "Jeans", "Needle too fine")
-  show_controls(tab)
+  bring_to_middle(tab, "Foot down")
   for label in ["Jeans 100", "Needle’s eye"] {
     tap_at(tab, middle_of(tab, label))
     wait(250ms)
   }
 
-  tap_at(tab, along(tab, "Upper tension", 6.0 / 9.0))
+  tap_at(tab, thumb_at(tab, "Upper tension", "6"))
   sew(tab)
   expect tab.value("Upper tension") == "6" and tab.is_visible("Job done")
 }

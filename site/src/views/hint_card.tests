@@ -1,7 +1,10 @@
-import test_tabs { BrowserTab, css, open_tab }
+import test_tabs { BrowserTab, css, open_tab, wait }
 import ../helpers {
-  ask_about, click_each, guides, hint_text, is_on_phone_screen, mend, open_phone, pull, rethread_properly, sew, work_as_shown,
+  bring_to_middle, middle_of, open_sized, point_at, tap_at, thumb_at, ask_about, click_at,
+  click_each, guides, hint_text, is_on_phone_screen, mend, open_phone, pull, rethread_properly, sew,
+  work_as_shown,
 }
+import ../pictures/geometry { Point }
 
 with test_tabs
 
@@ -37,20 +40,28 @@ test "a hint says so when nothing is wrong" {
   expect hint_text(tab) == "Nothing is wrong for cotton. Sew a test seam, and see."
 }
 
-// Does what an instruction says, going by its words and the labels on the page alone.
-fn obey(tab: BrowserTab, words: Str) {
+// The control that an instruction means, going by its words and the labels on the page alone, and
+// the setting if that's a slider.
+fn control_for(words: Str) -> (Text, Text?) {
   if words.cut_text("number ") is (_, some(rest)) {
-    tab.click(css(".guides b", text: rest.first_bytes(1)))
+    (css(".guides b", text: rest.first_bytes(1)), none)
   } else if words.strip_prefix("Set the upper tension to ") is some(setting) {
-    tab.type("Upper tension", setting.replace(".", ""))
+    ("Upper tension", setting.replace(".", ""))
   } else if words.strip_prefix("Set the stitch length to ") is some(length) {
-    tab.type("Stitch length", length[..length.size - 1])
+    ("Stitch length", length[..length.size - 1])
   } else if words.strip_prefix("Fit a new ") is some(kind) {
-    tab.click(kind.replace(" needle.", ""))
+    (kind.replace(" needle.", ""), none)
   } else if words.strip_prefix("Choose a ") is some(scrap) {
-    tab.click(scrap[..1].upper_ascii() + scrap[1..].replace(" scrap.", ""))
+    (scrap[..1].upper_ascii() + scrap[1..].replace(" scrap.", ""), none)
   } else {
-    tab.click(button_for(words))
+    (button_for(words), none)
+  }
+}
+
+fn obey(tab: BrowserTab, words: Str) {
+  match control_for(words) {
+    (slider, some(setting)) => tab.type(slider, setting)
+    (button, none) => tab.click(button)
   }
 }
 
@@ -398,4 +409,64 @@ test "a double click on the button presses nothing that the scroll brings under 
   expect hint_text(tab) == "Rethread the bobbin." and work_as_shown(tab) == before
   tab.click("Rethread bobbin")
   expect hint_text(tab) == ""
+}
+
+// Presses a control once in one tab and twice in the other, with a finger if the window is narrow.
+// A finger's second press is never quite where its first was. A toggle always gets the mouse, since
+// it goes by the browser's count of presses, which a test's taps don't add to.
+fn expect_twice_does_as_once(once: BrowserTab, twice: BrowserTab, control: Str, setting: Text?) {
+  is_toggle = control.contains(".guides") or control == "Turn needle round"
+  for tab in [once, twice] {
+    bring_to_middle(tab, control)
+    spot = if setting is some(it) { thumb_at(tab, control, it) } else { middle_of(tab, control) }
+    if tab.bounding_box(css("html")).width < 900.0 and not is_toggle {
+      tap_at(tab, spot)
+      if tab == twice {
+        wait(100ms)
+        tap_at(tab, spot + Point(0.0, 5.0))
+      }
+    } else if tab == twice {
+      point_at(tab, spot)
+      tab.double_click(css("html"))
+    } else {
+      click_at(tab, spot)
+    }
+  }
+
+  wait(1s)
+  expect (work_as_shown(twice), hint_text(twice)) == (work_as_shown(once), hint_text(once))
+}
+
+test "all through a job, a double press on what the card asks for does just what one press does" {
+  set_time_limit(300s)
+  width = each(320, 390, 1024)
+  (once, twice) = (open_sized(width, browser: "once"), open_sized(width, browser: "twice"))
+  for tab in [once, twice] {
+    tab.set_frame_rate(4)
+    click_each(tab, ["Attic find", "Zigzag", "Jeans 100", "Denim"])
+    tab.type("Stitch length", "4")
+  }
+
+  for button in ["Just tell me", "Tell me what to do", "Close the hint"] {
+    if hint_text(once) == "" {
+      for tab in [once, twice] { tab.click("Hint") }
+    }
+
+    expect_twice_does_as_once(once, twice, button, none)
+  }
+
+  loop {
+    if hint_text(once) == "" {
+      for tab in [once, twice] { click_each(tab, ["Hint", "Hint"]) }
+    }
+
+    words = hint_text(once)
+    if words.starts_with("Nothing is wrong") { break }
+    (control, setting) = control_for(words)
+    expect_twice_does_as_once(once, twice, control, setting)
+    expect hint_text(once) != words
+  }
+
+  sew(twice)
+  expect twice.is_visible("Job done")
 }
