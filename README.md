@@ -96,8 +96,7 @@ nothing was wrong. Once pulled, it's debriefed like any flawed seam.
 
 These rules are proved for every state of the machine, and every seam that it can sew. They're about
 *steps*, such as lowering the foot or setting the dial. **That a press takes the right step and no
-other, and that the page shows the right answer, is only tested.** REVIEWS.md has a case where a
-double click takes a second, unwanted step.
+other, and that the page shows the right answer, is only tested.**
 
 "A hint" is what "Hint" gives, and "the card" is what "How do I mend this?" opens. The files are in
 site/src/rules, unless a folder is named.
@@ -225,6 +224,10 @@ site/src/rules, unless a folder is named.
 - You can't skip a guide, but a thread can jump out of the take-up lever or the needle guide later.
   It then has to be pulled back to that guide and led on in order.
 - Changing or turning the needle unthreads its eye.
+- The second press of a double press never works a different control from the first. With a mouse,
+  the browser says what's a double click. Two taps are a double tap if the second lands **within half
+  a second** of the first's lifting, and within 10 px of it, or 30 px if something else has come under
+  that spot. Any other quick presses all count.
 - A double click on a guide, the foot's lever or "Turn needle round" counts as one press.
 - The machine will sew with its foot up. The discs are then apart, so it makes loops underneath.
 - A loose bobbin thread counts as a threading error, and "a change of tension" means turning the dial.

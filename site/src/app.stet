@@ -4,10 +4,11 @@ import ./pictures/materials { Weaves }
 import ./views/jobs { Brief, JobTabs }
 import ./views/machine_panel { MachinePanel }
 import ./views/notebook { Notebook }
+import ./views/presses
 import ./views/seam_panel { SeamPanel }
 
 view Page() {
-  <main id="top">
+  <main id="top" on.mount={presses.watch()}>
     <Weaves/>
     <tooltips.Tooltips/>
     <header class="masthead">

@@ -6,7 +6,7 @@ import ../rules/needle { NeedleKind }
 import ../rules/setting { Pattern, longest, millimeters, shortest }
 import ../rules/threading { Guide }
 import ../words/looking
-import ./clicks { is_first_click }
+import ./presses { is_first_click }
 import ./pressed_words { PressedWords }
 
 pub view Controls() {

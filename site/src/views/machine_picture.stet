@@ -9,7 +9,7 @@ import ../pictures/route
 import ../rules/machine { Dial }
 import ../rules/threading { Guide }
 import ../words/looking
-import ./clicks { is_first_click }
+import ./presses { is_first_click }
 import ./pressed_words { PressedWords }
 
 // Where the thread's end is, for as long as it's being dragged.

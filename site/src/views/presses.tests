@@ -1,4 +1,4 @@
-import test_tabs { BrowserTab, css, open_tab, wait }
+import test_tabs { BrowserTab, css, open_tab, role, wait }
 import ../helpers {
   ask_about, bring_to_middle, thumb_at, click_each, column, guides, hint_text, middle_of,
   open_phone, sew, tap_at,
@@ -74,4 +74,31 @@ test "a double click on the dial's + turns it two notches" {
   tab.click("Jeans")
   tab.double_click(css(".tighter text"))
   expect tab.value("Upper tension") == "4"
+}
+
+test "a second tap may wander where the page has moved, and counts after half a second" {
+  tab = open_phone()
+  open_card(tab, "Curtain", "Upper tension too high")
+  bring_to_middle(tab, "Foot down")
+  spot = thumb_at(tab, "Upper tension", "2")
+  tap_at(tab, spot)
+  wait(490ms)
+  tap_at(tab, spot + Point(-20.0, 0.0))
+  expect tab.attribute("Needle’s eye", "aria-pressed") == "true" and tab.count(role(:tooltip)) == 0
+  wait(510ms)
+  tap_at(tab, spot + Point(-20.0, 0.0))
+  expect tab.attribute("Needle’s eye", "aria-pressed") == "false"
+}
+
+test "a double tap across the edge between two buttons works only the first" {
+  tab = open_phone()
+  bring_to_middle(tab, "Foot down")
+  edge = Point(tab.bounding_box("Foot down").x, middle_of(tab, "Foot down").y)
+  tap_at(tab, edge - Point(6.0, 0.0))
+  tap_at(tab, edge + Point(3.0, 0.0))
+  expect tab.attribute("Foot up", "aria-pressed") == "true"
+
+  // The keyboard isn't held up by that.
+  tab.press_in("Foot down", "enter")
+  expect tab.attribute("Foot down", "aria-pressed") == "true"
 }

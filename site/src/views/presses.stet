@@ -1,0 +1,92 @@
+// A press can move the page, as when it closes the hint card. This keeps the second press of a
+// double press from working whichever control has come under the pointer.
+import browser
+import ../pictures/geometry { Point }
+
+// The browser says what's a double click, but it takes taps on neighboring controls for a double
+// tap. So these decide that. The time is from the end of one tap to the start of the next.
+const double_tap_time = 500ms
+
+// How many pixels apart two taps on one spot can be. On a small phone the picture's numbers are
+// only 17 apart, so the wider allowance is just for where something has moved.
+const still_spot = 10.0
+const moved_spot = 30.0
+
+data Press {
+  spot: Point,
+  control: Element?,
+  // A browser steers a finger to a control that's near, so this may not be the one that it worked.
+  under_spot: Element?,
+  lifted_at: MonotonicTime? = none,
+}
+
+// The latest press that counted.
+var counted: Press? = none
+var is_mouse = false
+
+// Whether the latest press was the second of a double press, and came down on another control.
+pub var is_stray = false
+
+// These listen ahead of every control, so that none of them hears a stray press.
+pub fn watch() {
+  window.on_pointerdown(event => pointer_down(event), capture: true)
+  window.on_pointerup(event => pointer_up(event), capture: true)
+  window.on_mousedown(event => mouse_down(event), capture: true)
+  window.on_touchstart(event => drop_if_stray(event), capture: true, passive: false)
+
+  // A click that the keyboard makes has no count.
+  window.on_click(event => if event.detail > 0 { drop_if_stray(event) }, capture: true)
+}
+
+fn pointer_down(event: browser.PointerEvent) {
+  @is_mouse = event.pointer_type == "mouse"
+  if @is_mouse { @is_stray = false } else { begin_press(event, is_second_tap(event)) }
+}
+
+// A mouse's press has no count until now. A tap sends this too, once it's over.
+fn mouse_down(event: MouseEvent) {
+  if @is_mouse { begin_press(event, event.detail > 1) } else { drop_if_stray(event) }
+}
+
+fn pointer_up(event: Event) {
+  if @is_mouse { return }
+  if edit @counted is some(press) { press.lifted_at = Clock.monotonic() }
+  drop_if_stray(event)
+}
+
+fn begin_press(event: MouseEvent, is_second: Bool) {
+  (spot, control) = (spot_of(event), control_of(event.target_element))
+  @is_stray = is_second and control != @counted?.control
+  if not @is_stray {
+    @counted = Press { spot, control, under_spot: control_at(spot) }
+  }
+
+  drop_if_stray(event)
+}
+
+fn is_second_tap(event: MouseEvent) -> Bool {
+  first = @counted else return false
+  lifted_at = first.lifted_at else return false
+  allowance = if control_at(first.spot) == first.under_spot { still_spot } else { moved_spot }
+  Clock.monotonic() - lifted_at <= double_tap_time
+    and spot_of(event).distance_to(first.spot) <= allowance
+}
+
+fn drop_if_stray(event: Event) {
+  if not @is_stray { return }
+  event.prevent_default()
+  event.stop_propagation()
+}
+
+fn spot_of(event: MouseEvent) -> Point { Point(event.client_x, event.client_y) }
+
+fn control_at(spot: Point) -> Element? { control_of(document.element_from_point(spot.x, spot.y)) }
+
+// Anything that's no part of a larger control stands for itself.
+fn control_of(element: Element?) -> Element? {
+  found = try element
+  found.closest("button, .target, .handle") else found
+}
+
+// A control that toggles takes only the first click of a double click, which the second would undo.
+pub fn is_first_click(event: PointerEvent) -> Bool { event.click_count < 2 }
