@@ -60,6 +60,23 @@ pub fn tap_at(tab: BrowserTab, spot: Point) {
   tab.finger_up()
 }
 
+// Puts down a finger at the start of each stroke, moves them together to the ends, and lifts them.
+// It returns how far the page had scrolled by then.
+pub fn swipe(tab: BrowserTab, strokes: [(Point, Point)]) -> F64 {
+  top = tab.bounding_box(page).y
+  for index, (start, _) in strokes { touch_at(tab, start, finger: index + 1) }
+  for share in [0.25, 0.5, 0.75, 1.0] {
+    for index, (start, end) in strokes {
+      place = on_page(tab, start.toward(end, share))
+      tab.finger_move(page, place.x, place.y, finger: index + 1)
+    }
+  }
+
+  for index, _ in strokes { tab.finger_up(finger: index + 1) }
+  wait(1s)
+  top - tab.bounding_box(page).y
+}
+
 pub fn point_at(tab: BrowserTab, spot: Point) {
   place = on_page(tab, spot)
   tab.point_at(page, place.x, place.y)

@@ -1,5 +1,8 @@
 import test_tabs { BoundingBox, BrowserTab, css, open_tab, wait }
-import ../helpers { is_on_phone_screen, notice, open_phone }
+import ../helpers {
+  bring_to_middle, click_each, is_on_phone_screen, notice, open_phone, sew, swipe, thumb_at,
+}
+import ../pictures/geometry { Point }
 
 with test_tabs
 
@@ -82,4 +85,24 @@ test "a finger sets the length by a tap or a slide, and not by a scroll" {
   tab.finger_move("Stitch length", 0.0, 10.0)
   tab.finger_up()
   expect length_shown(tab) == ("1", "Stitch length: 1 mm")
+}
+
+test "in Coat, two fingers on a slider scroll or pinch, and change no setting" {
+  set_time_limit(120s)
+  tab = open_phone()
+  click_each(tab, ["Coat", "Rethread bobbin"])
+  (slider, setting) = each(("Upper tension", "9"), ("Stitch length", "4"))
+  bring_to_middle(tab, slider)
+  (first, down) = (thumb_at(tab, slider, setting), Point(0.0, 150.0))
+  if each("scroll", "pinch") == "scroll" {
+    second = first + Point(-50.0, 40.0)
+    expect swipe(tab, [(first, first + down), (second, second + down)]) < -50.0
+  } else {
+    second = first + Point(0.0, 70.0)
+    _ = swipe(tab, [(first, first - down), (second, second + down)])
+  }
+
+  expect (tab.value("Upper tension"), tab.value("Stitch length")) == ("5", "2.5")
+  sew(tab)
+  expect tab.is_visible("Job done")
 }
