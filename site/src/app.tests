@@ -1,7 +1,9 @@
 import test_tabs { css, open_tab, wait }
 import ./helpers {
-  click_each, loops_underneath, notice, open_phone, rethread, rethread_properly, sew,
+  bring_to_middle, swipe, click_each, loops_underneath, notice, open_phone, rethread,
+  rethread_properly, sew,
 }
+import ./pictures/geometry { Point }
 
 with test_tabs
 
@@ -147,4 +149,45 @@ test "scrolling the page changes nothing on it, whatever the finger starts on" {
   }
 
   expect changed == []
+}
+
+type Gesture = scroll | scroll_beside_first | pinch_sideways | rest
+
+fn Gesture.strokes(self, start: Point) -> List<(Point, Point)> {
+  inward = Point(if start.x > 195.0 { -40.0 } else { 40.0 }, 0.0)
+  (beside, down) = (start + inward + Point(0.0, 40.0), Point(0.0, 80.0))
+  match self {
+    :scroll => [(start, start + down), (beside, beside + down)]
+    :scroll_beside_first => [(beside, beside + down), (start, start + down)]
+    :pinch_sideways => [(start, start - inward), (beside, beside + inward)]
+    :rest => [(start, start), (beside, beside)]
+  }
+}
+
+test "two fingers change nothing on the page, and can scroll it, whatever either starts on" {
+  set_time_limit(120s)
+  tab = open_phone()
+  tab.set_frame_rate(4)
+
+  // This leaves the thread's handle just above the next guide.
+  tab.click("Tension discs")
+  gesture = each(Gesture.all)
+  var wrong = List<Text>()
+  for selector in [
+    ".handle",
+    ".tighter .halo",
+    "input[aria-label='Upper tension']",
+    "input[aria-label='Stitch length']",
+    "button:has(.cloth-denim)",
+  ] {
+    bring_to_middle(tab, css(selector))
+    (before, box) = (tab.screen(), tab.bounding_box(css(selector)))
+    scrolled = swipe(tab, gesture.strokes(Point(box.x + 10.0, box.y + box.height / 2.0)))
+    if tab.screen() != before { wrong.push("{selector} changed something") }
+    if gesture is :scroll | :scroll_beside_first and scrolled > -20.0 {
+      wrong.push("{selector} held the page still")
+    }
+  }
+
+  expect wrong == []
 }

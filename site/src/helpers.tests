@@ -65,7 +65,7 @@ pub fn tap_at(tab: BrowserTab, spot: Point) {
 pub fn swipe(tab: BrowserTab, strokes: [(Point, Point)]) -> F64 {
   top = tab.bounding_box(page).y
   for index, (start, _) in strokes { touch_at(tab, start, finger: index + 1) }
-  for share in [0.25, 0.5, 0.75, 1.0] {
+  for share in [0.3, 1.0] {
     for index, (start, end) in strokes {
       place = on_page(tab, start.toward(end, share))
       tab.finger_move(page, place.x, place.y, finger: index + 1)
