@@ -235,7 +235,8 @@ site/src/rules, unless a folder is named.
 - "Just tell me" counts as a guess, so it ends Undo. A step that the machine refuses doesn't.
 - Each browser tab reloads to its own job, and a new tab opens where the latest was. A reload starts
   at the top of the page, so that the job's tab is in view.
-- A scroll that starts on either slider doesn't change its setting.
+- A scroll or a pinch that starts on either slider doesn't change its setting, and nor does any touch
+  that a second finger joins. Two fingers scroll and zoom from the thread's handle too.
 - The mat enlarges each seam until its 14 stitches fill the scrap, so it's the millimeter rule that
   grows and shrinks with the length. A pulled seam keeps each stitch as it was sewn, so that the
   debrief can still point at it. The thread that's drawn pulling out is the slack one.

@@ -6,7 +6,6 @@
 .stitch-setting { display: flex; flex: 100%; flex-wrap: wrap; gap: inherit; }
 
 .slider { display: flex; gap: 0.5rem; align-items: center; }
-.slider input { flex: 1; width: 4rem; min-width: 0; }
 
 .choices { display: flex; flex-wrap: wrap; gap: 0.35rem; align-items: center; }
 .choices .link { margin-inline-start: 0.4rem; }

@@ -8,6 +8,7 @@ import ../rules/threading { Guide }
 import ../words/looking
 import ./presses { is_first_click }
 import ./pressed_words { PressedWords }
+import ./slider { Slider }
 
 pub view Controls() {
   <div class="controls">
@@ -80,15 +81,15 @@ view FootSwitch() {
 }
 
 view TensionDial() {
-  <Group title="Upper tension: {bench.machine.dial}" class="grow">
+  <Group title="Upper tension: {bench.machine_in_hand.dial}" class="grow">
     <div class="slider">
       <small>"Loose"</small>
       <Slider
         aria-label="Upper tension"
-        min="0"
-        max={max_dial}
-        setting={bench.machine.dial}
-        on.set={bench.adjust(:turn_dial(value))}
+        low={0}
+        high={max_dial}
+        setting={bench.machine_in_hand.dial}
+        on.slide={bench.hold(:turn_dial(value))}
       />
       <small>"Tight"</small>
     </div>
@@ -112,60 +113,20 @@ view PatternSwitch() {
 }
 
 view LengthSlider() {
-  <Group title="Stitch length: {millimeters(bench.machine.length)} mm" class="grow">
+  <Group title="Stitch length: {millimeters(bench.machine_in_hand.length)} mm" class="grow">
     <div class="slider">
       <small>"Short"</small>
       <Slider
         aria-label="Stitch length"
-        min={millimeters(shortest)}
-        max={millimeters(longest)}
+        low={shortest}
+        high={longest}
         notches_per_unit={2}
-        setting={bench.machine.length}
-        on.set={bench.adjust(:set_length(value))}
+        setting={bench.machine_in_hand.length}
+        on.slide={bench.hold(:set_length(value))}
       />
       <small>"Long"</small>
     </div>
   </Group>
-}
-
-// A slider jumps to a finger as it lands, but that may be the start of a scroll. So its setting
-// waits for the finger to lift or to slide along, and stays as it was if the browser takes over.
-view Slider(setting: Int, notches_per_unit: Int = 1, on.set: Int, ...input) {
-  var is_finger_landing = false
-  var landed_on: Int? = none
-  live thumb = F64(@landed_on else setting) / F64(notches_per_unit)
-
-  fn slide_to(place: F64) {
-    notch =
-      (place * F64(notches_per_unit)).round().to_int() else panic("the thumb is off the slider")
-    if @is_finger_landing and @landed_on is none {
-      @landed_on = notch
-    } else {
-      forget_finger()
-      on.set(notch)
-    }
-  }
-
-  fn lift_finger() {
-    if @landed_on is some(notch) { on.set(notch) }
-    forget_finger()
-  }
-
-  fn forget_finger() {
-    @is_finger_landing = false
-    @landed_on = none
-  }
-
-  <input
-    type="range"
-    step={1.0 / F64(notches_per_unit)}
-    ...
-    value={@thumb}
-    on.input={slide_to(value)}
-    on.pointerdown={@is_finger_landing = event.touch}
-    on.pointerup={lift_finger()}
-    on.pointercancel={forget_finger()}
-  />
 }
 
 view NeedleChoice() {
@@ -210,7 +171,12 @@ view ScrapChoice() {
 view Choice(about: Str, row: Str, children: view(), ...button) {
   var was_tapped = false
 
-  <button class="small" data-tip={about} on.pointerup={@was_tapped = event.touch} ...>
+  <button
+    class="small"
+    data-tip={about}
+    on.pointerup={@was_tapped = event.touch and presses.is_aimed}
+    ...
+  >
     children()
   </button>
   if @was_tapped {

@@ -1,6 +1,7 @@
 import test_tabs { BoundingBox, BrowserTab, css, open_tab, wait }
 import ../helpers {
   bring_to_middle, click_each, is_on_phone_screen, notice, open_phone, sew, swipe, thumb_at,
+  click_at, tap_at, touch_at,
 }
 import ../pictures/geometry { Point }
 
@@ -99,10 +100,40 @@ test "in Coat, two fingers on a slider scroll or pinch, and change no setting" {
     expect swipe(tab, [(first, first + down), (second, second + down)]) < -50.0
   } else {
     second = first + Point(0.0, 70.0)
-    _ = swipe(tab, [(first, first - down), (second, second + down)])
+    _ = swipe(tab, [(first, first - down * 0.2), (second, second + down * 0.2)])
   }
 
   expect (tab.value("Upper tension"), tab.value("Stitch length")) == ("5", "2.5")
   sew(tab)
   expect tab.is_visible("Job done")
+}
+
+test "a finger gets the same notch as a mouse, all along each slider" {
+  set_time_limit(120s)
+  tab = open_phone()
+  slider = each("Upper tension", "Stitch length")
+  bring_to_middle(tab, slider)
+  box = tab.bounding_box(slider)
+  for share in [0.02, 0.15, 0.3, 0.7, 0.85, 0.98] {
+    spot = Point((box.x + share * box.width).round(), box.y + 6.0)
+    click_at(tab, spot)
+    by_mouse = tab.value(slider)
+    tab.type(slider, "3")
+    tap_at(tab, spot)
+    expect tab.value(slider) == by_mouse
+    wait(1s)
+  }
+}
+
+test "a slide that a second finger joins is taken back, and doesn't end Undo" {
+  tab = open_phone()
+  tab.click("Start over")
+  bring_to_middle(tab, "Upper tension")
+  touch_at(tab, thumb_at(tab, "Upper tension", "4"))
+  tab.finger_move("Upper tension", 0.0, 10.0)
+  expect (tab.value("Upper tension"), tab.texts(css(".dial .set"))) == ("0", ["0"])
+  tab.finger_down("Foot up", 10.0, 10.0, finger: 2)
+  for finger in [2, 1] { tab.finger_up(finger: finger) }
+  expect (tab.value("Upper tension"), tab.texts(css(".dial .set"))) == ("4", ["4"])
+  expect tab.is_visible("Undo")
 }

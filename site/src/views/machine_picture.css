@@ -30,7 +30,7 @@ text { fill: var(--foreground); font-size: 13px; text-anchor: middle; }
   color: var(--upper-thread-dark);
   cursor: grab;
   translate: -50% -50%;
-  touch-action: none;
+  touch-action: pinch-zoom;
 }
 
 .handle:active { cursor: grabbing; }

@@ -27,6 +27,7 @@ live thread_path =
 
 // Only the next guide catches the thread, so that it can be carried past the others.
 fn drag_end(event: PointerEvent) {
+  if not presses.is_aimed { @held_end = none }
   if @held_end is none { return }
   pointer = Point(event.x, event.y) * (route.width / event.width)
   @held_end = Point(pointer.x.clamp(0.0, route.width), pointer.y.clamp(0.0, route.height))
@@ -39,7 +40,9 @@ fn drag_end(event: PointerEvent) {
 fn drop_end() {
   end = @held_end else return
   @held_end = none
-  if route.guide_at(end) is some(guide) and not bench.machine.threading.has_visited(guide) {
+  if presses.is_aimed
+      and route.guide_at(end) is some(guide)
+      and not bench.machine.threading.has_visited(guide) {
     bench.adjust(:lead(guide))
   }
 }
@@ -62,7 +65,7 @@ pub view MachinePicture() {
     >
       // The controls below the picture do all of this for a keyboard or a screen reader.
       <g aria-hidden="true">
-        <Body machine={bench.machine} is_running={bench.is_sewing}/>
+        <Body machine={bench.machine_in_hand} is_running={bench.is_sewing}/>
         <g class="route">
           <Thread strand={:upper} path={@thread_path}/>
         </g>

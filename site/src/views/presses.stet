@@ -25,14 +25,18 @@ var counted: Press? = none
 var is_mouse = false
 
 // Whether the latest press was the second of a double press, and came down on another control.
-pub var is_stray = false
+var is_stray = false
+var has_second_finger = false
+
+// A control that follows the pointer lets go once this is false. The browser takes over two fingers
+// to scroll or zoom, but not until they've moved some way.
+pub live is_aimed = not @is_stray and not @has_second_finger
 
 // These listen ahead of every control, so that none of them hears a stray press.
 pub fn watch() {
   window.on_pointerdown(event => pointer_down(event), capture: true)
   window.on_pointerup(event => pointer_up(event), capture: true)
   window.on_mousedown(event => mouse_down(event), capture: true)
-  window.on_touchstart(event => drop_if_stray(event), capture: true, passive: false)
 
   // A click that the keyboard makes has no count.
   window.on_click(event => if event.detail > 0 { drop_if_stray(event) }, capture: true)
@@ -40,6 +44,7 @@ pub fn watch() {
 
 fn pointer_down(event: browser.PointerEvent) {
   @is_mouse = event.pointer_type == "mouse"
+  @has_second_finger = not event.is_primary
   if @is_mouse { @is_stray = false } else { begin_press(event, is_second_tap(event)) }
 }
 
@@ -48,9 +53,16 @@ fn mouse_down(event: MouseEvent) {
   if @is_mouse { begin_press(event, event.detail > 1) } else { drop_if_stray(event) }
 }
 
-fn pointer_up(event: Event) {
+fn pointer_up(event: MouseEvent) {
   if @is_mouse { return }
-  if edit @counted is some(press) { press.lifted_at = Clock.monotonic() }
+
+  // A drag or a pinch isn't the first half of a double tap.
+  if edit @counted is some(press)
+      and not @has_second_finger
+      and spot_of(event).distance_to(press.spot) <= moved_spot {
+    press.lifted_at = Clock.monotonic()
+  }
+
   drop_if_stray(event)
 }
 

@@ -1,7 +1,7 @@
 import test_tabs { BrowserTab, css, open_tab, role, wait }
 import ../helpers {
   ask_about, bring_to_middle, thumb_at, click_each, column, guides, hint_text, middle_of,
-  open_phone, sew, tap_at,
+  open_phone, sew, tap_at, touch_at,
 }
 import ../pictures/geometry { Point }
 
@@ -101,4 +101,19 @@ test "a double tap across the edge between two buttons works only the first" {
   // The keyboard isn't held up by that.
   tab.press_in("Foot down", "enter")
   expect tab.attribute("Foot down", "aria-pressed") == "true"
+}
+
+test "quick drags from one spot each move the magnified mat" {
+  tab = open_phone()
+  for _ in 0..3 { tab.click("Zoom in") }
+  wait(1s)
+  frame = css(".magnifier")
+  for _ in 0..2 {
+    before = tab.bounding_box(css(".mat")).x
+    touch_at(tab, middle_of(tab, frame))
+    tab.finger_move(frame, 120.0, tab.bounding_box(frame).height / 2.0)
+    tab.finger_up()
+    wait(200ms)
+    expect tab.bounding_box(css(".mat")).x < before - 30.0
+  }
 }

@@ -14,7 +14,7 @@ pub view SeamPanel() {
   <section class="panel" id="seam" aria-label="The test seam">
     <Zoomable label="The test seam, to zoom in on" class="magnifier">
       <Mat
-        machine={bench.trial?.seam.machine else bench.machine}
+        machine={bench.trial?.seam.machine else bench.machine_in_hand}
         stitches={bench.stitches}
         pulled={bench.trial?.seam.pull_shown()?.outcome}
         findings={bench.findings}
