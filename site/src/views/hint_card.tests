@@ -470,3 +470,37 @@ test "all through a job, a double press on what the card asks for does just what
   sew(twice)
   expect twice.is_visible("Job done")
 }
+
+// Going past the setting that suits
+
+test "the card stays until the tension in Jeans suits, whichever side she lands on" {
+  tab = open_debrief("Jeans")
+  _ = ask_about(tab, "Upper tension too low")
+  for setting in ["8", "4", "9"] {
+    tab.type("Upper tension", setting)
+    expect hint_text(tab) == "Set the upper tension to 6."
+  }
+
+  tab.type("Upper tension", "7")
+  expect hint_text(tab) == ""
+}
+
+test "a hint stays until the tension in Curtain suits" {
+  tab = open_tab("/")
+  click_each(tab, ["Curtain", "Hint", "Tell me what to do"])
+  tab.type("Upper tension", "0")
+  expect hint_text(tab) == "Set the upper tension to 2."
+  tab.type("Upper tension", "1")
+  expect hint_text(tab) == ""
+}
+
+test "the card stays until the length in Cushion suits, and then sees to the thread and the foot" {
+  tab = open_tab("/")
+  click_each(tab, ["Cushion", "Pull the seam", "Just tell me", "Foot up", "Needle’s eye"])
+  _ = ask_about(tab, "Stitch too long")
+  tab.type("Stitch length", "1.5")
+  expect hint_text(tab) == "Set the stitch length to 2.5."
+  tab.type("Stitch length", "2")
+  expect obey_the_card(tab)
+    == ["Lead the thread to the needle’s eye, number 6.", "Lower the presser foot."]
+}
