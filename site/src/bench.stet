@@ -2,7 +2,7 @@
 import ./progress
 import ./saving { Place }
 import ./rules/fault { Fault }
-import ./rules/hint { hint_for, wanted_fabric }
+import ./rules/hint { hint_for, hint_stays, wanted_fabric }
 import ./rules/job { Job, seed_count }
 import ./rules/machine { Step }
 import ./rules/repair { Repair }
@@ -167,12 +167,9 @@ pub fn adjust(step: Step) {
     none => Notice { text: steps.report(step, @machine) }
   }
 
-  // A hint follows along through the rethreading that a repair needs, but doesn't give away the
-  // next fault.
   if @help is :mending(repair) {
     @help = if repair.following(@machine) is some(rest) { :mending(rest) } else { :nothing }
-  } else if @hint?.topic != topic_before
-      and @hint?.topic is not some(:fault(:unthreaded | :foot_raised)) {
+  } else if not hint_stays(topic_before, @hint?.topic) {
     @help = :nothing
   }
 }

@@ -84,6 +84,16 @@ pub spec fn Part.is_right_on(self, machine: Machine) -> Bool {
   }
 }
 
+// The tension and the length are mended only once they suit, and not by going too far the other
+// way.
+pub spec fn Fault.is_mended_on(self, machine: Machine) -> Bool {
+  match self {
+    :tension_low | :tension_high => dial_suits(machine.dial, machine.fabric)
+    :stitch_too_long | :stitch_too_short => length_suits(machine.length, machine.fabric)
+    else => not @affects(machine)
+  }
+}
+
 spec fn dial_suits(dial: Int, cloth: Fabric) -> Bool {
   match cloth {
     :voile => dial is 1..=3

@@ -33,10 +33,10 @@ pub fn Repair.new(cause: Fault, machine: Machine) -> Repair {
 pub fn Repair.step(self, machine: Machine) -> Step? {
   claim never panics
 
-  // It's over just when the scrap has changed, or the cause is gone and the machine can sew.
+  // It's over just when the scrap has changed, or the cause is mended and the machine can sew.
   claim (result is none)
     == (machine.fabric != @fabric
-      or (not @cause.affects(machine)
+      or (@cause.is_mended_on(machine)
         and machine.can_sew()
         and (machine.foot == :lowered or not @must_lower_foot)))
 
@@ -98,7 +98,7 @@ fn has_to_wait(cause: Fault, machine: Machine) -> Bool {
 }
 
 // Each step leaves less to do on the same scrap. So the steps run out, which they do only once the
-// cause is gone and the machine can sew.
+// cause is mended and the machine can sew.
 pub proof fn doing_what_the_card_says_comes_to_an_end(
   repair: Repair,
   machine: Machine,
@@ -141,13 +141,15 @@ proof fn fewer_faults_are_left(faults: [Fault], before: Machine, next: Machine) 
 
 // The needle and the stitch wait for nothing, and the dial only for both threads and the foot.
 pub proof fn she_chooses_the_order(cause: Fault, machine: Machine, repair: Repair) {
-  require repair.cause == cause and repair.fabric == machine.fabric and cause.affects(machine)
+  require repair.cause == cause
+    and repair.fabric == machine.fabric
+    and not cause.is_mended_on(machine)
   require cause.part is :needle | :stitch | :dial
   require cause.part != :dial or every part: Part {
     part is :needle | :stitch | :dial or part.is_right_on(machine)
   }
 
-  claim repair.step(machine) is some(step) and not cause.affects(machine.after([step]))
+  claim repair.step(machine) is some(step) and cause.is_mended_on(machine.after([step]))
 }
 
 // Whichever machine a hint is for, the card agrees with it about what suits the fabric.
