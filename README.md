@@ -40,9 +40,13 @@ nudge. So you can take the needle, the stitch and the dial in any order. Asking 
 seam, guess or pull.
 
 The card goes by the machine as it stands, whichever seam is on the mat. It follows you through any
-rethreading, and closes once the cause is gone and the machine can sew. It also closes when you sew,
+rethreading, and closes once the cause is mended and the machine can sew. It also closes when you sew,
 change scrap or job, start over or reload. Another cause's button replaces it, and so does "Hint",
 which then begins with its nudge.
+
+Whichever button opened the card, the tension or the length is mended only once it suits the fabric,
+so going too far the other way doesn't close it. Nor does sliding past, since the machine takes a
+slider's setting only when you let go of it, or of the key.
 
 The card keeps two of the hints' rules, so two causes may have to wait:
 
@@ -150,6 +154,8 @@ site/src/rules, unless a folder is named.
 - **Straight or zigzag, the length and the dial come last,** in that order (hint.stet).
 - **A hint is always about a real fault or a wrong scrap.** Any needle or tension that it asks for suits
   the fabric that the hints lead to, and any length is the middle one that suits (hint.stet).
+- **Setting the tension or the length that a hint is about closes it just if the new setting suits**
+  (hint.stet).
 - **No hint says to thread closed discs,** or is about the bobbin while the machine would loop
   underneath (hint.stet).
 - **The debrief names the fault that a hint is about,** if you sew with the machine as it stands. A
@@ -159,9 +165,10 @@ site/src/rules, unless a folder is named.
 
 ### The card
 
-- **Taking the card's steps always ends with that cause gone, and the machine able to sew.** They add
+- **Taking the card's steps always ends with that cause mended, and the machine able to sew.** They add
   no other fault, and if they raise the foot, they lower it again. On the same scrap, they stop only
-  when all that is done (repair.stet).
+  when all that is done, so never while the tension or length that was asked about doesn't suit
+  (repair.stet).
 - **The card turns the dial only once both threads and the foot are right.** It never says to thread
   closed discs, or to rethread the bobbin while the machine would loop underneath (repair.stet).
 - **Asked about the needle or the stitch, its first step cures that cause.** So does its first step for
@@ -199,7 +206,8 @@ site/src/rules, unless a folder is named.
 - That the page keeps a pull's result back until the pull, and says "will it hold?" of the right seams.
   That a pull's explanation leaves the bobbin out of it.
 - Which causes have "How do I mend this?", that asking alters nothing and brings the card on screen,
-  and when the page closes or replaces it. The order of its steps for a thread or the foot.
+  and when the page closes or replaces it. That a slide is one step. The order of the card's steps for
+  a thread or the foot.
 - The rest of the words. A stitch's reading is tried at every depth, and each job is finished on the
   page by doing just what its hints say.
 - The drawings. Each loop, knot, fold, skip and lock is read back from the screen, by its caption,
@@ -244,9 +252,11 @@ site/src/rules, unless a folder is named.
   stays "Not worked out yet" until it's pulled, even in Free play or a finished job.
 - A third of new mysteries have a wrong length, on top of their other faults. One on jersey comes
   straight, as a saved one does, so it also needs zigzag.
-- A cause is mended as soon as the machine no longer has that fault, so the card also closes if you
-  go from too low a tension straight to too high. It has you lower the foot at the end only if the
-  thread came out of the discs on the way, or you were partway through threading when you asked.
+- Any cause but the tension or the length is mended as soon as the machine no longer has that fault,
+  even if the next needle is wrong in another way. The card has you lower the foot at the end only if
+  the thread came out of the discs on the way, or you were partway through threading when you asked.
+- Each press of an arrow key, or of the dial's "+" or "−", is a setting of its own. So the card closes
+  at the first that suits.
 - The card stays when you pull, guess, look at another seam, choose the same scrap again, or press
   "Sew a test seam" on a machine that can't sew. Asking moves the keyboard's focus to it.
 - The earlier page can't read a job that has a stitch setting or the sixth guess in it. If it's still

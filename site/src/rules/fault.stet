@@ -60,6 +60,15 @@ pub fn Fault.affects(self, machine: Machine) -> Bool {
   }
 }
 
+// The fault that she gets by going too far in mending the tension or the length.
+pub table overshoot_of(fault: Fault) -> Fault? {
+  :tension_low      => :tension_high
+  :tension_high     => :tension_low
+  :stitch_too_long  => :stitch_too_short
+  :stitch_too_short => :stitch_too_long
+  else              => none
+}
+
 pub fn faults_of(machine: Machine) -> List<Fault> {
   claim every fault: Fault { result.has(fault) == fault.affects(machine) }
 

@@ -1,6 +1,6 @@
 // Chooses what to suggest next.
 import ./fabric { Fabric }
-import ./fault { Fault, Part, length_suits }
+import ./fault { Fault, Part, length_suits, overshoot_of }
 import ./job { Job }
 import ./machine { Machine, Step }
 import ./seam { Seam }
@@ -149,7 +149,9 @@ fn next_threading_step(machine: Machine) -> Step {
 // Whether a hint stays on screen when a step has changed its topic from `before` to `now`. It
 // follows along through the rethreading that a repair needs, but doesn't give away the next fault.
 pub fn hint_stays(before: Topic?, now: Topic?) -> Bool {
-  now == before or now is some(:fault(:unthreaded | :foot_raised))
+  now == before
+    or now is some(:fault(:unthreaded | :foot_raised))
+    or (before is some(:fault(was)) and now is some(:fault(fault)) and overshoot_of(was) == fault)
 }
 
 // Wherever she sets the tension or the length that a hint is about, it closes just if that suits.

@@ -1,6 +1,6 @@
 // Leads her through mending one cause, which she has picked from the debrief.
 import ./fabric { Fabric }
-import ./fault { Fault, Part }
+import ./fault { Fault, Part, overshoot_of }
 import ./hint { Hint, comes_before_the_scrap, hint_for, next_step, work_left }
 import ./machine { Machine, Step }
 import ./seam { Seam }
@@ -55,7 +55,7 @@ pub fn Repair.step(self, machine: Machine) -> Step? {
   claim if result == :lead(:discs) { machine.foot == :raised }
 
   if machine.fabric != @fabric { return none }
-  if @cause.affects(machine) {
+  if @cause.affects(machine) or (overshoot_of(@cause) is some(other) and other.affects(machine)) {
     if has_to_wait(@cause, machine) { return hint_for(machine, @fabric)?.step }
     return next_step(@cause, machine, @fabric)
   }

@@ -22,6 +22,10 @@ pub view Slider(
 ) {
   var finger = Finger.away
 
+  // A mouse's button or a key is down. The machine doesn't take the settings that she only passes,
+  // since one that suits would close the hint card.
+  var is_pressed = false
+
   fn slide_to(notches: F64) {
     on.slide(notches.round().to_int() else panic("the thumb is off the slider"))
   }
@@ -33,6 +37,14 @@ pub view Slider(
     slide_to(F64(low) + share * F64(high - low))
   }
 
+  fn press(event: PointerEvent) {
+    if event.touch or event.pen {
+      @finger = :landed(Point(event.x, event.y))
+    } else if event.button == 0 {
+      @is_pressed = true
+    }
+  }
+
   fn move_finger(event: PointerEvent) {
     if @finger is :landed(start)
         and (event.x - start.x).abs() > max(least_slide, (event.y - start.y).abs()) {
@@ -42,22 +54,26 @@ pub view Slider(
     if @finger == :sliding { slide_under(event) }
   }
 
-  fn lift_finger(event: PointerEvent) {
-    if @finger == :away { return }
+  fn lift(event: PointerEvent) {
+    if @finger != :away { slide_under(event) }
+    let_go()
+  }
+
+  fn let_go() {
     @finger = :away
-    slide_under(event)
+    @is_pressed = false
     bench.let_go()
   }
 
-  fn forget_finger() {
-    @finger = :away
+  fn take_back() {
     bench.hold(none)
+    let_go()
   }
 
   task yield_to_second_finger {
     run while @finger != :away and not presses.is_aimed
 
-    forget_finger()
+    take_back()
   }
 
   <input
@@ -69,12 +85,15 @@ pub view Slider(
     value={F64(setting) / F64(notches_per_unit)}
     on.input={
       slide_to(value * F64(notches_per_unit))
-      bench.let_go()
+      if not @is_pressed { bench.let_go() }
     }
-    on.pointerdown={if event.touch or event.pen { @finger = :landed(Point(event.x, event.y)) }}
+    on.keydown={@is_pressed = true}
+    on.keyup={let_go()}
+    on.blur={if @is_pressed { let_go() }}
+    on.pointerdown={press(event)}
     on.pointermove={move_finger(event)}
-    on.pointerup={lift_finger(event)}
-    on.pointercancel={forget_finger()}
+    on.pointerup={lift(event)}
+    on.pointercancel={take_back()}
     on.mount={drop_clicks_of_taps(element)}
   />
 }
