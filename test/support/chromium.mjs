@@ -58,11 +58,13 @@ async function openTab(sendTo, address, { width, height = 800, font = 16, touch 
       return reply.result.value;
     },
 
-    // Presses the button that has this label, wherever it is.
+    // Presses the button that has this label, wherever it is, as soon as there is one.
     choose: (label) =>
-      tab.run((label) => {
+      tab.run(async (label) => {
         const labelOf = (button) => button.ariaLabel ?? button.textContent;
-        [...document.querySelectorAll("button")].find((it) => labelOf(it) == label).click();
+        const find = () => [...document.querySelectorAll("button")].find((it) => labelOf(it) == label);
+        while (!find()) await new Promise(requestAnimationFrame);
+        find().click();
       }, label),
 
     // Where an element's middle is, once the page has been scrolled up or down to it.
