@@ -223,7 +223,9 @@ site/src/rules, unless a folder is named.
 - That a mystery's seed, which is all that's saved of the machine as it came, goes on giving the same
   machine in a later version of the page. Five seeds are written out.
 - The controls, double clicks, the keyboard's focus and dragging. Taps, scrolling and the row of tabs
-  are tried on a phone that Chromium emulates.
+  are tried on a phone that Chromium emulates, and so are two fingers.
+- That every control shows whole from 320 to 1920 wide, with the browser's font at 16, 20 and 24 px.
+  The row of jobs may have to be scrolled sideways to reach one.
 
 ## Where the brief was silent
 
@@ -266,6 +268,7 @@ site/src/rules, unless a folder is named.
 
     stet run --watch    # serves the page, and needs Node 22.15 or later
     stet test           # runs the tests, some of which need Chromium
+    stet test --scripts # also runs those in test/, which drive the built page in Chromium
     stet prove          # proves the claims
     stet release        # writes the site to site/dist
 

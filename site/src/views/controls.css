@@ -37,6 +37,11 @@
 .guides .next { border: 1px solid var(--chalk); box-shadow: 0 0 0 2px var(--chalk); }
 .guides .next b { background: var(--chalk); color: #222; }
 
-@container (max-width: 560px) {
+/* A guide needs about 5.5rem, so the columns go by the font's size. */
+@container (max-width: 36.5rem) {
   .guides { grid-template-columns: repeat(3, 1fr); }
+}
+
+@container (max-width: 18.5rem) {
+  .guides { grid-template-columns: repeat(auto-fit, minmax(5.5rem, 1fr)); }
 }

@@ -20,5 +20,6 @@ p { font-size: 0.9rem; }
 .pin { display: grid; place-items: center; height: 1.5rem; border-radius: 50%; background: var(--chalk); color: #222; font-size: 0.8rem; font-weight: 700; }
 .evidence { color: var(--flawed); }
 p + .evidence, .mend { margin-top: 0.35rem; }
+.mend { white-space: normal; }
 
 .outdated { margin-top: 0.4rem; color: var(--muted-foreground); font-style: italic; }

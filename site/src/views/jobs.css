@@ -11,6 +11,8 @@ p, h3 { margin: 0; }
 /* Undo's room is always kept, so that nothing moves under the pointer as it comes and goes. */
 .undo { display: grid; width: 5.5rem; }
 
+:global([role="menuitem"]) { padding-block: 0.25rem; white-space: normal; }
+
 .reminder { font-weight: 600; }
 
 .outcome {

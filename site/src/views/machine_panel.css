@@ -12,6 +12,6 @@
 .notice { flex: 1 1 0; align-content: center; min-height: 2lh; margin: 0; font-size: 0.875rem; line-height: 1.35; }
 .notice.refused { color: var(--flawed); font-weight: 600; }
 
-@container (max-width: 560px) {
+@container (max-width: 35rem) {
   .notice { flex-basis: 100%; }
 }
