@@ -80,6 +80,24 @@ async function openTab(sendTo, address, { width, height = 800, font = 16, touch 
         await send("Input.dispatchMouseEvent", { type, ...spot, button: "left", clickCount: 1 });
       }
     },
+
+    // Taps each spot, `gap` milliseconds apart. Each touch says when it was, so that a busy machine
+    // doesn't change which ones the browser counts as double taps.
+    async tap(spots, { gap = 250, radius = 1 } = {}) {
+      const start = Date.now();
+      for (const [index, spot] of spots.entries()) {
+        const timestamp = (start + index * gap) / 1000;
+        const finger = { ...spot, radiusX: radius, radiusY: radius };
+        await sleep(Math.max(0, timestamp * 1000 - Date.now()));
+        await Promise.all([
+          send("Input.dispatchTouchEvent", { type: "touchStart", touchPoints: [finger], timestamp }),
+          send("Input.dispatchTouchEvent", { type: "touchEnd", touchPoints: [], timestamp: timestamp + 0.02 }),
+        ]);
+      }
+
+      // After this long, the next tap is a press of its own.
+      await sleep(600);
+    },
   };
   await tab.resize(width);
   await send("Emulation.setTouchEmulationEnabled", { enabled: touch });
