@@ -238,7 +238,9 @@ site/src/rules, unless a folder is named.
   the browser says what's a double click. Two taps are a double tap if the second lands **within half
   a second** of the first's lifting, and within 10 px of it, or 30 px if something else has come under
   that spot. Any other quick presses all count.
-- A double click on a guide, the foot's lever or "Turn needle round" counts as one press.
+- A double click or tap on a guide, the foot's lever or "Turn needle round" counts as one press. There
+  the browser says how quick it has to be.
+- The thread's handle stays one size whatever the font, and rests clear of the picture's numbers.
 - The machine will sew with its foot up. The discs are then apart, so it makes loops underneath.
 - A loose bobbin thread counts as a threading error, and "a change of tension" means turning the dial.
   The hint for a raised foot comes before the bobbin's, since the foot's loops are the ones that show.

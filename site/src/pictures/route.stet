@@ -54,12 +54,12 @@ pub fn guide_at(point: Point) -> Guide? {
     .min_by(guide => place_of(guide).distance_to(point).to_int_clamped())
 }
 
-// Where the thread's loose end hangs while nobody holds it.
+// Where the thread's loose end hangs while nobody holds it, which is well clear of the numbers.
 pub fn resting_end(threading: Threading) -> Point {
   last = Guide.all.last_where(guide => threading.has_visited(guide)) else return Point(430.0, 36.0)
   place_of(last) + match last {
     :top_guide => Point(-62.0, -4.0)
-    :discs => Point(10.0, 48.0)
+    :discs => Point(-40.0, 34.0)
     :check_spring => Point(-28.0, -40.0)
     :take_up => Point(-4.0, 66.0)
     :bar_guide | :eye => Point(-66.0, 16.0)

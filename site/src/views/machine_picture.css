@@ -17,12 +17,13 @@ text { fill: var(--foreground); font-size: 13px; text-anchor: middle; }
 .next .numeral { fill: var(--chalk); }
 .next .halo { fill: #ffd25740; stroke: #e9a800; stroke-width: 3; }
 
+/* This doesn't grow with the font, since the picture doesn't, and it would cover the numbers. */
 .handle {
   position: absolute;
   display: grid;
   place-items: center;
-  width: 1.9rem;
-  height: 1.9rem;
+  width: 30px;
+  height: 30px;
   border: 2px solid var(--upper-thread);
   border-radius: 50%;
   background: #fff;
@@ -33,4 +34,5 @@ text { fill: var(--foreground); font-size: 13px; text-anchor: middle; }
   touch-action: pinch-zoom;
 }
 
+.handle :global(svg) { width: 16px; height: 16px; }
 .handle:active { cursor: grabbing; }

@@ -26,6 +26,7 @@ var is_mouse = false
 
 // Whether the latest press was the second of a double press, and came down on another control.
 var is_stray = false
+var is_on_same_control = false
 var has_second_finger = false
 
 // A control that follows the pointer lets go once this is false. The browser takes over two fingers
@@ -68,7 +69,8 @@ fn pointer_up(event: MouseEvent) {
 
 fn begin_press(event: MouseEvent, is_second: Bool) {
   (spot, control) = (spot_of(event), control_of(event.target_element))
-  @is_stray = is_second and control != @counted?.control
+  @is_on_same_control = control == @counted?.control
+  @is_stray = is_second and not @is_on_same_control
   if not @is_stray {
     @counted = Press { spot, control, under_spot: control_at(spot) }
   }
@@ -101,4 +103,7 @@ fn control_of(element: Element?) -> Element? {
 }
 
 // A control that toggles takes only the first click of a double click, which the second would undo.
-pub fn is_first_click(event: PointerEvent) -> Bool { event.click_count < 2 }
+// The browser's count goes on from a tap on its neighbor, so that alone doesn't make it the second.
+pub fn is_first_click(event: PointerEvent) -> Bool {
+  event.click_count < 2 or not @is_on_same_control
+}
