@@ -1,6 +1,6 @@
 import test_tabs { BrowserTab, css, open_tab, role, wait }
 import ../helpers {
-  ask_about, bring_to_middle, thumb_at, click_each, column, guides, hint_text, middle_of,
+  ask_about, bring_to_middle, thumb_at, click_at, click_each, column, guides, hint_text, middle_of,
   open_phone, sew, tap_at, touch_at,
 }
 import ../pictures/geometry { Point }
@@ -116,4 +116,19 @@ test "quick drags from one spot each move the magnified mat" {
     wait(200ms)
     expect tab.bounding_box(css(".mat")).x < before - 30.0
   }
+}
+
+test "two quick clicks are a double click even if the mouse slips too far for the browser to say so" {
+  tab = open_tab("/")
+  tab.resize(1024, 768)
+  open_card(tab, "Clunk", "Thread out of the take-up lever")
+  click_each(tab, ["Take-up lever", "Take-up lever", "Needle guide"])
+  spot = middle_of(tab, "Needle’s eye")
+  click_at(tab, spot)
+  wait(120ms)
+  click_at(tab, spot + Point(6.0, 0.0))
+  expect tab.value("Upper tension") == "4" and hint_text(tab) == ""
+  wait(510ms)
+  click_at(tab, spot)
+  expect tab.value("Upper tension") == "8"
 }
