@@ -222,7 +222,7 @@ site/src/rules, unless a folder is named.
   stitch to choose still loads, which is tried on text that the earlier page wrote.
 - That a mystery's seed, which is all that's saved of the machine as it came, goes on giving the same
   machine in a later version of the page. Five seeds are written out.
-- The controls, double clicks, the keyboard's focus and dragging. Taps, scrolling and the row of tabs
+- The controls, double presses, the keyboard's focus and dragging. Taps, scrolling and the row of tabs
   are tried on a phone that Chromium emulates, and so are two fingers.
 - That every control shows whole from 320 to 1920 wide, with the browser's font at 16, 20 and 24 px.
   The row of jobs may have to be scrolled sideways to reach one.
@@ -234,10 +234,10 @@ site/src/rules, unless a folder is named.
 - You can't skip a guide, but a thread can jump out of the take-up lever or the needle guide later.
   It then has to be pulled back to that guide and led on in order.
 - Changing or turning the needle unthreads its eye.
-- The second press of a double press never works a different control from the first. With a mouse,
-  the browser says what's a double click. Two taps are a double tap if the second lands **within half
-  a second** of the first's lifting, and within 10 px of it, or 30 px if something else has come under
-  that spot. Any other quick presses all count.
+- The second press of a double press never works a different control from the first. Two presses
+  are a double press if the second starts **within half a second** of the first's end, and within
+  10 px of it, or 30 px for a finger if something else has come under that spot. Whatever the browser
+  calls a double click is one too, and if the page has scrolled between two clicks, only that counts.
 - A double click or tap on a guide, the foot's lever or "Turn needle round" counts as one press. There
   the browser says how quick it has to be.
 - The thread's handle stays one size whatever the font, and rests clear of the picture's numbers.
@@ -248,7 +248,8 @@ site/src/rules, unless a folder is named.
 - Each browser tab reloads to its own job, and a new tab opens where the latest was. A reload starts
   at the top of the page, so that the job's tab is in view.
 - A scroll or a pinch that starts on either slider doesn't change its setting, and nor does any touch
-  that a second finger joins. Two fingers scroll and zoom from the thread's handle too.
+  that a second finger joins. Two fingers scroll and zoom from the thread's handle too. Slow motion's
+  handwheel sets nothing on the machine, and is the browser's own slider.
 - The mat enlarges each seam until its 14 stitches fill the scrap, so it's the millimeter rule that
   grows and shrinks with the length. A pulled seam keeps each stitch as it was sewn, so that the
   debrief can still point at it. The thread that's drawn pulling out is the slack one.

@@ -3,12 +3,12 @@
 import browser
 import ../pictures/geometry { Point }
 
-// The browser says what's a double click, but it takes taps on neighboring controls for a double
-// tap. So these decide that. The time is from the end of one tap to the start of the next.
-const double_tap_time = 500ms
+// The browser's count of presses isn't enough, since it takes taps on neighboring controls for a
+// double tap, and misses a double click that slips. This is from one's end to the next's start.
+const double_press_time = 500ms
 
-// How many pixels apart two taps on one spot can be. On a small phone the picture's numbers are
-// only 17 apart, so the wider allowance is just for where something has moved.
+// How many pixels apart two presses on one spot can be. On a small phone the picture's numbers are
+// only 17 apart, so a finger gets the wider allowance just where something has moved.
 const still_spot = 10.0
 const moved_spot = 30.0
 
@@ -17,17 +17,19 @@ data Press {
   control: Element?,
   // A browser steers a finger to a control that's near, so this may not be the one that it worked.
   under_spot: Element?,
+  scroll: F64,
   lifted_at: MonotonicTime? = none,
 }
 
 // The latest press that counted.
 var counted: Press? = none
+
 var is_mouse = false
+var has_second_finger = false
+var is_on_same_control = false
 
 // Whether the latest press was the second of a double press, and came down on another control.
 var is_stray = false
-var is_on_same_control = false
-var has_second_finger = false
 
 // A control that follows the pointer lets go once this is false. The browser takes over two fingers
 // to scroll or zoom, but not until they've moved some way.
@@ -46,25 +48,28 @@ pub fn watch() {
 fn pointer_down(event: browser.PointerEvent) {
   @is_mouse = event.pointer_type == "mouse"
   @has_second_finger = not event.is_primary
-  if @is_mouse { @is_stray = false } else { begin_press(event, is_second_tap(event)) }
+  if @is_mouse { @is_stray = false } else { begin_press(event, repeats_press(event)) }
 }
 
 // A mouse's press has no count until now. A tap sends this too, once it's over.
 fn mouse_down(event: MouseEvent) {
-  if @is_mouse { begin_press(event, event.detail > 1) } else { drop_if_stray(event) }
+  if not @is_mouse { return drop_if_stray(event) }
+
+  // A mouse stays put while she scrolls to another control, so then only its count can tell.
+  has_scrolled = @counted?.scroll != window.scroll_y
+  begin_press(event, event.detail > 1 or (repeats_press(event) and not has_scrolled))
 }
 
 fn pointer_up(event: MouseEvent) {
-  if @is_mouse { return }
-
-  // A drag or a pinch isn't the first half of a double tap.
+  // A drag or a pinch isn't the first half of a double press.
   if edit @counted is some(press)
       and not @has_second_finger
       and spot_of(event).distance_to(press.spot) <= moved_spot {
     press.lifted_at = Clock.monotonic()
   }
 
-  drop_if_stray(event)
+  // A mouse's pointerdown was let through, so its end has to be too.
+  if not @is_mouse { drop_if_stray(event) }
 }
 
 fn begin_press(event: MouseEvent, is_second: Bool) {
@@ -72,17 +77,18 @@ fn begin_press(event: MouseEvent, is_second: Bool) {
   @is_on_same_control = control == @counted?.control
   @is_stray = is_second and not @is_on_same_control
   if not @is_stray {
-    @counted = Press { spot, control, under_spot: control_at(spot) }
+    @counted = Press { spot, control, under_spot: control_at(spot), scroll: window.scroll_y }
   }
 
   drop_if_stray(event)
 }
 
-fn is_second_tap(event: MouseEvent) -> Bool {
+fn repeats_press(event: MouseEvent) -> Bool {
   first = @counted else return false
   lifted_at = first.lifted_at else return false
-  allowance = if control_at(first.spot) == first.under_spot { still_spot } else { moved_spot }
-  Clock.monotonic() - lifted_at <= double_tap_time
+  has_moved = control_at(first.spot) != first.under_spot
+  allowance = if has_moved and not @is_mouse { moved_spot } else { still_spot }
+  Clock.monotonic() - lifted_at <= double_press_time
     and spot_of(event).distance_to(first.spot) <= allowance
 }
 
