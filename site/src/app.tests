@@ -1,8 +1,8 @@
 import test_tabs { css, open_tab, wait }
-import ./helpers {
-  bring_to_middle, swipe, click_each, loops_underneath, notice, open_phone, rethread,
-  rethread_properly, sew,
-}
+import ./helpers/actions { click_each, rethread, rethread_properly, sew }
+import ./helpers/gestures { bring_to_middle, swipe }
+import ./helpers/opening { open_phone }
+import ./helpers/reading { loops_underneath, notice }
 import ./pictures/geometry { Point }
 
 with test_tabs

@@ -1,5 +1,6 @@
 import test_tabs { css, open_tab, wait }
-import ./helpers { click_each, column, finish_mystery, pull, rethread_properly, sew, work_as_shown }
+import ./helpers/actions { click_each, finish_mystery, pull, rethread_properly, sew }
+import ./helpers/reading { column, work_as_shown }
 
 with test_tabs
 

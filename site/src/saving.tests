@@ -1,5 +1,6 @@
 import test_tabs { BrowserTab, css, open_blank_tab, open_tab, role, wait }
-import ./helpers { click_each, column, done_jobs, rethread_properly, sew, work_as_shown }
+import ./helpers/actions { click_each, rethread_properly, sew }
+import ./helpers/reading { column, done_jobs, work_as_shown }
 
 with test_tabs
 

@@ -1,5 +1,5 @@
 import test_tabs { BrowserTab, css, open_tab, role }
-import ../helpers { click_each }
+import ../helpers/actions { click_each }
 import ./helpers as drawings { most, points_on }
 
 with test_tabs

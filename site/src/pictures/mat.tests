@@ -1,7 +1,8 @@
 // Reads the mat as a learner would, by where things are on the screen: under which caption, and
 // over which stitch's number.
 import test_tabs { BoundingBox, BrowserTab, css, open_tab }
-import ../helpers { click_each, open_phone, pull, set_up, sew }
+import ../helpers/actions { click_each, pull, set_up, sew }
+import ../helpers/opening { open_phone }
 import ../rules/helpers as machines { Setup }
 import ../rules/job { Job, machine_for }
 import ../rules/needle { Needle }

@@ -1,8 +1,8 @@
 import test_tabs { BoundingBox, BrowserTab, css, open_tab, wait }
-import ../helpers {
-  bring_to_middle, click_each, is_on_phone_screen, notice, open_phone, sew, swipe, thumb_at,
-  click_at, tap_at, touch_at,
-}
+import ../helpers/actions { click_each, sew }
+import ../helpers/gestures { bring_to_middle, click_at, swipe, tap_at, thumb_at, touch_at }
+import ../helpers/opening { open_phone }
+import ../helpers/reading { is_on_phone_screen, notice }
 import ../pictures/geometry { Point }
 
 with test_tabs

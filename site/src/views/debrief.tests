@@ -1,7 +1,7 @@
 import test_tabs { BrowserTab, css, open_tab, role, wait }
-import ../helpers {
-  click_each, column, done_jobs, guides, open_phone, pull, rethread_properly, sew,
-}
+import ../helpers/actions { click_each, guides, pull, rethread_properly, sew }
+import ../helpers/opening { open_phone }
+import ../helpers/reading { column, done_jobs }
 
 with test_tabs
 

@@ -1,9 +1,10 @@
 import test_tabs { BrowserTab, css, open_tab, wait }
-import ../helpers {
-  bring_to_middle, middle_of, open_sized, point_at, tap_at, thumb_at, touch_at, ask_about, click_at,
-  click_each, guides, hint_text, is_on_phone_screen, mend, open_phone, pull, rethread_properly, sew,
-  work_as_shown,
+import ../helpers/actions { ask_about, click_each, guides, mend, pull, rethread_properly, sew }
+import ../helpers/gestures {
+  bring_to_middle, click_at, middle_of, point_at, tap_at, thumb_at, touch_at,
 }
+import ../helpers/opening { open_phone, open_sized }
+import ../helpers/reading { hint_text, is_on_phone_screen, work_as_shown }
 import ../pictures/geometry { Point }
 
 with test_tabs

@@ -1,8 +1,7 @@
 import test_tabs { BrowserTab, css, open_tab, role, wait }
-import ../helpers {
-  click_each, column, done_jobs, finish_mystery, guides, is_on_phone_screen, loops_underneath,
-  notice, open_phone, pull, rethread_properly, sew,
-}
+import ../helpers/actions { click_each, finish_mystery, guides, pull, rethread_properly, sew }
+import ../helpers/opening { open_phone }
+import ../helpers/reading { column, done_jobs, is_on_phone_screen, loops_underneath, notice }
 
 with test_tabs
 

@@ -1,7 +1,7 @@
 import test_tabs { BrowserTab, css, open_blank_tab, open_tab, role, wait }
-import ../helpers {
-  click_each, guides, is_on_phone_screen, notice, open_phone, rethread_properly, work_as_shown,
-}
+import ../helpers/actions { click_each, guides, rethread_properly }
+import ../helpers/opening { open_phone }
+import ../helpers/reading { is_on_phone_screen, notice, work_as_shown }
 
 with test_tabs
 

@@ -1,5 +1,6 @@
 import test_tabs { css, open_tab, wait }
-import ../helpers { click_each, column, loops_underneath, notice, rethread_properly, sew }
+import ../helpers/actions { click_each, rethread_properly, sew }
+import ../helpers/reading { column, loops_underneath, notice }
 
 with test_tabs
 

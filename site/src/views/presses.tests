@@ -1,8 +1,8 @@
 import test_tabs { BrowserTab, css, open_tab, role, wait }
-import ../helpers {
-  ask_about, bring_to_middle, thumb_at, click_at, click_each, column, guides, hint_text, middle_of,
-  open_phone, sew, tap_at, touch_at,
-}
+import ../helpers/actions { ask_about, click_each, guides, sew }
+import ../helpers/gestures { bring_to_middle, click_at, middle_of, tap_at, thumb_at, touch_at }
+import ../helpers/opening { open_phone }
+import ../helpers/reading { column, hint_text }
 import ../pictures/geometry { Point }
 
 with test_tabs

@@ -1,5 +1,6 @@
 import test_tabs { BrowserTab, css, open_tab, wait }
-import ../helpers { open_phone, rethread_properly, sew }
+import ../helpers/actions { rethread_properly, sew }
+import ../helpers/opening { open_phone }
 
 with test_tabs
 

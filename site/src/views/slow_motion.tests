@@ -1,5 +1,5 @@
 import test_tabs { BrowserTab, css, open_tab, wait }
-import ../helpers { click_each, rethread_properly }
+import ../helpers/actions { click_each, rethread_properly }
 
 with test_tabs
 
