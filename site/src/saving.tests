@@ -1,10 +1,8 @@
-import test_tabs { BrowserTab, css, open_blank_tab, open_tab, role, wait }
+import test_tabs { css, open_blank_tab, open_tab, role, wait }
 import ./helpers/actions { click_each, rethread_properly, sew }
-import ./helpers/reading { column, done_jobs, work_as_shown }
+import ./helpers/reading { column, done_jobs, open_job_title, work_as_shown }
 
 with test_tabs
-
-fn open_job(tab: BrowserTab) -> Text { tab.texts(css("[role=tab][aria-selected=true]")).join("") }
 
 test "a reload brings back the open job, and each job's guesses and changes not yet sewn" {
   set_time_limit(120s)
@@ -13,7 +11,7 @@ test "a reload brings back the open job, and each job's guesses and changes not 
   tab.type("Upper tension", "7")
   tab.click("Foot up")
   tab.reload()
-  expect open_job(tab) == "Coat" and tab.value("Upper tension") == "7"
+  expect open_job_title(tab) == "Coat" and tab.value("Upper tension") == "7"
   expect tab.texts(css(".foot-lever text")) == ["foot is up"]
   sew(tab)
   expect (column(tab, 3)[1], column(tab, 4)[1])
@@ -80,7 +78,8 @@ test "an unreadable place opens the first job" {
   tab = open_blank_tab()
   tab.store(:local, "place", each(`{"job":"quilt","seam":0}`, `{"job":"nest","seam":-1}`))
   tab.visit("/")
-  expect open_job(tab) == "Bird’s nest" and tab.texts(css(".symptoms")) == ["14 loops underneath"]
+  expect open_job_title(tab) == "Bird’s nest"
+    and tab.texts(css(".symptoms")) == ["14 loops underneath"]
 }
 
 test "with storage full, work lasts until a reload, and the page says so until it can be saved" {

@@ -77,3 +77,12 @@ pub fn ask_about(tab: BrowserTab, cause: Str) -> Text {
   tab.click(css(".findings li:nth-child({row + 1}) button", text: mend))
   hint_text(tab)
 }
+
+// Opens a job, has its first seam explained, and asks about a cause.
+pub fn open_card(tab: BrowserTab, job: Str, cause: Str) {
+  click_each(tab, [job, "Just tell me"])
+  _ = ask_about(tab, cause)
+
+  // After this long, her next press can't be the second half of a double press.
+  wait(1s)
+}

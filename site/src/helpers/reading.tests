@@ -1,6 +1,11 @@
 // Reads back what the page shows, and changes nothing.
 import test_tabs { BrowserTab, css }
 
+pub const tip = "[role=tooltip]"
+pub const open_job_tab = "[role=tab][aria-selected=true]"
+
+pub fn open_job_title(tab: BrowserTab) -> Text { tab.texts(css(open_job_tab)).join("") }
+
 pub fn notice(tab: BrowserTab) -> Text { tab.texts(css(".notice")).join("") }
 
 pub fn hint_text(tab: BrowserTab) -> Text { tab.texts(css(".hint p")).join("") }
@@ -19,7 +24,7 @@ pub fn column(tab: BrowserTab, number: Int) -> List<Text> {
 pub fn work_as_shown(tab: BrowserTab) -> List<Text> {
   tab.texts(
     css(
-      "[role=tab][aria-selected=true], .goal, .controls [aria-pressed=true], .debrief, .notebook td, .notebook [aria-pressed=true]"
+      "{open_job_tab}, .goal, .controls [aria-pressed=true], .debrief, .notebook td, .notebook [aria-pressed=true]"
     )
   )
     + [1, 2, 3].map(number => tab.name_of(css(":nth-child({number} of .lens)")))

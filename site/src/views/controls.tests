@@ -2,12 +2,10 @@ import test_tabs { BoundingBox, BrowserTab, css, open_tab, wait }
 import ../helpers/actions { click_each, sew }
 import ../helpers/gestures { bring_to_middle, click_at, swipe, tap_at, thumb_at, touch_at }
 import ../helpers/opening { open_phone }
-import ../helpers/reading { is_on_phone_screen, notice }
+import ../helpers/reading { is_on_phone_screen, notice, tip }
 import ../pictures/geometry { Point }
 
 with test_tabs
-
-const tip = "[role=tooltip]"
 
 test "a tap on a needle fits it, and shows its words until the next tap" {
   tab = open_phone()

@@ -1,5 +1,7 @@
 import test_tabs { BrowserTab, css, open_tab, wait }
-import ../helpers/actions { ask_about, click_each, guides, mend, pull, rethread_properly, sew }
+import ../helpers/actions {
+  ask_about, click_each, guides, mend, open_card, pull, rethread_properly, sew,
+}
 import ../helpers/gestures {
   bring_to_middle, click_at, middle_of, point_at, tap_at, thumb_at, touch_at,
 }
@@ -244,12 +246,6 @@ fn obey_the_card(tab: BrowserTab) -> List<Text> {
   told
 }
 
-fn open_debrief(job: Str) -> BrowserTab {
-  tab = open_tab("/")
-  click_each(tab, [job, "Just tell me"])
-  tab
-}
-
 test "she can mend the tension in Jeans before the needle" {
   tab = open_tab("/")
   tab.click("Jeans")
@@ -268,8 +264,8 @@ test "she can mend the tension in Jeans before the needle" {
 }
 
 test "the card has her thread the new needle, and then closes" {
-  tab = open_debrief("Jeans")
-  _ = ask_about(tab, "Needle too fine")
+  tab = open_tab("/")
+  open_card(tab, "Jeans", "Needle too fine")
   expect obey_the_card(tab)
     == ["Fit a new Jeans 100 needle.", "Lead the thread to the needle’s eye, number 6."]
 }
@@ -297,8 +293,8 @@ test "a cause that's listed twice has two buttons, and another cause or Hint rep
 }
 
 test "the card follows the rethreading in Clunk, and leaves the needle for later" {
-  tab = open_debrief("Clunk")
-  _ = ask_about(tab, "Thread out of the take-up lever")
+  tab = open_tab("/")
+  open_card(tab, "Clunk", "Thread out of the take-up lever")
   expect obey_the_card(tab) == [
     "Press number 4, to pull the thread back as far as the take-up lever.",
     "Lead the thread to the take-up lever, number 4.",
@@ -351,7 +347,8 @@ test "on a phone, asking brings the card on screen, and a reload closes it and k
 
 test "asked about the tension from an earlier seam, the card mends the threading first" {
   set_time_limit(120s)
-  tab = open_debrief("Curtain")
+  tab = open_tab("/")
+  click_each(tab, ["Curtain", "Just tell me"])
   click_each(tab, ["Tension discs"] + guides[1..])
   sew(tab)
   tab.click("Seam 1")
@@ -370,15 +367,16 @@ test "asked about the tension from an earlier seam, the card mends the threading
 }
 
 test "the card closes when she sews, changes scrap or job, starts over or closes it" {
-  tab = open_debrief("Jeans")
-  expect ask_about(tab, "Needle too fine") != ""
+  tab = open_tab("/")
+  open_card(tab, "Jeans", "Needle too fine")
+  expect hint_text(tab) != ""
   tab.click(each("Sew a test seam", "Tweed", "Coat", "Start over", "Close the hint"))
   expect tab.count(css(".hint")) == 0
 }
 
 test "the card outlasts other steps, a pull, the same scrap and a seam that can't be sewn" {
-  tab = open_debrief("Jeans")
-  _ = ask_about(tab, "Needle too fine")
+  tab = open_tab("/")
+  open_card(tab, "Jeans", "Needle too fine")
   tab.type("Upper tension", "6")
   for label in ["Pull the seam", "Seam 1", "Denim", "Needle’s eye", "Sew a test seam"] {
     tab.click(label)
@@ -387,7 +385,8 @@ test "the card outlasts other steps, a pull, the same scrap and a seam that can'
 }
 
 test "asking from the keyboard takes the focus to the card, and changes nothing that's saved" {
-  tab = open_debrief("Coat")
+  tab = open_tab("/")
+  click_each(tab, ["Coat", "Just tell me"])
   before = tab.stored(:local, "work/coat")
   tab.press_in(mend, "enter")
   expect tab.is_focused(css(".hint"))
@@ -475,8 +474,8 @@ test "all through a job, a double press on what the card asks for does just what
 // Going past the setting that suits
 
 test "the card stays until the tension in Jeans suits, whichever side she lands on" {
-  tab = open_debrief("Jeans")
-  _ = ask_about(tab, "Upper tension too low")
+  tab = open_tab("/")
+  open_card(tab, "Jeans", "Upper tension too low")
   for setting in ["8", "4", "9"] {
     tab.type("Upper tension", setting)
     expect hint_text(tab) == "Set the upper tension to 6."

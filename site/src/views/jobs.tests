@@ -1,7 +1,9 @@
 import test_tabs { BrowserTab, css, open_tab, role, wait }
 import ../helpers/actions { click_each, finish_mystery, guides, pull, rethread_properly, sew }
 import ../helpers/opening { open_phone }
-import ../helpers/reading { column, done_jobs, is_on_phone_screen, loops_underneath, notice }
+import ../helpers/reading {
+  column, done_jobs, is_on_phone_screen, loops_underneath, notice, open_job_tab, open_job_title,
+}
 
 with test_tabs
 
@@ -91,7 +93,7 @@ test "the cushion's seam is flawless at any length, and holds only at one that s
   sew(tab)
   expect tab.is_visible("Job done") and column(tab, 3)[3] == "Length 3.5 → 3"
   tab.click("Next job")
-  expect tab.texts(css(open_job)) == ["Mystery"]
+  expect open_job_title(tab) == "Mystery"
 }
 
 test "the next job after Attic find is Cushion" {
@@ -101,7 +103,7 @@ test "the next job after Attic find is Cushion" {
   tab.type("Upper tension", "4")
   sew(tab)
   tab.click("Next job")
-  expect tab.texts(css(open_job)) == ["Cushion"]
+  expect open_job_title(tab) == "Cushion"
 }
 
 test "a bare machine is set up from the spool" {
@@ -192,21 +194,19 @@ test "the next job after a mystery is another mystery" {
   tab.click("Mystery")
   finish_mystery(tab)
   tab.click("Next job")
-  expect tab.texts(css("[role=tab][aria-selected=true]")) == ["Mystery"]
+  expect open_job_title(tab) == "Mystery"
   expect tab.is_visible("Just tell me") and tab.count(css(".notebook td:nth-child(2)")) == 1
 }
-
-const open_job = "[role=tab][aria-selected=true]"
 
 // The row of tabs cuts off whatever is scrolled past its ends. Scrolling is by whole pixels.
 fn is_within_row(tab: BrowserTab) -> Bool {
   wait(1s)
-  (row, open) = (tab.bounding_box(css("[role=tablist]")), tab.bounding_box(css(open_job)))
+  (row, open) = (tab.bounding_box(css("[role=tablist]")), tab.bounding_box(css(open_job_tab)))
   row.x - 1.0 < open.x and open.x + open.width < row.x + row.width + 1.0
 }
 
 fn shows_whole_tab(tab: BrowserTab) -> Bool {
-  is_within_row(tab) and is_on_phone_screen(tab, css(open_job))
+  is_within_row(tab) and is_on_phone_screen(tab, css(open_job_tab))
 }
 
 test "on a phone, Next job brings its tab onto the screen, and so does a reload" {
@@ -216,9 +216,9 @@ test "on a phone, Next job brings its tab onto the screen, and so does a reload"
   tab.type("Upper tension", "6")
   sew(tab)
   tab.click("Next job")
-  expect tab.texts(css(open_job)) == ["Clunk"] and shows_whole_tab(tab)
+  expect open_job_title(tab) == "Clunk" and shows_whole_tab(tab)
   tab.reload()
-  expect tab.texts(css(open_job)) == ["Clunk"] and shows_whole_tab(tab)
+  expect open_job_title(tab) == "Clunk" and shows_whole_tab(tab)
 }
 
 test "each job's tab is wholly in view once it's open, and after a reload from far down the page" {
@@ -226,8 +226,8 @@ test "each job's tab is wholly in view once it's open, and after a reload from f
   tab = open_phone()
   var cut_off = List<Text>()
   for _ in Job.all {
-    tab.press_in(css(open_job), "left")
-    title = tab.texts(css(open_job))[0]
+    tab.press_in(css(open_job_tab), "left")
+    title = open_job_title(tab)
     if not shows_whole_tab(tab) { cut_off.push(title) }
     tab.click("Hint")
     tab.reload()
@@ -248,7 +248,7 @@ test "the open tab stays whole as the row narrows or gains a tick, and after a n
   expect is_within_row(tab)
 
   // The tick doesn't pull the page away from the seam that she's reading.
-  expect tab.bounding_box(css(open_job)).y < 0.0
+  expect tab.bounding_box(css(open_job_tab)).y < 0.0
   tab.scroll_by(css("[role=tablist]"), -1000.0, 0.0)
   expect not is_within_row(tab)
   tab.click("Next job")

@@ -1,7 +1,7 @@
 import test_tabs { BrowserTab, css, open_blank_tab, open_tab, role, wait }
 import ../helpers/actions { click_each, guides, rethread_properly }
 import ../helpers/opening { open_phone }
-import ../helpers/reading { is_on_phone_screen, notice, work_as_shown }
+import ../helpers/reading { is_on_phone_screen, notice, tip, work_as_shown }
 
 with test_tabs
 
@@ -165,20 +165,13 @@ test "each control of the machine does the same for a double click as for one" {
   for control in controls {
     once.click(control)
     twice.double_click(control)
-    if machine_as_shown(once) != machine_as_shown(twice) { differing.push(control) }
+    if work_as_shown(once) != work_as_shown(twice) { differing.push(control) }
     for tab in [once, twice] { tab.click("Start over") }
   }
 
   expect controls.size == 28
   expect differing == []
 }
-
-fn machine_as_shown(tab: BrowserTab) -> List<Text> {
-  tab.texts(css(".controls [aria-pressed=true]"))
-    + [1, 2, 3].map(number => tab.name_of(css(":nth-child({number} of .lens)")))
-}
-
-const tip = "[role=tooltip]"
 
 test "a tap on the Discs lens shows its description" {
   tab = open_phone()

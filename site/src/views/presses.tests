@@ -1,17 +1,11 @@
 import test_tabs { BrowserTab, css, open_tab, role, wait }
-import ../helpers/actions { ask_about, click_each, guides, sew }
+import ../helpers/actions { click_each, guides, open_card, sew }
 import ../helpers/gestures { bring_to_middle, click_at, middle_of, tap_at, thumb_at, touch_at }
 import ../helpers/opening { open_phone }
 import ../helpers/reading { column, hint_text }
 import ../pictures/geometry { Point }
 
 with test_tabs
-
-fn open_card(tab: BrowserTab, job: Str, cause: Str) {
-  click_each(tab, [job, "Just tell me"])
-  _ = ask_about(tab, cause)
-  wait(1s)
-}
 
 fn double_tap_at(tab: BrowserTab, spot: Point, gap: Duration) {
   tap_at(tab, spot)
