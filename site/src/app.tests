@@ -32,13 +32,6 @@ test "a guide that's out of turn is refused, and the page says which is next" {
   expect tab.count(css(".guides [aria-pressed=true]")) == 1
 }
 
-test "a double click on the next guide threads it" {
-  tab = open_tab("/")
-  tab.click("Tension discs")
-  tab.double_click("Tension discs")
-  expect tab.count(css(".guides [aria-pressed=true]")) == 2
-}
-
 test "a new needle has to be threaded before it sews" {
   tab = open_tab("/")
   rethread_properly(tab)

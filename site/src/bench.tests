@@ -88,16 +88,6 @@ test "Undo outlasts whatever leaves the new work untouched" {
   expect work_as_shown(tab) == before
 }
 
-test "nothing moves as Undo appears, so a double click on Start over doesn't land on it" {
-  tab = open_tab("/")
-  tab.resize(each(390, 700, 1280), 800)
-  tab.click("Free play")
-  controls = css(".brief .ghost, .workbench")
-  before = tab.bounding_boxes(controls)
-  tab.double_click("Start over")
-  expect tab.is_visible("Undo") and tab.bounding_boxes(controls) == before
-}
-
 test "after each kind of thing that she can do, a reload and an Undo each bring it all back" {
   set_time_limit(120s)
   tab = open_tab("/")

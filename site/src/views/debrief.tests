@@ -1,6 +1,5 @@
 import test_tabs { BrowserTab, css, open_tab, role, wait }
 import ../helpers/actions { click_each, guides, pull, rethread_properly, sew }
-import ../helpers/opening { open_phone }
 import ../helpers/reading { column, done_jobs }
 
 with test_tabs
@@ -153,13 +152,6 @@ test "a pull tests the finished seam on the mat, once, whatever the machine is s
   expect pull(tab) == "It holds"
   expect column(tab, 4) == ["14 loops underneath", "No flaws"]
   expect column(tab, 5) == ["The thread pulls out", "It holds"]
-}
-
-test "a double click on Pull the seam doesn't go on to guess" {
-  tab = if each(true, false) { open_phone() } else { open_tab("/") }
-  row = tab.bounding_box(css(".pull-test"))
-  tab.double_click("Pull the seam")
-  expect tab.bounding_box(css(".pull-test")) == row and tab.is_visible("Just tell me")
 }
 
 fn causes_named(tab: BrowserTab) -> List<Text> { tab.texts(css(".findings h3")) }

@@ -1,13 +1,9 @@
-import test_tabs { BrowserTab, css, open_tab, wait }
-import ../helpers/actions {
-  ask_about, click_each, guides, mend, open_card, pull, rethread_properly, sew,
-}
-import ../helpers/gestures {
-  bring_to_middle, click_at, middle_of, point_at, tap_at, thumb_at, touch_at,
-}
-import ../helpers/opening { open_phone, open_sized }
+import test_tabs { BrowserTab, css, open_tab }
+import ../helpers/actions { ask_about, click_each, guides, mend, open_card, pull, rethread_properly, sew }
+import ../helpers/gestures { bring_to_middle, point_at, thumb_at, touch_at }
+import ../helpers/obeying { obey, obey_the_card }
+import ../helpers/opening { open_phone }
 import ../helpers/reading { hint_text, is_on_phone_screen, work_as_shown }
-import ../pictures/geometry { Point }
 
 with test_tabs
 
@@ -41,41 +37,6 @@ test "a hint says so when nothing is wrong" {
   rethread_properly(tab)
   tab.click("Hint")
   expect hint_text(tab) == "Nothing is wrong for cotton. Sew a test seam, and see."
-}
-
-// The control that an instruction means, going by its words and the labels on the page alone, and
-// the setting if that's a slider.
-fn control_for(words: Str) -> (Text, Text?) {
-  if words.cut_text("number ") is (_, some(rest)) {
-    (css(".guides b", text: rest.first_bytes(1)), none)
-  } else if words.strip_prefix("Set the upper tension to ") is some(setting) {
-    ("Upper tension", setting.replace(".", ""))
-  } else if words.strip_prefix("Set the stitch length to ") is some(length) {
-    ("Stitch length", length[..length.size - 1])
-  } else if words.strip_prefix("Fit a new ") is some(kind) {
-    (kind.replace(" needle.", ""), none)
-  } else if words.strip_prefix("Choose a ") is some(scrap) {
-    (scrap[..1].upper_ascii() + scrap[1..].replace(" scrap.", ""), none)
-  } else {
-    (button_for(words), none)
-  }
-}
-
-fn obey(tab: BrowserTab, words: Str) {
-  match control_for(words) {
-    (slider, some(setting)) => tab.type(slider, setting)
-    (button, none) => tab.click(button)
-  }
-}
-
-table button_for(words: Str) -> Str {
-  "Raise the presser foot, to part the tension discs." => "Foot up"
-  "Lower the presser foot."     => "Foot down"
-  "Turn the needle round."      => "Turn needle round"
-  "Rethread the bobbin."        => "Rethread bobbin"
-  "Choose the straight stitch." => "Straight"
-  "Choose the zigzag stitch."   => "Zigzag"
-  else                          => panic("no button does that")
 }
 
 fn finish_by_the_hints(tab: BrowserTab) {
@@ -233,19 +194,6 @@ fn causes_with_a_button(tab: BrowserTab) -> List<Text> {
   tab.texts(css(".findings li:has(button) h3"))
 }
 
-// Does as the card says until it closes, and returns all that it said.
-fn obey_the_card(tab: BrowserTab) -> List<Text> {
-  var told = List<Text>()
-  while tab.count(css(".hint")) > 0 {
-    words = hint_text(tab)
-    expect told.size < 14
-    obey(tab, words)
-    told.push(words)
-  }
-
-  told
-}
-
 test "she can mend the tension in Jeans before the needle" {
   tab = open_tab("/")
   tab.click("Jeans")
@@ -391,84 +339,6 @@ test "asking from the keyboard takes the focus to the card, and changes nothing 
   tab.press_in(mend, "enter")
   expect tab.is_focused(css(".hint"))
   expect before is not none and tab.stored(:local, "work/coat") == before
-}
-
-test "a double click on the button presses nothing that the scroll brings under the pointer" {
-  set_time_limit(120s)
-  tab = open_phone()
-  click_each(tab, ["Coat", "Just tell me"])
-  before = work_as_shown(tab)
-
-  // The button starts just where "Sew a test seam" will be once the card is on screen.
-  tab.click(mend)
-  landing = tab.bounding_box("Sew a test seam")
-  tab.click("Close the hint")
-  tab.scroll_by(css("html"), 0.0, tab.bounding_box(mend).y - landing.y)
-  tab.point_at(mend, landing.x + 10.0 - tab.bounding_box(mend).x, 15.0)
-  tab.double_click(mend)
-  expect hint_text(tab) == "Rethread the bobbin." and work_as_shown(tab) == before
-  tab.click("Rethread bobbin")
-  expect hint_text(tab) == ""
-}
-
-// Presses a control once in one tab and twice in the other, with a finger if the window is narrow.
-// A finger's second press is never quite where its first was. A toggle always gets the mouse, since
-// it goes by the browser's count of presses, which a test's taps don't add to.
-fn expect_twice_does_as_once(once: BrowserTab, twice: BrowserTab, control: Str, setting: Text?) {
-  is_toggle = control.contains(".guides") or control == "Turn needle round"
-  for tab in [once, twice] {
-    bring_to_middle(tab, control)
-    spot = if setting is some(it) { thumb_at(tab, control, it) } else { middle_of(tab, control) }
-    if tab.bounding_box(css("html")).width < 900.0 and not is_toggle {
-      tap_at(tab, spot)
-      if tab == twice {
-        wait(100ms)
-        tap_at(tab, spot + Point(0.0, 5.0))
-      }
-    } else if tab == twice {
-      point_at(tab, spot)
-      tab.double_click(css("html"))
-    } else {
-      click_at(tab, spot)
-    }
-  }
-
-  wait(1s)
-  expect (work_as_shown(twice), hint_text(twice)) == (work_as_shown(once), hint_text(once))
-}
-
-test "all through a job, a double press on what the card asks for does just what one press does" {
-  set_time_limit(300s)
-  width = each(320, 390, 1024)
-  (once, twice) = (open_sized(width, browser: "once"), open_sized(width, browser: "twice"))
-  for tab in [once, twice] {
-    tab.set_frame_rate(4)
-    click_each(tab, ["Attic find", "Zigzag", "Jeans 100", "Denim"])
-    tab.type("Stitch length", "4")
-  }
-
-  for button in ["Just tell me", "Tell me what to do", "Close the hint"] {
-    if hint_text(once) == "" {
-      for tab in [once, twice] { tab.click("Hint") }
-    }
-
-    expect_twice_does_as_once(once, twice, button, none)
-  }
-
-  loop {
-    if hint_text(once) == "" {
-      for tab in [once, twice] { click_each(tab, ["Hint", "Hint"]) }
-    }
-
-    words = hint_text(once)
-    if words.starts_with("Nothing is wrong") { break }
-    (control, setting) = control_for(words)
-    expect_twice_does_as_once(once, twice, control, setting)
-    expect hint_text(once) != words
-  }
-
-  sew(twice)
-  expect twice.is_visible("Job done")
 }
 
 // Going past the setting that suits

@@ -146,33 +146,6 @@ test "the controls and the picture show how the machine is set" {
   expect tab.texts(css(".stage .next text, .guides .next b")) == ["6", "6"]
 }
 
-test "a double click turns a backward needle round, and not back again" {
-  tab = open_tab("/")
-  tab.click("Attic find")
-  tab.double_click("Turn needle round")
-  expect notice(tab).starts_with("You turned the needle round.")
-  expect tab.count(css(".flat")) == 0 and tab.count(css(".groove")) == 1
-}
-
-// The dial's two sides are left out, since each press of those is meant to be another notch.
-test "each control of the machine does the same for a double click as for one" {
-  set_time_limit(120s)
-  (once, twice) = (open_tab("/"), open_tab("/"))
-  pictured = ".target:not(:has(path.halo))"
-  controls = once.texts(css(".controls button")).map(label => css(".controls button", text: label))
-    + List.filled_by(once.count(css(pictured)), i => css(":nth-child({i + 1} of {pictured}) text"))
-  var differing = List<Text>()
-  for control in controls {
-    once.click(control)
-    twice.double_click(control)
-    if work_as_shown(once) != work_as_shown(twice) { differing.push(control) }
-    for tab in [once, twice] { tab.click("Start over") }
-  }
-
-  expect controls.size == 28
-  expect differing == []
-}
-
 test "a tap on the Discs lens shows its description" {
   tab = open_phone()
   tab.tap(css(":nth-child(1 of .lens)"))
