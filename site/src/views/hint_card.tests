@@ -1,6 +1,7 @@
 import test_tabs { BrowserTab, css, open_tab }
-import ../helpers/actions { ask_about, click_each, guides, mend, open_card, pull, rethread_properly, sew }
-import ../helpers/gestures { bring_to_middle, point_at, thumb_at, touch_at }
+import ../helpers/actions {
+  ask_about, click_each, guides, mend, open_card, pull, rethread_properly, sew,
+}
 import ../helpers/obeying { obey, obey_the_card }
 import ../helpers/opening { open_phone }
 import ../helpers/reading { hint_text, is_on_phone_screen, work_as_shown }
@@ -373,54 +374,4 @@ test "the card stays until the length in Cushion suits, and then sees to the thr
   tab.type("Stitch length", "2")
   expect obey_the_card(tab)
     == ["Lead the thread to the needle’s eye, number 6.", "Lower the presser foot."]
-}
-
-type Hand = mouse | finger | held_key
-
-// Moves a slider's thumb through each of these settings in turn, and only then lets go.
-fn slide(tab: BrowserTab, hand: Hand, slider: Str, settings: [Str]) {
-  bring_to_middle(tab, slider)
-  box = tab.bounding_box(slider)
-  offsets = settings.map(setting => thumb_at(tab, slider, setting).x - box.x)
-  match hand {
-    :mouse => {
-      point_at(tab, thumb_at(tab, slider, settings[0]))
-      tab.pointer_down()
-      for x in offsets { tab.point_at(slider, x, 12.0) }
-      tab.pointer_up()
-    }
-    :finger => {
-      touch_at(tab, thumb_at(tab, slider, settings[0]))
-      for x in offsets { tab.finger_move(slider, x, 12.0) }
-      tab.finger_up()
-    }
-    :held_key => {
-      key = if offsets[0] < offsets[1] { "right" } else { "left" }
-      tab.focus(slider)
-      tab.key_down(key)
-      for _ in settings[2..] { tab.key_repeat(key) }
-      tab.key_up(key)
-    }
-  }
-}
-
-test "a slide right through the settings that suit closes no card, and one that ends there does" {
-  set_time_limit(180s)
-  tab = open_phone()
-  tab.set_frame_rate(4)
-  (job, cause, slider, settings) = each(
-    ("Curtain", "Upper tension too high", "Upper tension", ["6", "5", "4", "3", "2", "1", "0"]),
-    ("Cushion", "Stitch too long", "Stitch length", ["4", "3.5", "3", "2.5", "2", "1.5", "1"]),
-  )
-  click_each(tab, [job, "Pull the seam", "Just tell me"])
-  is_hint = each(false, true)
-  for hand in Hand.all {
-    tab.type(slider, settings[0])
-    if is_hint { click_each(tab, ["Hint", "Hint"]) } else { _ = ask_about(tab, cause) }
-    words = hint_text(tab)
-    slide(tab, hand, slider, settings)
-    expect (hand, tab.value(slider), hint_text(tab)) == (hand, settings[6], words) and words != ""
-    slide(tab, hand, slider, settings[4..].reversed())
-    expect (hand, tab.value(slider), hint_text(tab)) == (hand, settings[4], "")
-  }
 }

@@ -1,7 +1,9 @@
 import test_tabs { BrowserTab, css, open_tab, role, wait }
 import ../helpers/actions { click_each, finish_mystery, guides, pull, rethread_properly, sew }
 import ../helpers/opening { open_phone }
-import ../helpers/reading { column, done_jobs, is_on_phone_screen, loops_underneath, notice, open_job_tab, open_job_title }
+import ../helpers/reading {
+  column, done_jobs, is_on_phone_screen, loops_underneath, notice, open_job_tab, open_job_title,
+}
 
 with test_tabs
 

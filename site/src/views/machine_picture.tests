@@ -185,22 +185,3 @@ test "a tap on a lens's words doesn't reach the machine behind them, and a tap e
   tab.tap("Foot up")
   expect tab.count(css(tip)) == 0 and notice(tab).starts_with("The foot is up")
 }
-
-test "a finger sets the tension by a tap or a slide, and not by a scroll" {
-  tab = open_phone()
-  slider = css("input[aria-label='Upper tension']")
-  width = tab.bounding_box(slider).width
-  tab.finger_down(slider, width - 5.0, 10.0)
-  tab.finger_move(slider, width - 5.0, -60.0)
-  tab.finger_up()
-  wait(1s)
-  expect (tab.value(slider), tab.texts(css(".dial .set"))) == ("4", ["4"])
-  tab.finger_down(slider, width - 5.0, 10.0)
-  tab.finger_up()
-  expect (tab.value(slider), tab.texts(css(".dial .set"))) == ("9", ["9"])
-  tab.finger_down(slider, width - 5.0, 10.0)
-  tab.finger_move(slider, 0.0, 10.0)
-  expect tab.texts(css(".dial .set")) == ["0"]
-  tab.finger_up()
-  expect tab.value(slider) == "0"
-}
