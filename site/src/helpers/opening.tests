@@ -11,3 +11,6 @@ pub fn open_sized(width: Int, height: Int = 800, browser: Str = "tab") -> Browse
   tab.visit("/")
   tab
 }
+
+// This is tall enough to show all the controls without a scroll.
+pub fn open_desktop() -> BrowserTab { open_sized(1280, height: 1000) }

@@ -2,6 +2,7 @@
 import test_tabs { BrowserTab, css, open_tab }
 import ../helpers/actions { click_each, guides, pull, rethread_properly, sew }
 import ../helpers/obeying { obey }
+import ../helpers/opening { open_desktop }
 import ../helpers/reading { hint_text }
 
 with test_tabs
@@ -194,6 +195,20 @@ test "a hint stays until the tension in Curtain suits" {
   expect hint_text(tab) == "Set the upper tension to 2."
   tab.type("Upper tension", "1")
   expect hint_text(tab) == ""
+}
+
+test "a hint about tension gives way to rethreading, and closes once that's done" {
+  tab = open_desktop()
+  click_each(tab, ["Curtain", "Hint"])
+  tab.type("Upper tension", "0")
+  expect hint_text(tab)
+    == "The threading is right, but the upper thread isn’t pulling hard enough to lift the lock into this cloth."
+  tab.click("Tell me what to do")
+  expect hint_text(tab) == "Set the upper tension to 2."
+  tab.click("Needle’s eye")
+  expect hint_text(tab) == "Lead the thread to the needle’s eye, number 6."
+  tab.click("Needle’s eye")
+  expect hint_text(tab) == "" and tab.value("Upper tension") == "0"
 }
 
 test "closing the hint from the keyboard goes back to the Hint button" {

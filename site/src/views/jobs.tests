@@ -1,6 +1,6 @@
 import test_tabs { BrowserTab, css, open_tab, role, wait }
 import ../helpers/actions { click_each, finish_mystery, guides, pull, rethread_properly, sew }
-import ../helpers/opening { open_phone }
+import ../helpers/opening { open_desktop, open_phone }
 import ../helpers/reading {
   column, done_jobs, is_on_phone_screen, loops_underneath, notice, open_job_tab, open_job_title,
 }
@@ -167,6 +167,20 @@ test "in free play, trouble is made on purpose and explained at once" {
   expect tab.texts(css(".findings h3")) == ["Thread out of the needle guide", "Blunt needle"]
   expect tab.texts(css(".evidence"))
     == ["2 skipped stitches, at stitches 2, 10", "2 skipped stitches, at stitches 4, 11"]
+}
+
+const flicks: List<Text> = [
+  "Flick the thread out of the take-up lever",
+  "Flick the thread out of the needle guide",
+]
+
+test "once the thread has jumped out of one guide, it can't be flicked out of either" {
+  tab = open_desktop()
+  troubles = flicks + ["Unhook the bobbin thread", "Blunt the needle"]
+  click_each(tab, ["Free play", "Make trouble"])
+  expect tab.texts(role(:menuitem)) == troubles and troubles.all(it => tab.is_enabled(it))
+  click_each(tab, [flicks[0], "Make trouble"])
+  expect troubles.filter(it => tab.is_disabled(it)) == flicks
 }
 
 test "two tabs that finish jobs at the same time both keep the credit" {

@@ -2,7 +2,7 @@
 import test_tabs { BrowserTab, css, open_tab }
 import ../helpers/actions { ask_about, click_each, guides, mend, open_card, sew }
 import ../helpers/obeying { obey_the_card }
-import ../helpers/opening { open_phone }
+import ../helpers/opening { open_desktop, open_phone }
 import ../helpers/reading { hint_text, is_on_phone_screen, work_as_shown }
 
 with test_tabs
@@ -113,6 +113,23 @@ test "the card has her thread the new needle, and then closes" {
     == ["Fit a new Jeans 100 needle.", "Lead the thread to the needle’s eye, number 6."]
 }
 
+test "if she pulls the thread out meanwhile, the card has her fit the needle, and then rethread" {
+  tab = open_desktop()
+  open_card(tab, "Jeans", "Needle too fine")
+  tab.click("Tension discs")
+  expect obey_the_card(tab) == [
+    "Fit a new Jeans 100 needle.",
+    "Raise the presser foot, to part the tension discs.",
+    "Lead the thread to the tension discs, number 2.",
+    "Lead the thread to the check spring, number 3.",
+    "Lead the thread to the take-up lever, number 4.",
+    "Lead the thread to the needle guide, number 5.",
+    "Lead the thread to the needle’s eye, number 6.",
+    "Lower the presser foot.",
+  ]
+  expect tab.value("Upper tension") == "2"
+}
+
 test "the card follows the rethreading in Clunk, and leaves the needle for later" {
   tab = open_tab("/")
   open_card(tab, "Clunk", "Thread out of the take-up lever")
@@ -176,6 +193,19 @@ test "the card stays until the tension in Jeans suits, whichever side she lands 
 
   tab.type("Upper tension", "7")
   expect hint_text(tab) == ""
+}
+
+test "each press of the dial's + is a setting, so the card closes at the first that suits" {
+  tab = open_desktop()
+  open_card(tab, "Jeans", "Upper tension too low")
+  for (tension, words) in [
+    ("3", "Set the upper tension to 6."),
+    ("4", "Set the upper tension to 6."),
+    ("5", ""),
+  ] {
+    tab.click(css(".tighter text"))
+    expect (tab.value("Upper tension"), hint_text(tab)) == (tension, words)
+  }
 }
 
 test "the card stays until the length in Cushion suits, and then sees to the thread and the foot" {

@@ -1,10 +1,10 @@
 import test_tabs { BrowserTab, css, open_tab, wait }
-import ../helpers/actions { ask_about, click_each, sew }
+import ../helpers/actions { ask_about, click_each, open_card, sew }
 import ../helpers/gestures {
   bring_to_middle, click_at, point_at, swipe, tap_at, thumb_at, touch_at,
 }
-import ../helpers/opening { open_phone }
-import ../helpers/reading { hint_text }
+import ../helpers/opening { open_desktop, open_phone }
+import ../helpers/reading { column, hint_text, notice }
 import ../pictures/geometry { Point }
 
 with test_tabs
@@ -33,6 +33,71 @@ test "the length goes from 1 to 4 by halves, and a reload keeps it" {
 
 // The machine takes a setting only when she lets go
 
+fn is_greeting(tab: BrowserTab) -> Bool { notice(tab).starts_with("Press a numbered guide") }
+
+// Drags a slider's thumb through each of these settings in turn, and keeps the button down.
+fn drag(tab: BrowserTab, slider: Str, settings: [Str]) {
+  point_at(tab, thumb_at(tab, slider, settings[0]))
+  tab.pointer_down()
+  for setting in settings { point_at(tab, thumb_at(tab, slider, setting)) }
+}
+
+test "a drag shows its tension at once, and sets it when she lets go, even off the slider" {
+  tab = open_desktop()
+  open_card(tab, "Jeans", "Upper tension too low")
+  drag(tab, "Upper tension", ["2", "6"])
+  expect_shown(tab, "Upper tension", "6")
+  expect is_greeting(tab) and hint_text(tab) == "Set the upper tension to 6."
+  point_at(tab, thumb_at(tab, "Upper tension", "6") + Point(0.0, 100.0))
+  tab.pointer_up()
+  expect notice(tab) == "The dial is at 6." and hint_text(tab) == ""
+  sew(tab)
+  expect (column(tab, 3)[1], column(tab, 4)[1]) == ("Dial 2 → 6", "4 skipped stitches")
+}
+
+test "a drag that ends where it began is no change, and doesn't end Undo" {
+  tab = open_desktop()
+  tab.click("Start over")
+  drag(tab, "Upper tension", ["4", "9"])
+  expect_shown(tab, "Upper tension", "9")
+  point_at(tab, thumb_at(tab, "Upper tension", "4"))
+  tab.pointer_up()
+  expect_shown(tab, "Upper tension", "4")
+  expect is_greeting(tab) and tab.is_visible("Undo")
+}
+
+test "leaving a slider with its key still down lets go of it" {
+  tab = open_desktop()
+  tab.click("Jeans")
+  tab.focus("Upper tension")
+  tab.key_down("right")
+  tab.key_repeat("right")
+  expect_shown(tab, "Upper tension", "4")
+  expect is_greeting(tab)
+  tab.press("tab")
+  expect notice(tab) == "The dial is at 4."
+  tab.reload()
+  expect_shown(tab, "Upper tension", "4")
+}
+
+test "a drag goes on though it takes the focus from the other slider" {
+  tab = open_desktop()
+  tab.focus("Upper tension")
+  drag(tab, "Stitch length", ["3", "4"])
+  expect is_greeting(tab)
+  tab.pointer_up()
+  expect notice(tab) == "The stitch length is 4 mm."
+}
+
+test "before any seam, the mat and its rule follow the length as it's dragged" {
+  tab = open_desktop()
+  click_each(tab, ["From the spool", "Zigzag"])
+  expect tab.texts(css(".mat .setting")) == ["Zigzag, 2.5 mm"]
+  drag(tab, "Stitch length", ["2.5", "4"])
+  expect tab.texts(css(".mat .setting")) == ["Zigzag, 4 mm"]
+  expect tab.texts(css(".mat .rule text")).last() == "50"
+}
+
 type Hand = mouse | finger | held_key
 
 // Moves a slider's thumb through each of these settings in turn, and only then lets go.
@@ -42,9 +107,7 @@ fn slide(tab: BrowserTab, hand: Hand, slider: Str, settings: [Str]) {
   offsets = settings.map(setting => thumb_at(tab, slider, setting).x - box.x)
   match hand {
     :mouse => {
-      point_at(tab, thumb_at(tab, slider, settings[0]))
-      tab.pointer_down()
-      for x in offsets { tab.point_at(slider, x, 12.0) }
+      drag(tab, slider, settings)
       tab.pointer_up()
     }
     :finger => {
