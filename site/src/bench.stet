@@ -39,16 +39,12 @@ pub var shown = if @work.session.trials.get(@first_place.seam) is none {
 // What Undo would bring back.
 var wiped: Wiped? = none
 
-// Where a slider is being held. The machine takes this step only once she lets go.
-var held: Step? = none
-
 // This is less than the whole seam while the machine is running.
 var stitches_sewn = stitch_count
 
 pub live job = @work.job
 pub live session = @work.session
 pub live machine = @session.machine
-pub live machine_in_hand = if @held is some(step) { @machine.after([step]) } else { @machine }
 pub live hinted_fabric = wanted_fabric(@job, @session)
 pub live hint = hint_for(@machine, @hinted_fabric)
 pub live can_undo = @wiped is not none
@@ -172,13 +168,6 @@ pub fn adjust(step: Step) {
   } else if not hint_stays(topic_before, @hint?.topic) {
     @help = :nothing
   }
-}
-
-pub fn hold(step: Step?) { @held = step }
-
-pub fn let_go() {
-  step = @held.take() else return
-  if @machine.after([step]) != @machine { adjust(step) }
 }
 
 // Leads the thread to a guide, or pulls it back out of one that it has visited.

@@ -1,10 +1,11 @@
 // The controls for all that can be done to the machine.
 import ../bench
 import ../rules/fabric { Fabric }
-import ../rules/machine { max_dial }
+import ../rules/machine { Machine, Step, max_dial }
 import ../rules/needle { NeedleKind }
 import ../rules/setting { Pattern, longest, millimeters, shortest }
 import ../rules/threading { Guide }
+import ../slide
 import ../words/looking
 import ./presses { is_first_click }
 import ./pressed_words { PressedWords }
@@ -14,7 +15,7 @@ pub view Controls() {
   <div class="controls">
     <GuideList/>
     <FootSwitch/>
-    <TensionDial/>
+    <SettingSlider setting={:tension}/>
     <Group title="Bobbin">
       <button class="small" on.click={bench.adjust(:thread_bobbin(:under_spring))}>
         "Rethread bobbin"
@@ -23,7 +24,7 @@ pub view Controls() {
     <NeedleChoice/>
     <div class="stitch-setting">
       <PatternSwitch/>
-      <LengthSlider/>
+      <SettingSlider setting={:length}/>
     </div>
     <ScrapChoice/>
   </div>
@@ -80,22 +81,6 @@ view FootSwitch() {
   </Group>
 }
 
-view TensionDial() {
-  <Group title="Upper tension: {bench.machine_in_hand.dial}" class="grow">
-    <div class="slider">
-      <small>"Loose"</small>
-      <Slider
-        aria-label="Upper tension"
-        low={0}
-        high={max_dial}
-        setting={bench.machine_in_hand.dial}
-        on.slide={bench.hold(:turn_dial(value))}
-      />
-      <small>"Tight"</small>
-    </div>
-  </Group>
-}
-
 view PatternSwitch() {
   <Group title="Stitch">
     <div class="segmented">
@@ -112,19 +97,51 @@ view PatternSwitch() {
   </Group>
 }
 
-view LengthSlider() {
-  <Group title="Stitch length: {millimeters(bench.machine_in_hand.length)} mm" class="grow">
+// The two settings that have a slider. `low` and `high` are in notches.
+table Setting | label: Str | low_end: Str | high_end: Str | low: Int | high: Int
+    | notches_per_unit: Int {
+  tension | "Upper tension" | "Loose" | "Tight" | 0        | max_dial | 1
+  length  | "Stitch length" | "Short" | "Long"  | shortest | longest  | 2
+}
+
+fn Setting.notch_on(self, machine: Machine) -> Int {
+  match self {
+    :tension => machine.dial
+    :length => machine.length
+  }
+}
+
+fn Setting.step_to(self, notch: Int) -> Step {
+  match self {
+    :tension => :turn_dial(notch)
+    :length => :set_length(notch)
+  }
+}
+
+fn Setting.title(self, notch: Int) -> Text {
+  match self {
+    :tension => "{@label}: {notch}"
+    :length => "{@label}: {millimeters(notch)} mm"
+  }
+}
+
+view SettingSlider(setting: Setting) {
+  live notch = setting.notch_on(slide.preview)
+
+  <Group title={setting.title(@notch)} class="grow">
     <div class="slider">
-      <small>"Short"</small>
+      <small>{setting.low_end}</small>
       <Slider
-        aria-label="Stitch length"
-        low={shortest}
-        high={longest}
-        notches_per_unit={2}
-        setting={bench.machine_in_hand.length}
-        on.slide={bench.hold(:set_length(value))}
+        aria-label={setting.label}
+        low={setting.low}
+        high={setting.high}
+        notches_per_unit={setting.notches_per_unit}
+        notch={@notch}
+        on.slide={slide.move_to(setting.step_to(value))}
+        on.release={slide.finish()}
+        on.cancel={slide.cancel()}
       />
-      <small>"Long"</small>
+      <small>{setting.high_end}</small>
     </div>
   </Group>
 }

@@ -8,6 +8,7 @@ import ../pictures/materials { Thread }
 import ../pictures/route
 import ../rules/machine { Dial }
 import ../rules/threading { Guide }
+import ../slide
 import ../words/looking
 import ./presses { is_first_click }
 import ./pressed_words { PressedWords }
@@ -65,7 +66,7 @@ pub view MachinePicture() {
     >
       // The controls below the picture do all of this for a keyboard or a screen reader.
       <g aria-hidden="true">
-        <Body machine={bench.machine_in_hand} is_running={bench.is_sewing}/>
+        <Body machine={slide.preview} is_running={bench.is_sewing}/>
         <g class="route">
           <Thread strand={:upper} path={@thread_path}/>
         </g>

@@ -4,6 +4,7 @@ import extra/zoomable { Zoomable }
 import ../bench
 import ../pictures/mat { Mat }
 import ../rules/sewing { Position, stitch_count }
+import ../slide
 import ../words/seams
 import ./debrief { Debrief }
 import ./slow_motion { SlowMotion }
@@ -14,7 +15,7 @@ pub view SeamPanel() {
   <section class="panel" id="seam" aria-label="The test seam">
     <Zoomable label="The test seam, to zoom in on" class="magnifier">
       <Mat
-        machine={bench.trial?.seam.machine else bench.machine_in_hand}
+        machine={bench.trial?.seam.machine else slide.preview}
         stitches={bench.stitches}
         pulled={bench.trial?.seam.pull_shown()?.outcome}
         findings={bench.findings}

@@ -1,30 +1,31 @@
-// A slider for one of the machine's settings, which are counted in notches.
+// A slider that's counted in notches, and says when it's let go. It knows nothing of the machine.
 import browser
-import ../bench
 import ../pictures/geometry { Point }
 import ./presses
 
 // A finger has to go this many pixels sideways before it's sliding.
 const least_slide = 4.0
 
+// What has hold of the thumb, which may be a key and a finger at once.
+data Grip { is_mouse_or_key_down: Bool = false, finger: Finger = :away }
+
+// The browser moves the thumb for a mouse or a key. It would jump to a finger as that lands, which
+// may be the start of a scroll or a pinch, so the slider follows a finger itself.
 type Finger = away | landed(Point) | sliding
 
-// The browser's own slider jumps to a finger as it lands, but that may be the start of a scroll or
-// a pinch. So this one follows a finger itself, and the setting stays as it was unless one finger
-// alone lifts from it.
+// Each notch that the thumb comes to is sent to `on.slide`. Then comes `on.release` when she lets
+// go, or `on.cancel` if a scroll or a second finger takes over. Either may also come with no slide.
 pub view Slider(
-  setting: Int,
+  notch: Int,
   low: Int,
   high: Int,
-  notches_per_unit: Int = 1,
+  notches_per_unit: Int,
   on.slide: Int,
+  on.release,
+  on.cancel,
   ...input,
 ) {
-  var finger = Finger.away
-
-  // A mouse's button or a key is down. The machine doesn't take the settings that she only passes,
-  // since one that suits would close the hint card.
-  var is_pressed = false
+  var grip = Grip {}
 
   fn slide_to(notches: F64) {
     on.slide(notches.round().to_int() else panic("the thumb is off the slider"))
@@ -39,39 +40,38 @@ pub view Slider(
 
   fn press(event: PointerEvent) {
     if event.touch or event.pen {
-      @finger = :landed(Point(event.x, event.y))
+      @grip.finger = :landed(Point(event.x, event.y))
     } else if event.button == 0 {
-      @is_pressed = true
+      @grip.is_mouse_or_key_down = true
     }
   }
 
   fn move_finger(event: PointerEvent) {
-    if @finger is :landed(start)
+    if @grip.finger is :landed(start)
         and (event.x - start.x).abs() > max(least_slide, (event.y - start.y).abs()) {
-      @finger = :sliding
+      @grip.finger = :sliding
     }
 
-    if @finger == :sliding { slide_under(event) }
+    if @grip.finger == :sliding { slide_under(event) }
   }
 
   fn lift(event: PointerEvent) {
-    if @finger != :away { slide_under(event) }
+    if @grip.finger != :away { slide_under(event) }
     let_go()
   }
 
   fn let_go() {
-    @finger = :away
-    @is_pressed = false
-    bench.let_go()
+    @grip = Grip {}
+    on.release()
   }
 
   fn take_back() {
-    bench.hold(none)
-    let_go()
+    @grip = Grip {}
+    on.cancel()
   }
 
   task yield_to_second_finger {
-    run while @finger != :away and not presses.is_aimed
+    run while @grip.finger != :away and not presses.is_aimed
 
     take_back()
   }
@@ -82,14 +82,17 @@ pub view Slider(
     max={F64(high) / F64(notches_per_unit)}
     step={1.0 / F64(notches_per_unit)}
     ...
-    value={F64(setting) / F64(notches_per_unit)}
+    value={F64(notch) / F64(notches_per_unit)}
     on.input={
       slide_to(value * F64(notches_per_unit))
-      if not @is_pressed { bench.let_go() }
+
+      // A screen reader, say, moves the thumb with nothing down that could be let go.
+      if not @grip.is_mouse_or_key_down { on.release() }
     }
-    on.keydown={@is_pressed = true}
+    on.keydown={@grip.is_mouse_or_key_down = true}
     on.keyup={let_go()}
-    on.blur={if @is_pressed { let_go() }}
+    // A key that's still down will come up on another control.
+    on.blur={if @grip.is_mouse_or_key_down { let_go() }}
     on.pointerdown={press(event)}
     on.pointermove={move_finger(event)}
     on.pointerup={lift(event)}
