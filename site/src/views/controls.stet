@@ -7,7 +7,7 @@ import ../rules/setting { Pattern, longest, millimeters, shortest }
 import ../rules/threading { Guide }
 import ../slide
 import ../words/looking
-import ./presses { is_first_click }
+import ./presses
 import ./pressed_words { PressedWords }
 import ./slider { Slider }
 
@@ -49,7 +49,7 @@ view GuideList() {
             class.next={@threading.next_guide() == guide}
             aria-label={guide.label}
             aria-pressed={@threading.has_visited(guide)}
-            on.click={if is_first_click(event) { bench.toggle_guide(guide) }}
+            on.click={if not presses.is_repeat(event) { bench.toggle_guide(guide) }}
           >
             <b>"{Int(guide) + 1}"</b>
             {guide.label}
@@ -159,7 +159,10 @@ view NeedleChoice() {
           {kind.label}
         </Choice>
       }
-      <button class="small link" on.click={if is_first_click(event) { bench.adjust(:turn_needle) }}>
+      <button
+        class="small link"
+        on.click={if not presses.is_repeat(event) { bench.adjust(:turn_needle) }}
+      >
         "Turn needle round"
       </button>
     </div>

@@ -1,4 +1,5 @@
-// The picture of the machine, on which it can be threaded.
+// The picture of the machine, on which it can be threaded. Its controls aren't buttons, so each is
+// marked `data-control`, by which presses.stet takes all of its shapes for one control.
 import icons { Icon }
 import ../bench
 import ../pictures/body { Body }
@@ -10,7 +11,7 @@ import ../rules/machine { Dial }
 import ../rules/threading { Guide }
 import ../slide
 import ../words/looking
-import ./presses { is_first_click }
+import ./presses
 import ./pressed_words { PressedWords }
 
 // Where the thread's end is, for as long as it's being dragged.
@@ -99,6 +100,7 @@ pub view MachinePicture() {
 view Handle(end: Point) {
   <div
     class="handle"
+    data-control=""
     aria-hidden="true"
     style.left="{100.0 * end.x / route.width}%"
     style.top="{100.0 * end.y / route.height}%"
@@ -117,9 +119,10 @@ view FootLever() {
   <g
     class="target foot-lever"
     role="presentation"
+    data-control=""
     transform="translate(72 176)"
     on.click={
-      if not is_first_click(event) { return }
+      if presses.is_repeat(event) { return }
       bench.adjust(:move_foot(if @is_raised { :lowered } else { :raised }))
     }
   >
@@ -136,6 +139,7 @@ view DialSide(notches: Int) {
     class="target"
     class.tighter={notches > 0}
     role="presentation"
+    data-control=""
     transform="translate(350 118)"
     on.click={
       if Dial.of(bench.machine.dial + notches) is some(dial) { bench.adjust(:turn_dial(dial)) }
@@ -155,11 +159,12 @@ view GuideMarker(guide: Guide) {
   <g
     class="target marker-{guide.name}"
     role="presentation"
+    data-control=""
     class.next={@threading.next_guide() == guide}
     class.visited={@threading.has_visited(guide)}
     transform="translate({route.place_of(guide).svg()})"
     data-tip={guide.label}
-    on.click={if is_first_click(event) { bench.toggle_guide(guide) }}
+    on.click={if not presses.is_repeat(event) { bench.toggle_guide(guide) }}
   >
     <circle class="halo" r="21"/>
     <g transform="translate({route.badge_offset(guide).svg()})">
