@@ -60,13 +60,28 @@ pub fn Fault.affects(self, machine: Machine) -> Bool {
   }
 }
 
-// The fault that she gets by going too far in mending the tension or the length.
-pub table overshoot_of(fault: Fault) -> Fault? {
+// Going too far with the tension or the length only swaps the fault for its opposite, so both cards
+// take the two for one trouble.
+pub fn Fault.is_same_trouble_as(self, other: Fault) -> Bool {
+  other == self or other == opposite_of(self)
+}
+
+table opposite_of(fault: Fault) -> Fault? {
   :tension_low      => :tension_high
   :tension_high     => :tension_low
   :stitch_too_long  => :stitch_too_short
   :stitch_too_short => :stitch_too_long
   else              => none
+}
+
+// Threading a machine takes a needle, the upper thread, the bobbin thread and the foot back down.
+// All of that comes before a change of scrap, and before any change of tension.
+pub fn has_threading_fault(machine: Machine) -> Bool {
+  Fault.all.any(fault => fault.is_of_threading() and fault.affects(machine))
+}
+
+fn Fault.is_of_threading(self) -> Bool {
+  self == :no_needle or @part is :upper_threading | :foot | :bobbin
 }
 
 pub fn faults_of(machine: Machine) -> List<Fault> {

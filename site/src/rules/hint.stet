@@ -1,6 +1,6 @@
 // Chooses what to suggest next.
 import ./fabric { Fabric }
-import ./fault { Fault, Part, length_suits, overshoot_of }
+import ./fault { Fault, Part, has_threading_fault, length_suits }
 import ./job { Job }
 import ./machine { Machine, Step }
 import ./seam { Seam }
@@ -108,17 +108,12 @@ pub fn hint_for(machine: Machine, wanted: Fabric) -> Hint? {
     Part.needle.is_right_on(machine.after([hint.step]).after([:take_scrap(wanted)]))
   }
 
-  first = Fault.all.first_where(fault => fault.affects(machine))
-  if machine.fabric != wanted and not (first is some(urgent) and comes_before_the_scrap(urgent)) {
+  if machine.fabric != wanted and not has_threading_fault(machine) {
     return Hint { topic: :wrong_scrap, step: :take_scrap(wanted) }
   }
 
-  fault = try first
+  fault = try Fault.all.first_where(it => it.affects(machine))
   Hint { topic: :fault(fault), step: next_step(fault, machine, wanted) }
-}
-
-pub fn comes_before_the_scrap(fault: Fault) -> Bool {
-  fault == :no_needle or fault.part is :upper_threading | :foot | :bobbin
 }
 
 pub fn next_step(fault: Fault, machine: Machine, wanted: Fabric) -> Step {
@@ -149,9 +144,11 @@ fn next_threading_step(machine: Machine) -> Step {
 // Whether a hint stays on screen when a step has changed its topic from `before` to `now`. It
 // follows along through the rethreading that a repair needs, but doesn't give away the next fault.
 pub fn hint_stays(before: Topic?, now: Topic?) -> Bool {
-  now == before
-    or now is some(:fault(:unthreaded | :foot_raised))
-    or (before is some(:fault(was)) and now is some(:fault(fault)) and overshoot_of(was) == fault)
+  match (before, now) {
+    (_, some(:fault(:unthreaded | :foot_raised))) => true
+    (some(:fault(was)), some(:fault(fault))) => was.is_same_trouble_as(fault)
+    else => now == before
+  }
 }
 
 // Wherever she sets the tension or the length that a hint is about, it closes just if that suits.

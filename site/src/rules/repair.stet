@@ -1,7 +1,7 @@
 // Leads her through mending one cause, which she has picked from the debrief.
 import ./fabric { Fabric }
-import ./fault { Fault, Part, overshoot_of }
-import ./hint { Hint, comes_before_the_scrap, hint_for, next_step, work_left }
+import ./fault { Fault, Part, has_threading_fault }
+import ./hint { Hint, hint_for, next_step, work_left }
 import ./machine { Machine, Step }
 import ./seam { Seam }
 import ./sewing { stitch_at, stitch_count, upper_pull }
@@ -55,7 +55,7 @@ pub fn Repair.step(self, machine: Machine) -> Step? {
   claim if result == :lead(:discs) { machine.foot == :raised }
 
   if machine.fabric != @fabric { return none }
-  if @cause.affects(machine) or (overshoot_of(@cause) is some(other) and other.affects(machine)) {
+  if Fault.all.any(fault => @cause.is_same_trouble_as(fault) and fault.affects(machine)) {
     if has_to_wait(@cause, machine) { return hint_for(machine, @fabric)?.step }
     return next_step(@cause, machine, @fabric)
   }
@@ -87,7 +87,7 @@ pub fn Repair.following(self, machine: Machine) -> Repair? {
 fn has_to_wait(cause: Fault, machine: Machine) -> Bool {
   match cause.part {
     // Threading comes before any change of tension.
-    :dial => Fault.all.any(other => comes_before_the_scrap(other) and other.affects(machine))
+    :dial => has_threading_fault(machine)
     // Nobody is sent to the bobbin while the machine would loop underneath.
     :bobbin => upper_pull(machine) == 0
     // It would only have to go up again.
