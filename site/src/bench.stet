@@ -1,10 +1,11 @@
 // The machine on the bench, and the seams that it has sewn.
 import ./progress
 import ./saving { Place }
+import ./rules/card { Card }
 import ./rules/fault { Fault }
-import ./rules/hint { hint_for, hint_stays, wanted_fabric }
+import ./rules/hint { hint_for, wanted_fabric }
 import ./rules/job { Job, seed_count }
-import ./rules/machine { Step }
+import ./rules/machine { Refusal, Step }
 import ./rules/repair { Repair }
 import ./rules/seam { Finding }
 import ./rules/session { Answer, Trial }
@@ -21,12 +22,11 @@ const greeting = Notice {
 }
 
 pub data Notice { text: Text, is_refusal: Bool = false }
-pub type Help = nothing | nudge | instruction | mending(Repair)
 data Wiped { work: Work, shown: Int }
 
 var first_place = saving.load_place() else Place { job: :nest, seam: 0 }
 var work = resume(@first_place.job)
-pub var help = Help.nothing
+var card = Card.closed
 pub var notice = greeting
 
 // Which of the session's seams is on the mat.
@@ -46,7 +46,8 @@ pub live job = @work.job
 pub live session = @work.session
 pub live machine = @session.machine
 pub live hinted_fabric = wanted_fabric(@job, @session)
-pub live hint = hint_for(@machine, @hinted_fabric)
+live hint = hint_for(@machine, @hinted_fabric)
+pub live advice = @card.advice(@machine, @hint)
 pub live can_undo = @wiped is not none
 pub live is_sewing = @stitches_sewn < stitch_count
 pub live trial: Trial? = @session.trials.get(@shown)
@@ -118,7 +119,7 @@ fn latest_seam(opened: Work) -> Int { max(0, opened.session.trials.size - 1) }
 fn begin(take opened: Work) {
   @shown = latest_seam(opened)
   @work = opened
-  @help = :nothing
+  close_card()
   @notice = greeting
 }
 
@@ -129,9 +130,11 @@ fn keep_change() {
   saving.save(@work)
 }
 
-pub fn ask_for(wanted: Help) { @help = wanted }
+pub fn ask_for_hint() { @card = @card.after_asking_for_hint() }
 
-pub fn ask_about(cause: Fault) { @help = :mending(Repair(cause, @machine)) }
+pub fn ask_about(cause: Fault) { @card = :mending(Repair(cause, @machine)) }
+
+pub fn close_card() { @card = :closed }
 
 pub fn give_answer(answer: Answer) {
   @work.give_answer(@shown, answer)
@@ -155,18 +158,17 @@ fn put_on_mat(index: Int) {
 pub fn adjust(step: Step) {
   // A seam comes from one state of the machine, so any that's under way is finished first.
   finish_sewing()
-  topic_before = @hint?.topic
+  hint_before = @hint
   refusal = @work.adjust(step)
   if refusal is none { keep_change() }
-  @notice = match refusal {
+  @notice = notice_of(step, refusal)
+  @card = @card.after_step(@machine, hint_before, @hint)
+}
+
+fn notice_of(step: Step, refusal: Refusal?) -> Notice {
+  match refusal {
     some(reason) => Notice { text: steps.refusal(reason, @machine), is_refusal: true }
     none => Notice { text: steps.report(step, @machine) }
-  }
-
-  if @help is :mending(repair) {
-    @help = if repair.following(@machine) is some(rest) { :mending(rest) } else { :nothing }
-  } else if not hint_stays(topic_before, @hint?.topic) {
-    @help = :nothing
   }
 }
 
@@ -185,7 +187,7 @@ pub action sew() {
 
   keep_change()
   put_on_mat(latest_seam(@work))
-  @help = :nothing
+  close_card()
   @stitches_sewn = 0
   while @is_sewing {
     await sleep(stitch_time)

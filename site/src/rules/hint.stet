@@ -141,31 +141,6 @@ fn next_threading_step(machine: Machine) -> Step {
   :lead(machine.threading.next_guide() else panic("the machine is already threaded"))
 }
 
-// Whether a hint stays on screen when a step has changed its topic from `before` to `now`. It
-// follows along through the rethreading that a repair needs, but doesn't give away the next fault.
-pub fn hint_stays(before: Topic?, now: Topic?) -> Bool {
-  match (before, now) {
-    (_, some(:fault(:unthreaded | :foot_raised))) => true
-    (some(:fault(was)), some(:fault(fault))) => was.is_same_trouble_as(fault)
-    else => now == before
-  }
-}
-
-// Wherever she sets the tension or the length that a hint is about, it closes just if that suits.
-pub proof fn a_hint_stays_until_its_setting_suits(
-  machine: Machine,
-  wanted: Fabric,
-  fault: Fault,
-  step: Step,
-) {
-  require hint_for(machine, wanted)?.topic == :fault(fault)
-  require (fault, step) is (:tension_low | :tension_high, :turn_dial(_))
-    | (:stitch_too_long | :stitch_too_short, :set_length(_))
-
-  spec next = machine.after([step])
-  claim hint_stays(:fault(fault), hint_for(next, wanted)?.topic) == not fault.is_mended_on(next)
-}
-
 // The hint and the debrief tell the same story, though it may take a pull to bring it out.
 pub proof fn the_debrief_names_the_hinted_fault(seam: Seam, wanted: Fabric, fault: Fault) {
   require seam.machine.can_sew() and hint_for(seam.machine, wanted)?.topic == :fault(fault)

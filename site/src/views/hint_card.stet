@@ -1,25 +1,13 @@
 import icons { Icon }
 import ../bench
+import ../rules/card { Advice }
 import ../words/hints
 
-pub view HintCard(on.close) {
+pub view HintCard(advice: Advice, on.close) {
   <div class="hint" id="hint" tabindex="-1">
-    <p role="status">
-      if bench.help is :mending(repair) {
-        step = repair.step(bench.machine) else panic("the card outlasted its repair")
-        "{hints.instruction(step)}"
-      } else {
-        match bench.hint {
-          none => "Nothing is wrong for {bench.machine.fabric.name}. Sew a test seam, and see."
-          some(hint) if bench.help == :instruction => "{hints.instruction(hint.step)}"
-          some(hint) => "{hints.nudge(hint.topic, bench.machine.fabric, bench.hinted_fabric)}"
-        }
-      }
-    </p>
-    if bench.hint is not none and bench.help == :nudge {
-      <button class="small link" on.click={bench.ask_for(:instruction)}>
-        "Tell me what to do"
-      </button>
+    <p role="status">{hints.wording(advice, bench.machine.fabric, bench.hinted_fabric)}</p>
+    if advice is :nudge_toward(_) {
+      <button class="small link" on.click={bench.ask_for_hint()}>"Tell me what to do"</button>
     }
     <button class="ghost icon small" aria-label="Close the hint" on.click={on.close()}>
       <Icon name={icons.x}/>

@@ -12,25 +12,20 @@ pub view MachinePanel() {
       <p class="notice" class.refused={bench.notice.is_refusal} role="status">
         {bench.notice.text}
       </p>
-      <button
-        id="hint-button"
-        on.click={bench.ask_for(
-          if bench.help is :nudge | :instruction { :instruction } else { :nudge }
-        )}
-      >
+      <button id="hint-button" on.click={bench.ask_for_hint()}>
         <Icon name={icons.lightbulb}/>"Hint"
       </button>
       <button class="primary" on.click={sew_and_watch()}>
         <Icon name={icons.play}/>"Sew a test seam"
       </button>
     </div>
-    if bench.help != :nothing { <HintCard on.close={close_hint()}/> }
+    if bench.advice is some(advice) { <HintCard advice={advice} on.close={close_hint()}/> }
     <Controls/>
   </section>
 }
 
 fn close_hint() {
-  bench.ask_for(:nothing)
+  bench.close_card()
   Window.focus("hint-button")
 }
 

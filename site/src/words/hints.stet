@@ -1,4 +1,5 @@
-// A hint comes in two strengths: a nudge toward the fault, and then the very next thing to do.
+// What the hint card says.
+import ../rules/card { Advice }
 import ../rules/fabric { Fabric }
 import ../rules/fault { Fault, Part }
 import ../rules/hint { Hint, Topic, hint_for }
@@ -7,7 +8,15 @@ import ../rules/needle { NeedleKind }
 import ../rules/setting { millimeters }
 import ../rules/threading { Guide }
 
-pub fn nudge(topic: Topic, scrap: Fabric, wanted: Fabric) -> Text {
+pub fn wording(advice: Advice, scrap: Fabric, wanted: Fabric) -> Text {
+  match advice {
+    :nothing_is_wrong => "Nothing is wrong for {scrap.name}. Sew a test seam, and see."
+    :nudge_toward(topic) => nudge(topic, scrap, wanted)
+    :next_step(step) => instruction(step)
+  }
+}
+
+fn nudge(topic: Topic, scrap: Fabric, wanted: Fabric) -> Text {
   match topic {
     :fault(fault) => nudge_toward(fault)
     :wrong_scrap => "This job is on {wanted.name}, and the scrap is {scrap.name}."
@@ -35,7 +44,7 @@ table nudge_toward(fault: Fault) -> Str {
   :tension_high     => "The threading is right, but the upper thread is pulling too hard for this cloth."
 }
 
-pub fn instruction(step: Step) -> Text {
+fn instruction(step: Step) -> Text {
   match step {
     :lead(guide) => "Lead the thread to {guide.noun}, number {Int(guide) + 1}."
     :pull_out_of(guide) =>
