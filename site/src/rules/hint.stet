@@ -6,7 +6,7 @@ import ./machine { Machine, Step }
 import ./seam { Seam }
 import ./session { Session, Trial }
 import ./sewing { Position, can_go_unseen, stitch_at }
-import ./threading { Guide, guide_count }
+import ./threading { guide_count }
 
 pub type Topic = fault(Fault) | wrong_scrap
 
@@ -14,12 +14,6 @@ pub type Topic = fault(Fault) | wrong_scrap
 pub data Hint { topic: Topic, step: Step }
 
 spec fn Hint.is_about(self, part: Part) -> Bool { @topic is :fault(fault) and fault.part == part }
-
-spec fn is_threaded_properly(machine: Machine) -> Bool {
-  (every guide: Guide { machine.threading.is_held_by(guide) })
-    and machine.threading.is_in_discs
-    and machine.bobbin == :under_spring
-}
 
 // The fabric that the hints lead to.
 pub fn wanted_fabric(job: Job, session: Session) -> Fabric {
@@ -37,12 +31,48 @@ pub fn wanted_fabric(job: Job, session: Session) -> Fabric {
   }
 }
 
+// The hints' order. It goes by the manual, and is kept apart from the list of faults on purpose.
+type Stage = upper_thread | foot | bobbin | scrap | needle | pattern | length | dial
+
+spec fn first_stage_left(machine: Machine, wanted: Fabric) -> Stage? {
+  if not Part.upper_threading.is_right_on(machine) { return :upper_thread }
+
+  // A loose bobbin thread can't show in a seam until the foot is down.
+  if not Part.foot.is_right_on(machine) { return :foot }
+  if not Part.bobbin.is_right_on(machine) { return :bobbin }
+  if machine.fabric != wanted { return :scrap }
+  if not Part.needle.is_right_on(machine) { return :needle }
+  if (machine.pattern == :zigzag) != (wanted == :jersey) { return :pattern }
+  if not length_suits(machine.length, wanted) { return :length }
+  if not Part.dial.is_right_on(machine) { return :dial }
+  none
+}
+
+// A missing needle goes with the upper thread, which can't be finished without one.
+spec fn Topic.stage(self) -> Stage {
+  match self {
+    :wrong_scrap => :scrap
+    :fault(:no_needle) => :upper_thread
+    :fault(:needs_zigzag | :needs_straight) => :pattern
+    :fault(fault) => match fault.part {
+      :upper_threading => :upper_thread
+      :foot => :foot
+      :bobbin => :bobbin
+      :needle => :needle
+      :stitch => :length
+      :dial => :dial
+    }
+  }
+}
+
 pub fn hint_for(machine: Machine, wanted: Fabric) -> Hint? {
   claim never panics
 
-  // There's a hint whenever something is wrong, and it's about something that is wrong.
-  claim (result is none)
-    == (machine.fabric == wanted and every fault: Fault { not fault.affects(machine) })
+  // The hint is about the first stage that's left, and there's none only once nothing is wrong.
+  spec stage = first_stage_left(machine, wanted)
+  claim result?.topic.stage() == stage
+
+  // It's about a fault that the machine really has, or else it asks for the scrap that's wanted.
   claim if result is some(hint) {
     match hint.topic {
       :fault(fault) => fault.affects(machine)
@@ -50,62 +80,21 @@ pub fn hint_for(machine: Machine, wanted: Fabric) -> Hint? {
     }
   }
 
-  // While there's a threading error, the hint is about a thread, or the needle that it lacks.
-  claim if not Part.upper_threading.is_right_on(machine) {
-    result is some(hint) and (hint.is_about(:upper_threading) or hint.topic == :fault(:no_needle))
-  }
-
-  // A loose bobbin thread comes next, but it can't show in a seam until the foot is down.
-  claim if Part.upper_threading.is_right_on(machine) and machine.bobbin == :loose {
-    result is some(hint) and hint.is_about(if machine.foot == :raised { :foot } else { :bobbin })
-  }
-
-  // The scrap's turn comes just when both threads and the foot are right.
-  claim (result?.topic == :wrong_scrap)
-    == (machine.fabric != wanted and is_threaded_properly(machine) and machine.foot == :lowered)
-
-  // So a change of tension is suggested only after that, and always to a setting that suits.
-  claim if result is some(hint) and hint.step is :turn_dial(dial) {
-    is_threaded_properly(machine)
-      and machine.fabric == wanted
-      and wanted.min_dial <= dial <= wanted.max_dial
-  }
-
-  // The bobbin waits for the upper thread, and the dial waits for everything.
-  claim if result is some(hint) and hint.is_about(:bobbin) {
-    Part.upper_threading.is_right_on(machine)
-  }
-
-  claim if result is some(hint) and (hint.is_about(:dial) or hint.step is :turn_dial(_)) {
-    every part: Part { part.is_right_on(machine) == (part != :dial) }
-  }
-
-  // The stitch waits for all but the dial, and its length for straight or zigzag.
-  claim if result is some(hint)
-      and (hint.is_about(:stitch) or hint.step is :choose_pattern(_) | :set_length(_)) {
-    machine.fabric == wanted and every part: Part {
-      part == :dial or part.is_right_on(machine) == (part != :stitch)
+  // Its step doesn't run ahead of that stage, and any setting that it gives suits the fabric.
+  claim if result is some(hint) {
+    match hint.step {
+      // Nobody is led into the mistake of threading closed discs.
+      :lead(:discs) => machine.foot == :raised
+      // She never takes out a needle for the sake of another scrap, or has to fit a second.
+      :fit_needle(_) => (machine.needle is none or machine.fabric == wanted)
+        and Part.needle.is_right_on(machine.after([hint.step]).after([:take_scrap(wanted)]))
+      :choose_pattern(_) => stage == :pattern
+      // The length is the middle one of the three that suit.
+      :set_length(length) =>
+        stage == :length and length_suits(length - 1, wanted) and length_suits(length + 1, wanted)
+      :turn_dial(_) => stage == :dial and Part.dial.is_right_on(machine.after([hint.step]))
+      else => true
     }
-  }
-
-  // The length that it gives is the middle one of the three that suit.
-  claim if result is some(hint) and hint.step is :set_length(length) {
-    (machine.pattern == :zigzag) == (wanted == :jersey)
-      and length_suits(length - 1, wanted)
-      and length_suits(length + 1, wanted)
-  }
-
-  // A hint never leads someone into the mistake of threading closed discs.
-  claim if result is some(hint) and hint.step == :lead(:discs) { machine.foot == :raised }
-
-  // Nor does it have her take out a needle for the sake of a scrap that isn't wanted.
-  claim if result is some(hint) and hint.step is :fit_needle(_) {
-    machine.needle is none or machine.fabric == wanted
-  }
-
-  // A needle that it asks for suits the fabric that's wanted, so she never has to fit a second.
-  claim if result is some(hint) and hint.step is :fit_needle(_) {
-    Part.needle.is_right_on(machine.after([hint.step]).after([:take_scrap(wanted)]))
   }
 
   if machine.fabric != wanted and not has_threading_fault(machine) {
@@ -160,14 +149,20 @@ pub proof fn no_hint_is_about_the_bobbin_while_it_loops_underneath(
   claim not hint.is_about(:bobbin) and hint.step is not :thread_bobbin(_)
 }
 
+// Mending another fault can bring these two on for a while.
+pub spec fn is_part_of_rethreading(fault: Fault) -> Bool { fault is :unthreaded | :foot_raised }
+
+pub spec fn count_to_mend(faults: [Fault], machine: Machine) -> Int {
+  faults.count(fault => not is_part_of_rethreading(fault) and fault.affects(machine))
+}
+
 // Mending a fault can mean pulling the thread out and moving the foot, so it counts for more than
 // all of that. Another scrap can bring new faults, so it counts for more than all of those. So does
 // a first needle, which may not suit the scrap that's there for now.
 pub spec fn work_left(machine: Machine, wanted: Fabric) -> Int {
   scraps = if machine.fabric == wanted { 0 } else { 1 }
   needles = if machine.needle is none { 1 } else { 0 }
-  repairs =
-    Fault.all.count(fault => fault is not :unthreaded | :foot_raised and fault.affects(machine))
+  faults = count_to_mend(Fault.all, machine)
   foot_moves = if machine.foot == :raised {
     1
   } else if machine.threading.has_visited(:discs) {
@@ -176,7 +171,7 @@ pub spec fn work_left(machine: Machine, wanted: Fabric) -> Int {
     2
   }
 
-  100 * (scraps + needles) + 8 * repairs + (guide_count - machine.threading.visited) + foot_moves
+  100 * (scraps + needles) + 8 * faults + (guide_count - machine.threading.visited) + foot_moves
 }
 
 // Each hint leaves less to do, so the hints run out. The machine then sews a flawless seam that
@@ -192,9 +187,17 @@ pub proof fn the_hints_end_in_a_flawless_seam(machine: Machine, wanted: Fabric) 
   }
 
   if hint_for(machine, wanted) is some(hint) and hint.topic is :fault(fault) {
-    prove work_left(machine.after([hint.step]), wanted) < work_left(machine, wanted) by {
-      cases fault
+    spec mended = machine.after([hint.step])
+
+    // Only a first needle can add a fault. Without this step, the proof takes a long search.
+    if fault != :no_needle {
+      prove count_to_mend(Fault.all, mended) + Int(not is_part_of_rethreading(fault))
+          <= count_to_mend(Fault.all, machine) by {
+        cases fault
+      }
     }
+
+    prove work_left(mended, wanted) < work_left(machine, wanted) by { cases fault }
   }
 }
 

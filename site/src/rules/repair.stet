@@ -1,7 +1,7 @@
 // Leads her through mending one cause, which she has picked from the debrief.
 import ./fabric { Fabric }
 import ./fault { Fault, Part, has_threading_fault }
-import ./hint { Hint, hint_for, next_step, work_left }
+import ./hint { Hint, count_to_mend, hint_for, is_part_of_rethreading, next_step, work_left }
 import ./machine { Machine, Step }
 import ./seam { Seam }
 import ./sewing { stitch_at, stitch_count, upper_pull }
@@ -116,8 +116,6 @@ pub proof fn doing_what_the_card_says_comes_to_an_end(
   prove work_left(next, machine.fabric) < work_left(machine, machine.fabric) by { cases step }
 }
 
-spec fn is_part_of_rethreading(fault: Fault) -> Bool { fault is :unthreaded | :foot_raised }
-
 spec fn spoils_nothing(before: Machine, next: Machine) -> Bool {
   every fault: Fault {
     is_part_of_rethreading(fault) or fault.affects(before) or not fault.affects(next)
@@ -132,9 +130,8 @@ spec fn mends_one_of(faults: [Fault], before: Machine, next: Machine) -> Bool {
 
 proof fn fewer_faults_are_left(faults: [Fault], before: Machine, next: Machine) {
   require spoils_nothing(before, next)
-  claim faults.count(fault => fault is not :unthreaded | :foot_raised and fault.affects(next))
-      + Int(mends_one_of(faults, before, next))
-    <= faults.count(fault => fault is not :unthreaded | :foot_raised and fault.affects(before))
+  claim count_to_mend(faults, next) + Int(mends_one_of(faults, before, next))
+    <= count_to_mend(faults, before)
 
   if faults.size > 0 { fewer_faults_are_left(faults[1..], before, next) }
 }
