@@ -13,7 +13,7 @@ pub view Body(machine: Machine, is_running: Bool) {
     <PresserFoot/>
     <Casting/>
     <Guides/>
-    <TensionDial dial={machine.dial}/>
+    <DialKnob dial={machine.dial}/>
   </g>
 }
 
@@ -91,7 +91,7 @@ view PresserFoot() {
 }
 
 // The dial turns to bring its setting under the mark at the top.
-view TensionDial(dial: Dial) {
+view DialKnob(dial: Dial) {
   <g transform="translate(350 118)">
     <path class="dial-mark" d="M -5 -45 H 5 L 0 -38 Z"/>
     <g class="dial" style.rotate="{-dial * degrees_per_notch}deg">

@@ -185,7 +185,7 @@ pub spec fn can_go_unseen(fault: Fault, cloth: Fabric) -> Bool {
 
 // The forces here agree with the manual's chart: a seam is sound just when nothing is wrong, other
 // than what only a pull shows up.
-pub proof fn only_a_faultless_machine_sews_well(machine: Machine) {
+pub proof fn a_seam_is_flawless_just_when_every_fault_can_go_unseen(machine: Machine) {
   require machine.can_sew()
   claim (every position in 0..stitch_count { stitch_at(machine, position).is_sound() })
     == (every fault: Fault {

@@ -75,8 +75,8 @@ pub view SlowMotion(machine: Machine, position: Position, on.close) {
 
 view TugOfWar(machine: Machine) {
   <div class="pulls">
-    <Pull label="Upper thread pulls up" strand={:upper} strength={sewing.upper_pull(machine)}/>
-    <Pull
+    <Force label="Upper thread pulls up" strand={:upper} strength={sewing.upper_pull(machine)}/>
+    <Force
       label="Bobbin thread and cloth hold back"
       strand={:lower}
       strength={sewing.lower_pull(machine)}
@@ -84,7 +84,7 @@ view TugOfWar(machine: Machine) {
   </div>
 }
 
-view Pull(label: Str, strand: Strand, strength: Int) {
+view Force(label: Str, strand: Strand, strength: Int) {
   <span>{label}</span>
   <b class="thread-{strand.name}"><i style.width="{strength * 7}%"></i>"{strength}"</b>
 }

@@ -76,11 +76,11 @@ const safe_to_nudge: List<Fault> =
   Fault.all.filter(fault => not speaks_of_tension(nudge_toward(fault)))
 
 const safe_to_spell_out: List<Step> =
-  repairs().filter(step => not speaks_of_tension(instruction(step)))
+  thread_and_needle_steps().filter(step => not speaks_of_tension(instruction(step)))
 
 // Every step that a hint may ask for, other than setting the dial or the stitch, or changing the
 // scrap.
-fn repairs() -> List<Step> {
+fn thread_and_needle_steps() -> List<Step> {
   Guide.all.map(guide => Step.lead(guide))
     + Guide.all.map(guide => Step.pull_out_of(guide))
     + NeedleKind.all.map(kind => Step.fit_needle(kind))
