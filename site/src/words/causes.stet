@@ -3,8 +3,18 @@ import ../rules/fault { Fault, Part }
 import ../rules/seam { Finding, Seam }
 import ../rules/sewing { Position }
 
+// The faults that can make a flaw. Of the rest, two stop the machine from sewing, and only a pull
+// shows up the others.
+const flaw_causes: List<Fault> = Fault.all.filter(
+  fault => fault is not :no_needle | :unthreaded | :needs_zigzag | :needs_straight
+    | :stitch_too_short
+)
+
 // Says how the cause led to the flaw.
 pub fn explanation(finding: Finding) -> Str {
+  require flaw_causes.has(finding.cause)
+  claim never panics
+
   match finding.cause {
     :missed_discs => "It was threaded with the foot down, so the closed discs never took the thread in. Nothing holds it tight enough to draw each loop back up, and the dial does nothing."
     :off_take_up => "This lever draws each loop back up once it has gone round the bobbin. Without it, the loop stays where the hook dropped it."
@@ -21,13 +31,18 @@ pub fn explanation(finding: Finding) -> Str {
     :needle_blunt => "A blunt point punches the cloth down before it goes through, which spoils the loop that the hook has to catch."
     :stitch_too_long =>
       "Such limp cloth can’t stay flat under a long stitch, so it buckles between the holes."
-    :needs_zigzag | :needs_straight | :stitch_too_short => "Only a pull shows this up."
     :tension_low => "The upper thread loses its tug of war with the bobbin thread, so the lock is never drawn up into the cloth."
     :tension_high if finding.flaw == :pucker => "The thread is pulled harder than this cloth can resist, so it gathers the seam like a drawstring."
     :tension_high =>
       "The upper thread wins its tug of war by too much, and drags the bobbin thread to the top."
-    :no_needle | :unthreaded => "A machine can’t sew without a threaded needle."
+    :no_needle | :unthreaded | :needs_zigzag | :needs_straight | :stitch_too_short =>
+      panic("that makes no flaw")
   }
+}
+
+pub proof fn every_finding_has_an_explanation(seam: Seam, finding: Finding) {
+  require seam.findings().has(finding)
+  claim flaw_causes.has(finding.cause)
 }
 
 // Says how the cause made the seam give way when it was pulled.
@@ -59,7 +74,7 @@ fn account_of_loops(cause: Fault) -> Text {
 
 // The build reads the words for the proof below.
 const spares_the_bobbin: List<Fault> =
-  Fault.all.filter(cause => not points_at_the_bobbin(account_of_loops(cause)))
+  flaw_causes.filter(cause => not points_at_the_bobbin(account_of_loops(cause)))
 
 pub proof fn loops_underneath_are_never_put_down_to_the_bobbin(seam: Seam, finding: Finding) {
   require seam.findings().has(finding) and finding.flaw == :loop_below
