@@ -1,5 +1,5 @@
 import test_tabs { css, open_tab, wait }
-import ./helpers/actions { click_each, rethread, rethread_properly, sew }
+import ./helpers/actions { click_each, pull, rethread, rethread_properly, sew }
 import ./helpers/gestures { bring_to_middle, swipe }
 import ./helpers/opening { open_phone }
 import ./helpers/reading { loops_underneath, notice }
@@ -11,6 +11,20 @@ test "the page opens on a seam with loops of upper thread underneath" {
   tab = open_tab("/")
   expect loops_underneath(tab) == 14
   expect tab.count(css(".face-top .loop")) == 0
+}
+
+test "README.md's example finishes Bird’s nest" {
+  tab = open_tab("/")
+  expect tab.texts(css(".symptoms")) == ["14 loops underneath"]
+  tab.click("Just tell me")
+  expect tab.texts(css(".findings h3")) == ["Thread not in the tension discs"]
+  click_each(tab, [
+    "Foot up", "Tension discs", "Tension discs", "Check spring", "Take-up lever", "Needle guide",
+    "Needle’s eye", "Foot down",
+  ])
+  sew(tab)
+  expect tab.texts(css(".symptoms")) == ["No flaws"] and tab.is_visible("Job done")
+  expect pull(tab) == "It holds"
 }
 
 test "the loops outlast the bobbin, the dial and rethreading, until that's done with the foot up" {

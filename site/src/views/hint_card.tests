@@ -211,6 +211,24 @@ test "a hint about tension gives way to rethreading, and closes once that's done
   expect hint_text(tab) == "" and tab.value("Upper tension") == "0"
 }
 
+test "a hint closes when she sews, changes job, starts over, presses Undo or reloads" {
+  tab = open_tab("/")
+  click_each(tab, ["Start over", "Hint"])
+  expect hint_text(tab) != ""
+  way = each("Sew a test seam", "Coat", "Start over", "Undo", "reload")
+  if way == "reload" { tab.reload() } else { tab.click(way) }
+  expect tab.count(css(".hint")) == 0
+}
+
+test "a hint outlasts a pull, a guess, another seam and the same scrap" {
+  tab = open_tab("/")
+  click_each(tab, ["Jeans", "Hint", "Hint"])
+  for label in ["Pull the seam", "Just tell me", "Seam 1", "Denim"] {
+    tab.click(label)
+    expect hint_text(tab) == "Fit a new Jeans 100 needle."
+  }
+}
+
 test "closing the hint from the keyboard goes back to the Hint button" {
   tab = open_tab("/")
   tab.press_in("Hint", "enter")
