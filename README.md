@@ -142,8 +142,8 @@ step. "How do I mend this?" gives the next step toward mending one cause, in the
 no nudge. Both go by the machine as it stands, whichever seam is on the mat.
 
 These rules are proved of both (hint.stet, repair.stet).
-- The card never says to thread closed discs, or sends you to the bobbin while the machine would loop
-  underneath.
+- The card never says to thread closed discs. Nor does it send you to the bobbin while the machine
+  would loop underneath.
 - Both give the same needle, stitch, length and tension for a fabric. The needle and the tension suit
   it, and the length is the middle one that suits.
 
@@ -182,8 +182,8 @@ These rules are proved (card.stet, repair.stet).
   card is about never closes it unless it suits, however far you overshoot. A setting that suits does
   close a card from "Hint".
 - A step closes a card from "How do I mend this?" just when it changes the scrap, or leaves the cause
-  mended, the machine able to sew, and the foot down if the card was to lower it. Any other cause is
-  mended once the machine no longer has that fault, even if a new needle is wrong in another way.
+  mended, the machine able to sew, and the foot down if the card was to lower it. Any cause but the tension
+  or the length is mended once that fault is gone, even if a new needle is wrong in another way.
 
 These are only tested.
 - Any other step closes a card from "Hint" just when it changes the hint's subject. It may mend the
