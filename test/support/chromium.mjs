@@ -2,7 +2,8 @@
 // default font size, and taps that the browser counts as a double tap.
 import { spawn } from "node:child_process";
 import { once } from "node:events";
-import { mkdtempSync, readFileSync, rmSync } from "node:fs";
+import { mkdtempSync, readFileSync } from "node:fs";
+import { rm } from "node:fs/promises";
 import { createServer } from "node:http";
 import { tmpdir } from "node:os";
 import { extname, join } from "node:path";
@@ -132,6 +133,8 @@ export async function withChromium(tests) {
     chromium.kill();
     server.close();
     await ended;
-    rmSync(profile, { recursive: true, force: true, maxRetries: 10 });
+
+    // Chromium's helpers may still be writing here, and rmSync's retries wouldn't see a new file.
+    await rm(profile, { recursive: true, force: true, maxRetries: 10 });
   }
 }
